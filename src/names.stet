@@ -1,0 +1,16 @@
+// The kinds of text that staff send.
+
+// What staff call a product, a batch or something in a design, such as "left-leg". Upper case isn't
+// allowed, so that "lot-7" and "Lot-7" can't be taken for two batches.
+pub type Id = Text where is_id(it), "must be 1 to 64 lower-case letters, digits, - or _"
+
+// What a shopper reads, in any language.
+pub type Name = Text
+  where not it.is_blank() and it.char_count() <= 120, "must be 1 to 120 characters"
+
+fn is_id(text: Str) -> Bool {
+  1 <= text.size <= 64 and text.bytes.all(byte => byte is 'a'..='z' | '0'..='9' | '-' | '_')
+}
+
+expect is_id("left-leg_2")
+expect not is_id("") and not is_id("Leg") and not is_id("a/b") and not is_id("a".repeat(65))
