@@ -1,0 +1,80 @@
+// Rectangular blocks, and whether one gets in the way of another. Lengths are whole millimetres,
+// so every test here is exact. Blocks that only touch aren't in each other's way.
+import json { Json }
+
+pub type Coordinate = Int where -1_000_000 <= it <= 1_000_000
+
+// Where something starts and ends along one axis.
+pub type Span = (Coordinate, Coordinate) where it.0 < it.1, "must start before it ends"
+
+// As seen from the front of the piece, x runs to the right, y to the back, and z up.
+pub data Block is Json { x: Span, y: Span, z: Span }
+
+type Heading = Int where -1 <= it <= 1
+
+// The way that something travels.
+pub table Direction | x: Heading | y: Heading | z: Heading {
+  right             | 1          | 0          | 0
+  left              | -1         | 0          | 0
+  backward          | 0          | 1          | 0
+  forward           | 0          | -1         | 0
+  up                | 0          | 0          | 1
+  down              | 0          | 0          | -1
+}
+
+pub Direction is Json
+
+// Whether the block, moved back by `distance` against `direction`, shares space with the obstacle.
+pub spec fn clashes_at(block: Block, direction: Direction, distance: Int, obstacle: Block) -> Bool {
+  clashes_along(block.x, direction.x * distance, obstacle.x)
+    and clashes_along(block.y, direction.y * distance, obstacle.y)
+    and clashes_along(block.z, direction.z * distance, obstacle.z)
+}
+
+spec fn clashes_along(span: Span, moved_back: Int, obstacle: Span) -> Bool {
+  max(span.0 - moved_back, obstacle.0) < min(span.1 - moved_back, obstacle.1)
+}
+
+pub spec fn shares_space(a: Block, b: Block) -> Bool {
+  clashes_along(a.x, 0, b.x) and clashes_along(a.y, 0, b.y) and clashes_along(a.z, 0, b.z)
+}
+
+// Whether the block meets the obstacle anywhere on its way in from far away, or where it stops.
+pub spec fn moves_through(block: Block, direction: Direction, obstacle: Block) -> Bool {
+  any distance: Int {
+    distance >= 0 and clashes_at(block, direction, distance, obstacle)
+  }
+}
+
+pub fn Block.overlaps(self, other: Block) -> Bool {
+  claim result == shares_space(self, other)
+
+  crosses(@x, 0, other.x) and crosses(@y, 0, other.y) and crosses(@z, 0, other.z)
+}
+
+pub fn Block.is_blocked_by(self, direction: Direction, obstacle: Block) -> Bool {
+  claim result == moves_through(self, direction, obstacle)
+
+  is_blocked = crosses(@x, direction.x, obstacle.x)
+    and crosses(@y, direction.y, obstacle.y)
+    and crosses(@z, direction.z, obstacle.z)
+
+  // If they meet at all, they do so at this distance, just before the block comes clear.
+  spec last_contact = max(0, match direction {
+    :right => @x.0 - obstacle.x.1 + 1
+    :left => obstacle.x.0 - @x.1 + 1
+    :backward => @y.0 - obstacle.y.1 + 1
+    :forward => obstacle.y.0 - @y.1 + 1
+    :up => @z.0 - obstacle.z.1 + 1
+    :down => obstacle.z.0 - @z.1 + 1
+  })
+
+  prove if is_blocked { clashes_at(self, direction, last_contact, obstacle) }
+
+  is_blocked
+}
+
+// Whether a span that arrives with this heading passes over any of the obstacle.
+fn crosses(span: Span, heading: Heading, obstacle: Span) -> Bool {
+  (heading > 0 or span.0 < obstacle.1) and (heading < 0 or obstacle.0 < span.1)
+}
