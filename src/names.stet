@@ -8,6 +8,8 @@ pub type Id = Text where is_id(it), "must be 1 to 64 lower-case letters, digits,
 pub type Name = Text
   where not it.is_blank() and it.char_count() <= 120, "must be 1 to 120 characters"
 
+pub type Note = Text where it.char_count() <= 500, "must be at most 500 characters"
+
 fn is_id(text: Str) -> Bool {
   1 <= text.size <= 64 and text.bytes.all(byte => byte is 'a'..='z' | '0'..='9' | '-' | '_')
 }

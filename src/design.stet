@@ -1,0 +1,121 @@
+// A design as a writer describes it, and the pieces that it stands for.
+import error
+import json { Json }
+import ./geometry { Block, Direction, Span }
+import ./names { Id, Name, Note }
+import ./pieces { Fastening, Piece }
+
+pub data Design is Json {
+  title: Name,
+  parts: Parts,
+  fasteners: Fasteners = Map(),
+  tools: Tools = Map(),
+  bag: Bag = Map(),
+  steps: Steps = [],
+}
+
+pub type Parts = Map<Id, Part> where 1 <= it.size <= 500, "must have 1 to 500 parts"
+pub type Fasteners = Map<Id, Fastener> where it.size <= 2_000, "must have at most 2,000 fasteners"
+pub type Tools = Map<Id, Tool> where it.size <= 100, "must have at most 100 tools"
+pub type Bag = Map<Id, Hardware> where it.size <= 200, "must have at most 200 kinds of hardware"
+pub type Steps = List<Id> where it.size <= 2_500, "must have at most 2,500 steps"
+
+// A part with a groove, a tenon or a bend takes several blocks, which move as one.
+pub data Part { name: Name, blocks: Blocks, direction: Direction, note: Note = "" }
+pub type Blocks = List<Block> where 1 <= it.size <= 16, "must have 1 to 16 blocks"
+
+// `head` is where the middle of its head ends up, and `direction` is the way that it's driven. The
+// tool comes in the same way, unless there's an `approach`.
+pub data Fastener {
+  hardware: Id,
+  tool: Id,
+  joins: Joins,
+  head: Point,
+  direction: Direction,
+  approach: Direction? = none,
+  note: Note = "",
+}
+
+pub type Joins = List<Id>
+  where 1 <= it.size <= 8 and Set.of(it).size == it.size, "must name 1 to 8 different parts"
+
+// `width` is the diameter of the circle that the tool sweeps as it turns.
+pub data Tool { name: Name, length: Length, width: Length }
+
+// One kind of fastener in the bag. `count` is how many are packed, including the spares.
+pub data Hardware is Json {
+  name: Name,
+  length: Length,
+  diameter: Length,
+  count: Count,
+  spares: Count = 0,
+}
+
+pub data Point { x: Position, y: Position, z: Position }
+
+// These leave room in a Coordinate for a fastener and its tool.
+pub type Position = Int where -900_000 <= it <= 900_000
+pub type Length = Int where 1 <= it <= 10_000
+
+pub type Count = Int where 0 <= it <= 100_000
+
+// Returns every part and then every fastener, by id. Fails with 400 if one of them names something
+// that the design doesn't have.
+pub fn Design.pieces(self) -> Map<Id, Piece> {
+  var all = Map<Id, Piece>()
+  for id, part in @parts {
+    Part { name, blocks, direction, note } = part
+    all[id] = Piece { id, name, note, blocks, direction, fastening: none }
+  }
+
+  for id, fastener in @fasteners {
+    if all.has(id) { fail invalid("fasteners.{id}", "has the same id as a part") }
+    all[id] = @fastener_piece(id, fastener)
+  }
+
+  all
+}
+
+fn Design.fastener_piece(self, id: Id, fastener: Fastener) -> Piece {
+  Fastener { joins, head, direction, note, .. } = fastener
+  hardware =
+    @bag.get(fastener.hardware) else fail invalid("fasteners.{id}.hardware", "isn't in the bag")
+  tool =
+    @tools.get(fastener.tool) else fail invalid("fasteners.{id}.tool", "isn't one of the tools")
+  if not joins.all(part => @parts.has(part)) {
+    fail invalid("fasteners.{id}.joins", "names something that isn't a part")
+  }
+
+  // At the start the whole fastener stands outside its hole, with the tool behind it.
+  reach = hardware.length + tool.length
+  fastening = Fastening {
+    hardware: fastener.hardware,
+    joins,
+    tool: tool.name,
+    tool_space: shaft(head, direction, -reach, max(tool.width, hardware.diameter)),
+    approach: fastener.approach else direction,
+  }
+
+  body = shaft(head, direction, hardware.length, hardware.diameter)
+  Piece { id, name: hardware.name, note, blocks: [body], direction, fastening }
+}
+
+// Returns the block around a round shaft that runs from `start` in a direction, or against it if
+// `length` is negative. An odd diameter is rounded up, so the block never leaves any of it out.
+fn shaft(start: Point, direction: Direction, length: Int, diameter: Length) -> Block {
+  radius = diameter.ceil_div(2)
+  Block {
+    x: shaft_span(start.x, direction.x * length, radius),
+    y: shaft_span(start.y, direction.y * length, radius),
+    z: shaft_span(start.z, direction.z * length, radius),
+  }
+}
+
+fn shaft_span(start: Position, run: Int, radius: Int) -> Span {
+  if run == 0 { return (start - radius, start + radius) }
+  (min(start, start + run), max(start, start + run))
+}
+
+pub fn invalid(field: Str, message: Literal) -> error.Error {
+  error.with_field(error.bad_request("{message}", code: "invalid_design"), field)
+}

@@ -1,0 +1,62 @@
+import ./samples { bench, bench_json }
+
+test "a part keeps its blocks and its direction" {
+  seat = bench().pieces()["seat"]
+  expect seat.blocks == bench().parts["seat"].blocks and seat.blocks.size == 3
+  expect seat.direction == :down and seat.fastening is none
+}
+
+test "a fastener lies ahead of its head, and needs room behind it for itself and its tool" {
+  cases: List<(Direction, Block, Block)> = [
+    (:right, block((0, 70), (197, 203), (367, 373)), block((-100, 0), (130, 270), (300, 440))),
+    (:left, block((-70, 0), (197, 203), (367, 373)), block((0, 100), (130, 270), (300, 440))),
+    (:backward, block((-3, 3), (200, 270), (367, 373)), block((-70, 70), (100, 200), (300, 440))),
+    (:forward, block((-3, 3), (130, 200), (367, 373)), block((-70, 70), (200, 300), (300, 440))),
+    (:up, block((-3, 3), (197, 203), (370, 440)), block((-70, 70), (130, 270), (270, 370))),
+    (:down, block((-3, 3), (197, 203), (300, 370)), block((-70, 70), (130, 270), (370, 470))),
+  ]
+
+  for (direction, body, tool_space) in cases {
+    var design = bench()
+    design.fasteners["left-bolt"].direction = direction
+    bolt = design.pieces()["left-bolt"]
+    expect bolt.blocks == [body]
+    expect bolt.fastening?.tool_space == tool_space and bolt.fastening?.approach == direction
+  }
+}
+
+fn block(x: Span, y: Span, z: Span) -> Block { Block { x, y, z } }
+
+test "an odd diameter is rounded up, and a thin tool still leaves room for its fastener" {
+  var design = bench()
+  design.bag["m6x70"].diameter = 5
+  design.tools["hex-key"].width = 2
+  bolt = design.pieces()["left-bolt"]
+  expect bolt.blocks[0].y == (197, 203) and bolt.fastening?.tool_space.y == (197, 203)
+}
+
+test "the longest fastener and tool fit at the farthest position" {
+  var design = bench()
+  at = each(-900_000, 900_000)
+  design.fasteners["left-bolt"].head = Point { x: at, y: at, z: at }
+  design.fasteners["left-bolt"].direction = each(Direction.all)
+  design.bag["m6x70"] = Hardware { name: "Rod", length: 10_000, diameter: 10_000, count: 2 }
+  design.tools["hex-key"] = Tool { name: "Crane", length: 10_000, width: 10_000 }
+  expect design.pieces().size == 8
+}
+
+test "a name that stands for nothing, or for two things, is refused with its field" {
+  (from, to, field) = each(
+    (`"hardware": "4x50"`, `"hardware": "nail"`, "fasteners.left-screw.hardware"),
+    (`"tool": "hex-key"`, `"tool": "saw"`, "fasteners.left-bolt.tool"),
+    (`["seat", "right-end"]`, `["seat", "left-bolt"]`, "fasteners.right-screw.joins"),
+    (`"left-bolt": {`, `"rail": {`, "fasteners.rail"),
+  )
+
+  design = json.decode<Design>(bench_json.replace(from, to))
+  expect design.pieces() fails e and e.status == 400 and error.field_of(e) == field
+}
+
+test "a second part with the same id doesn't quietly replace the first" {
+  expect json.try_decode<Design>(bench_json.replace(`"rail": {`, `"seat": {`)) is none
+}
