@@ -76,6 +76,17 @@ pub fn Design.pieces(self) -> Map<Id, Piece> {
   all
 }
 
+// Returns the piece that each step adds. Fails with 400 if a step names nothing, or repeats another.
+pub fn Design.sequence(self, all: Map<Id, Piece>) -> List<Piece> {
+  var sequence = List<Piece>()
+  for at, id in @steps {
+    if @steps[..at].has(id) { fail invalid("steps[{at}]", "repeats an earlier step") }
+    sequence.push(all.get(id) else fail invalid("steps[{at}]", "isn't a part or a fastener"))
+  }
+
+  sequence
+}
+
 fn Design.fastener_piece(self, id: Id, fastener: Fastener) -> Piece {
   Fastener { joins, head, direction, note, .. } = fastener
   hardware =
@@ -116,6 +127,6 @@ fn shaft_span(start: Position, run: Int, radius: Int) -> Span {
   (min(start, start + run), max(start, start + run))
 }
 
-pub fn invalid(field: Str, message: Literal) -> error.Error {
+fn invalid(field: Str, message: Literal) -> error.Error {
   error.with_field(error.bad_request("{message}", code: "invalid_design"), field)
 }

@@ -60,3 +60,9 @@ test "a name that stands for nothing, or for two things, is refused with its fie
 test "a second part with the same id doesn't quietly replace the first" {
   expect json.try_decode<Design>(bench_json.replace(`"rail": {`, `"seat": {`)) is none
 }
+
+test "a step that names nothing, or repeats another, is refused" {
+  var design = bench()
+  design.steps.push(each("armrest", "rail"))
+  expect design.sequence(design.pieces()) fails e and error.field_of(e) == "steps[8]"
+}

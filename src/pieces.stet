@@ -1,6 +1,6 @@
 // A piece is a part or a fastener, with all that's needed to put it in. Each step adds one.
 import json { Json }
-import ./geometry { Block, Direction }
+import ./geometry { Block, Direction, moves_through, shares_space }
 import ./names { Id, Name, Note }
 
 pub data Piece is Json {
@@ -20,4 +20,46 @@ pub data Fastening is Json {
   tool_space: Block,
   // The way that they travel to get there.
   approach: Direction,
+}
+
+// Whether putting this piece in would move anything through one that's already in place. A fastener
+// may go through the parts that it joins, but its tool may not.
+pub spec fn collides(piece: Piece, placed: Piece) -> Bool {
+  any obstacle in placed.blocks {
+    if piece.fastening is some(fastening) {
+      moves_through(fastening.tool_space, fastening.approach, obstacle)
+        or (not fastening.joins.has(placed.id)
+          and any block in piece.blocks { shares_space(block, obstacle) })
+    } else {
+      any block in piece.blocks { moves_through(block, piece.direction, obstacle) }
+    }
+  }
+}
+
+// What it is that can't get past.
+pub type Obstruction = part | tool | fastener
+
+pub fn Piece.obstruction(self, placed: Piece) -> Obstruction? {
+  claim (result is not none) == collides(self, placed)
+
+  fastening = @fastening else {
+    is_blocked = placed.blocks.any(obstacle => {
+      @blocks.any(block => block.is_blocked_by(@direction, obstacle))
+    })
+
+    return if is_blocked { :part } else { none }
+  }
+
+  Fastening { tool_space, approach, .. } = fastening
+  if placed.blocks.any(obstacle => tool_space.is_blocked_by(approach, obstacle)) { return :tool }
+  if @overlaps(placed) and not @joins(placed.id) { return :fastener }
+  none
+}
+
+pub fn Piece.overlaps(self, other: Piece) -> Bool {
+  other.blocks.any(obstacle => @blocks.any(block => block.overlaps(obstacle)))
+}
+
+pub fn Piece.joins(self, part: Id) -> Bool {
+  @fastening is some(fastening) and fastening.joins.has(part)
 }

@@ -1,0 +1,149 @@
+// Builds a design step by step, and says what goes wrong. Each search here finds nothing exactly
+// when the rule above it holds.
+import json { Json }
+import ./design { Bag, Design }
+import ./names { Id }
+import ./pieces { Obstruction, Piece, collides }
+
+pub type Kind =
+  | part_blocked
+  | tool_blocked
+  | fastener_blocked
+  | too_early
+  | misses
+  | left_out
+  | bag_mismatch
+
+// `subject` is the piece or the hardware that's at fault, and `other` is the piece that it meets,
+// needs or misses. Steps count from 1.
+pub data Problem is Json {
+  kind: Kind,
+  step: Int? = none,
+  subject: Id,
+  other: Id? = none,
+  message: Text,
+}
+
+// Without this limit, a design whose parts are all in one place would get millions of problems.
+const max_obstructions_per_step = 10
+
+pub spec fn nothing_collides(steps: [Piece]) -> Bool {
+  every later in 0..steps.size {
+    every earlier in 0..later { not collides(steps[later], steps[earlier]) }
+  }
+}
+
+pub fn obstructions(steps: [Piece]) -> List<Problem> {
+  claim result.is_empty() == nothing_collides(steps)
+
+  var found = List<Problem>()
+  for at, piece in steps { found.append(obstructions_at(at + 1, piece, steps[..at])) }
+  found
+}
+
+fn obstructions_at(step: Int, piece: Piece, assembled: [Piece]) -> List<Problem> {
+  claim result.is_empty() == every placed in assembled { not collides(piece, placed) }
+
+  var found = List<Problem>()
+  for placed in assembled {
+    obstruction = piece.obstruction(placed) else continue
+    found.push(Problem { ..blocked(piece, obstruction, placed), step })
+    if found.size == max_obstructions_per_step { break }
+  }
+
+  found
+}
+
+pub fn blocked(piece: Piece, obstruction: Obstruction, placed: Piece) -> Problem {
+  (kind, message): (Kind, Text) = match obstruction {
+    :part => (:part_blocked, "{piece.id} can't slide {piece.direction.name} past {placed.id}.")
+    :tool => (:tool_blocked, "The tool can't reach {piece.id}, as {placed.id} is in the way.")
+    :fastener => (:fastener_blocked, "{piece.id} would be driven into {placed.id}.")
+  }
+
+  Problem { kind, subject: piece.id, other: placed.id, message }
+}
+
+pub spec fn parts_come_first(steps: [Piece]) -> Bool {
+  every at in 0..steps.size {
+    if steps[at].fastening is some(fastening) {
+      every part in fastening.joins {
+        any placed in steps[..at] { placed.id == part }
+      }
+    }
+  }
+}
+
+pub fn early_fasteners(steps: [Piece]) -> List<Problem> {
+  claim result.is_empty() == parts_come_first(steps)
+
+  var found = List<Problem>()
+  for at, piece in steps {
+    fastening = piece.fastening else continue
+    absent = fastening.joins.filter(part => not steps[..at].any(placed => placed.id == part))
+    found.append(absent.map(part => Problem { ..too_early(piece, part), step: at + 1 }))
+  }
+
+  found
+}
+
+pub fn too_early(fastener: Piece, part: Id) -> Problem {
+  message = "{fastener.id} can't go in until {part} is in place."
+  Problem { kind: :too_early, subject: fastener.id, other: part, message }
+}
+
+// A fastener that stops short of a part holds nothing, whatever the order.
+pub fn misses(all: Map<Id, Piece>) -> List<Problem> {
+  var found = List<Problem>()
+  for id, piece in all {
+    fastening = piece.fastening else continue
+    for part in fastening.joins {
+      if piece.overlaps(all[part]) { continue }
+      message = "{id} doesn't go into {part}."
+      found.push(Problem { kind: :misses, subject: id, other: part, message })
+    }
+  }
+
+  found
+}
+
+pub fn left_out(steps: [Id], all: Map<Id, Piece>) -> List<Problem> {
+  claim result.is_empty() == every id, _ in all { steps.has(id) }
+
+  all.keys()
+    .filter(id => not steps.has(id))
+    .map(id => Problem { kind: :left_out, subject: id, message: "No step adds {id}." })
+}
+
+pub spec fn counts_match(steps: [Piece], bag: Bag) -> Bool {
+  every id, hardware in bag {
+    steps.count(piece => piece.fastening is some(fastening) and fastening.hardware == id)
+        + hardware.spares
+      == hardware.count
+  }
+}
+
+pub fn bag_mismatches(steps: [Piece], bag: Bag) -> List<Problem> {
+  claim result.is_empty() == counts_match(steps, bag)
+
+  var found = List<Problem>()
+  for id, hardware in bag {
+    used = steps.count(piece => piece.fastening is some(fastening) and fastening.hardware == id)
+    if used + hardware.spares == hardware.count { continue }
+    message = "The steps use {used} of {id} and {hardware.spares} are spare, but the bag has {hardware.count}."
+    found.push(Problem { kind: :bag_mismatch, subject: id, message })
+  }
+
+  found
+}
+
+// Fails with 400 if the design names something that it doesn't have.
+pub fn find_all(design: Design) -> List<Problem> {
+  all = design.pieces()
+  steps = design.sequence(all)
+  obstructions(steps)
+    + early_fasteners(steps)
+    + misses(all)
+    + left_out(design.steps, all)
+    + bag_mismatches(steps, design.bag)
+}
