@@ -4,6 +4,7 @@ import json { Json }
 import server/account { Password }
 import server/http { Anyone, Created, NoLimit, Reply, Request, Response }
 import server/members { Member }
+import server/saved_state { Tx }
 import server/verbs { Verbs }
 import ./roles { Admin, Role, Writer }
 import ./state { database }
@@ -84,4 +85,9 @@ fn disable(admin: Admin, request: Request, id: Str) -> Response {
     members.disable(edit tx, id, members.as_staff(admin), database)
     http.empty(204)
   })
+}
+
+// The name of whoever is making a change, for the records.
+pub fn author_name(tx: Tx) -> Text {
+  tx.members.get(tx.user_id)?.name else panic("the change is made by staff, who are never removed")
 }

@@ -76,7 +76,8 @@ pub fn Design.pieces(self) -> Map<Id, Piece> {
   all
 }
 
-// Returns the piece that each step adds. Fails with 400 if a step names nothing, or repeats another.
+// Returns the piece that each step adds. Fails with 400 if a step names nothing, or repeats
+// another.
 pub fn Design.sequence(self, all: Map<Id, Piece>) -> List<Piece> {
   var sequence = List<Piece>()
   for at, id in @steps {

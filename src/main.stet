@@ -11,12 +11,14 @@ import server/members
 import server/saved_state
 import ./accounts
 import ./products
+import ./revisions
 import ./roles { Role }
 import ./state { database }
 
 fn add_routes(edit router: http.Router<Text>) {
   accounts.add_routes(edit router)
   products.add_routes(edit router)
+  revisions.add_routes(edit router)
   router.health("/healthz", () => true)
 }
 

@@ -1,6 +1,10 @@
 // These tests run the real server on a simulated network, disk and clock.
 import json
+import tasks
 import server/scenarios { Reply, TestClient, anonymous, as_user, kill, start }
+import ./design { Design }
+import ./samples { bench, bench_json, bench_with_early_seat }
+import ./names
 
 fn with_server(scene: fn()) {
   scenarios.run(main, settings: ["ADMIN_NAME=admin", "ADMIN_PASSWORD=admin password"], scene)
@@ -75,5 +79,74 @@ test "staff can replace the password that they were given" with scenarios {
     expect mai.post("/password", change).status() == 200
     expect anonymous().post("/login", "name=mai&password=mai+password", :form).status() == 401
     expect anonymous().post("/login", "name=mai&password=only+mai+knows", :form).status() == 200
+  })
+}
+
+fn save(client: TestClient, design: Design) -> Reply {
+  client.post("/products/bench/revisions", json.encode(design))
+}
+
+test "a writer saves a draft, is told what's in the way, and takes the suggested order"
+    with scenarios {
+  with_server(() => {
+    mai = hire("mai", :writer)
+    expect save(mai, bench()).status() == 404
+    _ = add_product(mai, "bench")
+
+    draft = save(mai, bench_with_early_seat())
+    expect draft.status() == 201 and draft.int_at("revision") == 1
+    expect draft.json_at("report.can_release") == "false"
+    expect draft.text_at("report.problems.0.kind") == "tool_blocked"
+
+    steps = json.decode<List<Text>>(draft.json_at("report.suggested_steps"))
+    mended = save(mai, Design { ..bench_with_early_seat(), steps: steps.map(id => names.Id(id)) })
+    expect mended.int_at("revision") == 2 and mended.json_at("report.can_release") == "true"
+
+    first = mai.get("/products/bench/revisions/1")
+    expect first.text_at("saved_by") == "mai"
+    expect json.decode<Design>(first.json_at("design")) == bench_with_early_seat()
+    expect mai.get("/products/bench/revisions/1/report").body == draft.json_at("report")
+    expect mai.get("/products/bench/revisions/3").status() == 404
+
+    newest = mai.get("/products/bench/revisions?limit=1")
+    expect newest.int_at("items.0.revision") == 2
+    expect mai.get("/products/bench/revisions?from={newest.text_at("next")}")
+        .int_at("items.0.revision")
+      == 1
+    expect mai.get("/products").text_at("items.0.id") == "bench"
+  })
+}
+
+test "a design that makes no sense is refused, and a trial saves nothing" with scenarios {
+  with_server(() => {
+    mai = hire("mai", :writer)
+    _ = add_product(mai, "bench")
+    refusal = mai.post(
+      "/products/bench/revisions",
+      bench_json.replace(`"tool": "hex-key"`, `"tool": "saw"`),
+    )
+    expect refusal.status() == 400 and refusal.text_at("field") == "fasteners.left-bolt.tool"
+
+    // A misspelled field mustn't be skipped, or its fasteners would never be checked.
+    expect mai.post("/checks", bench_json.replace(`"fasteners"`, `"fastners"`)).status() == 400
+    expect mai.post("/checks", bench_json).json_at("can_release") == "true"
+    expect mai.get("/products/bench/revisions").int_at("items.size") == 0
+  })
+}
+
+test "writers who save at the same time each get a revision of their own" with scenarios {
+  with_server(() => {
+    mai = hire("mai", :writer)
+    _ = add_product(mai, "bench")
+    numbers = simulate(only: [], () => {
+      tasks.map_index(
+        3,
+        i => save(mai, Design { ..bench(), title: "Bench {i}" }).int_at("revision"),
+      )
+    })
+
+    for i, number in numbers {
+      expect mai.get("/products/bench/revisions/{number}").text_at("design.title") == "Bench {i}"
+    }
   })
 }

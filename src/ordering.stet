@@ -19,9 +19,9 @@ pub fn suggest(preferred: [Piece]) -> Suggestion {
   var waiting_on = waits.map(row => row.count(is_waiting => is_waiting))
   var left = List.filled_by(count, at => at), steps = List<Piece>()
   while not left.is_empty() {
-    ready = left.find_where(at => waiting_on[at] == 0) else {
-      return :deadlock(ring(left, waits).map(((a, b)) => why_it_waits(preferred[a], preferred[b])))
-    }
+    ready = left.find_where(at => waiting_on[at] == 0) else return :deadlock(
+      ring(left, waits).map(((a, b)) => why_it_waits(preferred[a], preferred[b]))
+    )
 
     next = left.remove(ready)
     steps.push(preferred[next])

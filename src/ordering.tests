@@ -15,7 +15,15 @@ fn crowded_pieces(seed: Int) -> List<Piece> {
   var all = List<Piece>()
   for at in 0..5 {
     direction = Direction.all[rng.below(6)]
-    var piece = Piece { id: "p{at}", name: "Piece", note: "", blocks: copy cells[at * 2..at * 2 + 2], direction, fastening: none }
+    var piece = Piece {
+      id: "p{at}",
+      name: "Piece",
+      note: "",
+      blocks: copy cells[at * 2..at * 2 + 2],
+      direction,
+      fastening: none,
+    }
+
     if at >= 3 and rng.below(2) == 0 {
       piece.blocks = [cells[rng.below(18)]]
       piece.fastening = Fastening {
@@ -53,7 +61,8 @@ test "an order is found whenever there is one, with every piece in it once" {
     all = crowded_pieces(seed)
     match suggest(all) {
       :order(steps) => {
-        expect works(steps) and steps.sorted_by(piece => piece.id) == all.sorted_by(piece => piece.id)
+        expect works(steps)
+          and steps.sorted_by(piece => piece.id) == all.sorted_by(piece => piece.id)
         expect (steps == all) == works(all)
         if steps == all { kept += 1 } else { reordered += 1 }
       }
@@ -61,7 +70,8 @@ test "an order is found whenever there is one, with every piece in it once" {
         expect not can_finish([], all)
 
         // The pieces that are named can't be ordered even by themselves.
-        named = all.filter(piece => ring.any(link => link.subject == piece.id or link.other == piece.id))
+        named =
+          all.filter(piece => ring.any(link => link.subject == piece.id or link.other == piece.id))
         expect named.size == ring.size and not can_finish([], named)
         deadlocks += 1
       }

@@ -1,4 +1,3 @@
-import ./geometry { Direction }
 import ./samples { bench, bench_with_early_seat }
 
 expect Report.on(bench()) == Report { can_release: true, problems: [] }

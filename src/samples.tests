@@ -5,7 +5,9 @@ import ./design { Design }
 pub const bench_json: Str = embed "../examples/bench.json"
 
 // A rail is bolted between two ends. The seat's skirts then hang over both bolts.
-pub fn bench() -> Design { json.decode<Design>(bench_json) catch e { panic("{e}") } }
+pub fn bench() -> Design {
+  json.decode<Design>(bench_json) catch e { panic("{e}") }
+}
 
 // The seat goes on before the right bolt, which then can't be reached.
 pub fn bench_with_early_seat() -> Design {
