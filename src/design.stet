@@ -59,9 +59,27 @@ pub type Length = Int where 1 <= it <= 10_000
 
 pub type Count = Int where 0 <= it <= 100_000
 
+// Whether the piece is one of this design's parts as it was drawn, or one of its fasteners.
+pub spec fn Design.describes(self, piece: Piece) -> Bool {
+  if piece.fastening is some(fastening) {
+    @fasteners.get(piece.id) is some(fastener)
+      and fastening.hardware == fastener.hardware
+      and fastening.joins == fastener.joins
+      and @bag.has(fastening.hardware)
+  } else {
+    @parts.get(piece.id) is some(part)
+      and piece.blocks == part.blocks
+      and piece.direction == part.direction
+  }
+}
+
 // Returns every part and then every fastener, by id. Fails with 400 if one of them names something
 // that the design doesn't have.
 pub fn Design.pieces(self) -> Map<Id, Piece> {
+  claim if succeeds { every id, piece in result { piece.id == id and @describes(piece) } }
+  claim if succeeds { every id, _ in @parts { result.has(id) } }
+  claim if succeeds { every id, _ in @fasteners { result.has(id) } }
+
   var all = Map<Id, Piece>()
   for id, part in @parts {
     Part { name, blocks, direction, note } = part
@@ -79,6 +97,12 @@ pub fn Design.pieces(self) -> Map<Id, Piece> {
 // Returns the piece that each step adds. Fails with 400 if a step names nothing, or repeats
 // another.
 pub fn Design.sequence(self, all: Map<Id, Piece>) -> List<Piece> {
+  claim if succeeds {
+    result.size == @steps.size and every at in 0..result.size {
+      all.get(@steps[at]) == result[at] and not @steps[..at].has(@steps[at])
+    }
+  }
+
   var sequence = List<Piece>()
   for at, id in @steps {
     if @steps[..at].has(id) { fail invalid("steps[{at}]", "repeats an earlier step") }
