@@ -76,9 +76,17 @@ pub spec fn Design.describes(self, piece: Piece) -> Bool {
 // Returns every part and then every fastener, by id. Fails with 400 if one of them names something
 // that the design doesn't have.
 pub fn Design.pieces(self) -> Map<Id, Piece> {
-  claim if succeeds { every id, piece in result { piece.id == id and @describes(piece) } }
-  claim if succeeds { every id, _ in @parts { result.has(id) } }
-  claim if succeeds { every id, _ in @fasteners { result.has(id) } }
+  claim if succeeds {
+    every id, piece in result { piece.id == id and @describes(piece) }
+  }
+
+  claim if succeeds {
+    every id, _ in @parts { result.has(id) }
+  }
+
+  claim if succeeds {
+    every id, _ in @fasteners { result.has(id) }
+  }
 
   var all = Map<Id, Piece>()
   for id, part in @parts {

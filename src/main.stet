@@ -11,14 +11,18 @@ import server/members
 import server/saved_state
 import ./accounts
 import ./products
+import ./releases
 import ./revisions
 import ./roles { Role }
+import ./shoppers
 import ./state { database }
 
 fn add_routes(edit router: http.Router<Text>) {
   accounts.add_routes(edit router)
   products.add_routes(edit router)
   revisions.add_routes(edit router)
+  releases.add_routes(edit router)
+  shoppers.add_routes(edit router)
   router.health("/healthz", () => true)
 }
 
@@ -30,7 +34,11 @@ fn main() {
   system.private_file_modes()
   host = settings.host("HOST") else "127.0.0.1"
   port = settings.port("PORT") else 8080
-  http_config = http.Config { max_body: 65_536, staff_role: Role.admin.rank, logged_params: ["id"] }
+  http_config = http.Config {
+    max_body: 65_536,
+    staff_role: Role.admin.rank,
+    logged_params: ["id", "product", "batch"],
+  }
 
   // Check the settings first, since opening the data may upgrade it, and that can't be undone.
   http_config.validate(host)

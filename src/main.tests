@@ -1,7 +1,7 @@
 // These tests run the real server on a simulated network, disk and clock.
 import json
 import tasks
-import server/scenarios { Reply, TestClient, anonymous, as_user, kill, start }
+import server/scenarios { Reply, TestClient, anonymous, as_user, kill, power_loss, start }
 import ./design { Design }
 import ./samples { bench, bench_json, bench_with_early_seat }
 import ./names
@@ -148,5 +148,102 @@ test "writers who save at the same time each get a revision of their own" with s
     for i, number in numbers {
       expect mai.get("/products/bench/revisions/{number}").text_at("design.title") == "Bench {i}"
     }
+  })
+}
+
+fn release(client: TestClient, batch: Str, revision: Int) -> Reply {
+  client.put("/products/bench/batches/{batch}", json.object().put("revision", revision).finish())
+}
+
+fn leaflet_for(released: Reply) -> Reply {
+  anonymous().get("/leaflets/{released.text_at("carton_code")}")
+}
+
+// Returns an engineer, who has saved revisions 1 and 2 of the bench. The second has two spares.
+fn set_up_bench() -> TestClient {
+  lan = hire("lan", :engineer)
+  _ = add_product(lan, "bench")
+  var changed = bench()
+  changed.bag["4x50"].spares = 2
+  changed.bag["4x50"].count = 4
+  for design in [bench(), changed] { expect save(lan, design).status() == 201 }
+  lan
+}
+
+test "a carton keeps its leaflet through design changes and a power cut" with scenarios {
+  with_server(() => {
+    lan = set_up_bench()
+    first = release(lan, "lot-1", 1)
+    expect first.status() == 201 and first.text_at("released_by") == "lan"
+    original = leaflet_for(first)
+    expect original.int_at("leaflet.bag.4x50.count") == 3
+    expect original.text_at("leaflet.steps.2.fastening.tool") == "4 mm hex key"
+
+    expect save(lan, Design { ..bench(), title: "New bench" }).int_at("revision") == 3
+    expect release(lan, "lot-1", 3).text_at("error") == "already_released"
+    expect leaflet_for(release(lan, "lot-2", 2)).int_at("leaflet.bag.4x50.count") == 4
+    expect leaflet_for(release(lan, "lot-3", 3)).text_at("leaflet.title") == "New bench"
+
+    power_loss()
+    start([])
+    expect leaflet_for(first).body == original.body
+    again = release(lan, "lot-1", 1)
+    expect again.status() == 200 and again.body == first.body
+    expect lan.get("/products/bench/batches").int_at("items.size") == 3
+  })
+}
+
+test "products whose batches have the same name keep their own leaflets" with scenarios {
+  with_server(() => {
+    lan = set_up_bench()
+    _ = add_product(lan, "bench-2")
+    _ = lan.post("/products/bench-2/revisions", json.encode(Design { ..bench(), title: "Other" }))
+    other = lan.put("/products/bench-2/batches/lot-1", `{"revision":1}`)
+    expect leaflet_for(release(lan, "lot-1", 1)).text_at("leaflet.title") == bench().title
+    expect leaflet_for(other).text_at("leaflet.title") == "Other"
+    expect lan.get("/products/bench/batches").int_at("items.size") == 1
+  })
+}
+
+test "a release needs an engineer, and a revision with no problems" with scenarios {
+  with_server(() => {
+    lan = set_up_bench()
+    expect release(anonymous(), "lot-1", 1).status() == 401
+    expect release(hire("mai", :writer), "lot-1", 1).status() == 403
+    expect release(lan, "lot-1", 3).status() == 404
+    _ = save(lan, bench_with_early_seat())
+    refusal = release(lan, "lot-1", 3)
+    expect refusal.status() == 409 and refusal.text_at("error") == "has_problems"
+    expect lan.get("/products/bench/batches").int_at("items.size") == 0
+    expect anonymous().get("/leaflets/0000-0000-0000").status() == 404
+  })
+}
+
+test "when two revisions are released for a batch at once, only one is" with scenarios {
+  with_server(() => {
+    lan = set_up_bench()
+    replies = simulate(only: [], () => tasks.map_index(2, i => release(lan, "lot-1", i + 1)))
+    expect replies.map(reply => reply.status()).sorted() == [201, 409]
+    for i, reply in replies {
+      if reply.status() == 201 {
+        expect leaflet_for(reply).int_at("leaflet.bag.4x50.spares") == i + 1
+      }
+    }
+  })
+}
+
+test "whatever fails, a code that was given out works, and a retry gets the same one"
+    with scenarios {
+  with_server(() => {
+    lan = set_up_bench()
+    replies = simulate(() => tasks.map_index(2, i => release(lan, "lot-{i}", i + 1)))
+    for i, reply in replies {
+      if reply.end is :status(201) { expect leaflet_for(reply).int_at("revision") == i + 1 }
+      retry = release(lan, "lot-{i}", i + 1)
+      expect leaflet_for(retry).int_at("leaflet.bag.4x50.spares") == i + 1
+      if reply.end is :status(201) { expect retry.body == reply.body }
+    }
+
+    expect lan.get("/products/bench/batches").int_at("items.size") == 2
   })
 }

@@ -1,6 +1,7 @@
 // What each member of staff may do.
 import json { Json }
 import server/http
+import server/verbs
 
 // Each role may do all that those before it may. Accounts store the rank, so don't renumber them.
 pub table Role | rank: Int {
@@ -17,4 +18,5 @@ pub fn Role.with_rank(rank: Int) -> Role {
 
 // The callers that routes ask for.
 pub type Writer = http.SignedIn<Text>
+pub type Engineer = verbs.HasRole<Text, 1>
 pub type Admin = http.Staff<Text>

@@ -1,29 +1,56 @@
 // The stored data, and the rules that every change to it has to follow.
 import server/saved_state { Tx }
 import server/store
+import ./carton_codes { Code }
 import ./design { Design }
+import ./leaflet { Approved, Leaflet, is_sound }
 import ./names { Id, Name }
+import ./roles { Role }
 
 pub data Product { name: Name }
 
 // One version of a product's design. It may have problems, since writers save drafts too.
 pub data Revision { design: Design, saved_by: Text, saved_at: Moment }
 
+pub data Release { product: Id, batch: Id, revision: Int, released_by: Text, released_at: Moment }
+
+pub data ReleaseIndexes { batch: store.Index<(Id, Id)> }
+
+pub ReleaseIndexes is store.Indexes<Code, Release> {
+  fn add_keys(edit self, _code: Code, release: Release) {
+    @batch.add_unique((release.product, release.batch))
+  }
+}
+
 pub type State {
   pub products: store.Table<Id, Product> = store.Table(),
   // By product and number, counting from 1.
   pub revisions: store.Table<(Id, Int), Revision> = store.Table(),
+  // By product and revision. The batches that were built to one revision share its leaflet.
+  pub readonly leaflets: store.Table<(Id, Int), Leaflet> = store.Table(),
+  pub readonly releases: store.Table<Code, Release, store.InMemory, ReleaseIndexes> = store.Table(),
 }
 
 pub State is store.Tables
 
 pub const database = saved_state.Database<State>.new()
 
+// Returns the new code for the batch's cartons. `approved` has to come from the release's revision.
+pub fn State.publish(edit self, release: Release, approved: Approved) -> Code {
+  key = (release.product, release.revision)
+  if not @leaflets.has(key) { @leaflets.insert(key, approved.leaflet) }
+
+  var code = carton_codes.draw()
+  while @releases.has(code) { code = carton_codes.draw() }
+  @releases.insert(code, release)
+  code
+}
+
 pub State is saved_state.Stored {
   keeps_members = true
 
   fn rules(before: State, after: State, edit tx: Tx) {
-    State { products, revisions } = after
+    State { products, revisions, leaflets, releases } = after
 
     products_stay = products.all_changes(before.products, (_, _, product) => product is not none)
     kept_products_stay = tx.keeps_rule("a product is never removed", products_stay)
@@ -33,5 +60,33 @@ pub State is saved_state.Stored {
     revisions_stay = revisions.all_old_rows(before.revisions, _ => false)
     kept_revisions_stay = tx.keeps_rule("a revision is never changed or removed", revisions_stay)
     proved require kept_revisions_stay
+
+    // A carton's code leads to a release, and that to a leaflet. These three keep both links fixed.
+    releases_stay = releases.all_old_rows(before.releases, _ => false)
+    kept_releases_stay = tx.keeps_rule("a release is never changed or removed", releases_stay)
+    proved require kept_releases_stay
+
+    leaflets_stay = leaflets.all_old_rows(before.leaflets, _ => false)
+    kept_leaflets_stay = tx.keeps_rule("a leaflet is never changed or removed", leaflets_stay)
+    proved require kept_leaflets_stay
+
+    has_leaflet = releases.all_new_values(
+      before.releases,
+      release => (release.product, release.revision),
+      key => leaflets.has(key),
+    )
+    kept_has_leaflet = tx.keeps_rule("every release has a leaflet", has_leaflet)
+    proved require kept_has_leaflet
+
+    is_engineer = tx.role >= Role.engineer.rank
+    only_engineers = releases.all_changes(before.releases, (_, _, _) => is_engineer)
+    tx.guard_rule("only an engineer releases a leaflet", only_engineers)
+
+    // This is proved but isn't run, since a large leaflet would hold up every other write.
+    if not tx.skips_proof {
+      proved require every key: (Id, Int) {
+        if leaflets.row(key) is some(added) and before.leaflets.row(key) is none { is_sound(added) }
+      }
+    }
   }
 }

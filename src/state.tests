@@ -7,15 +7,31 @@ fn revision(design: Design) -> Revision {
   Revision { design, saved_by: "mai", saved_at: Moment.epoch() }
 }
 
+const first_code = "000000000001"
+
+fn lot(batch: Id, number: Int) -> Release {
+  Release {
+    product: "bench",
+    batch,
+    revision: number,
+    released_by: "lan",
+    released_at: Moment.epoch(),
+  }
+}
+
+fn empty_leaflet() -> Leaflet { Leaflet { title: "Bench", bag: Map(), steps: [] } }
+
 fn with_bench() -> State {
   var state = State {}
   state.products.insert("bench", Product { name: "Garden bench" })
   state.revisions.insert(("bench", 1), revision(bench()))
+  state.leaflets.insert(("bench", 1), empty_leaflet())
+  state.releases.insert(first_code, lot("lot-1", 1))
   state
 }
 
-fn is_allowed(before: State, make_edit: fn(edit State)) -> Bool {
-  var after = copy before, tx = saved_state.fake_tx("lan", Moment.epoch())
+fn is_allowed(before: State, make_edit: fn(edit State), role: Role = :engineer) -> Bool {
+  var after = copy before, tx = saved_state.fake_tx("lan", Moment.epoch(), role.rank)
   make_edit(edit after)
   saved_state.run_rules(before, after, edit tx)
   tx.broken_rule is none
@@ -34,4 +50,26 @@ test "a revision is never changed or removed" {
   expect is_allowed(with_bench(), state => state.revisions.put(("bench", 2), changed))
   expect not is_allowed(with_bench(), state => state.revisions.put(("bench", 1), changed))
   expect not is_allowed(with_bench(), state => state.revisions.remove(("bench", 1)))
+}
+
+test "a release is never changed or removed" {
+  expect not is_allowed(with_bench(), state => state.releases.put(first_code, lot("lot-2", 1)))
+  expect not is_allowed(with_bench(), state => state.releases.remove(first_code))
+}
+
+test "a leaflet is never changed or removed" {
+  changed = Leaflet { ..empty_leaflet(), title: "Wider bench" }
+  expect is_allowed(with_bench(), state => state.leaflets.put(("bench", 2), changed))
+  expect not is_allowed(with_bench(), state => state.leaflets.put(("bench", 1), changed))
+  expect not is_allowed(with_bench(), state => state.leaflets.remove(("bench", 1)))
+}
+
+test "a release needs a leaflet and an engineer" {
+  role = each(Role.all)
+  number = each(1, 2)
+  expect is_allowed(
+    with_bench(),
+    state => state.releases.put("000000000002", lot("lot-2", number)),
+    role,
+  ) == (role != :writer and number == 1)
 }

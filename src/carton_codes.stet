@@ -1,0 +1,34 @@
+// The code that's printed on a batch's cartons, such as 7K3M-9QXA-2TRD. It has 60 random bits, so
+// a typing mistake doesn't lead to another batch's leaflet, and nobody can list them by guessing.
+
+// I, L, O and U are left out, as they're easily misread.
+const alphabet = "0123456789ABCDEFGHJKMNPQRSTVWXYZ"
+const symbol_count = 12
+
+// Codes are stored without their hyphens.
+pub type Code = Text where it.size == symbol_count and it.bytes.all(symbol => alphabet.has(symbol))
+
+pub fn draw() -> Code {
+  var code = ""
+  for _ in 0..symbol_count { code.push(alphabet[Random.below(alphabet.size)]) }
+  code
+}
+
+pub fn printed(code: Code) -> Text { "{code[..4]}-{code[4..8]}-{code[8..]}" }
+
+// Reads a code as a shopper might type it: in either case, with or without hyphens and spaces, and
+// with letters for the digits that they look like.
+pub fn read(typed: Str) -> Code? {
+  symbols = typed.upper_ascii().replace("-", "").replace(" ", "")
+  Code.of(symbols.replace("O", "0").replace("I", "1").replace("L", "1"))
+}
+
+expect read(" 7k3m 9qxa-2trd ") == "7K3M9QXA2TRD"
+expect read("oOiI-lL23-4567") == "001111234567"
+expect read("7K3M-9QXA-2TR") is none and read("7K3M-9QXA-2TRU") is none and read("ghế") is none
+
+test "a printed code reads back as itself" (symbols: [u8; 12]) {
+  var code = ""
+  for symbol in symbols { code.push(alphabet[symbol % 32]) }
+  expect read(printed(code)) == code
+}
