@@ -247,3 +247,15 @@ test "whatever fails, a code that was given out works, and a retry gets the same
     expect lan.get("/products/bench/batches").int_at("items.size") == 2
   })
 }
+
+test "a shopper types the code on their carton, and reads the leaflet" with scenarios {
+  with_server(() => {
+    code = release(set_up_bench(), "lot-1", 1).text_at("carton_code")
+    expect anonymous().get("/").contains(`name="code"`)
+    shown = anonymous().get("/?code={code.lower_ascii().replace("-", "+")}")
+    expect shown.status() == 200 and shown.contains("Hội An garden bench") and shown.contains(code)
+
+    missing = anonymous().get("/?code=0000-0000-0000")
+    expect missing.status() == 404 and missing.contains("No leaflet has that code")
+  })
+}

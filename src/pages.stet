@@ -1,0 +1,88 @@
+// The pages that a shopper reads or prints.
+import markup
+import ./geometry { Direction }
+import ./leaflet { Leaflet }
+import ./names { Id, Name }
+import ./pieces { Piece }
+
+pub fn ask_for_code(was_not_found: Bool) -> Html {
+  warning: Html = if was_not_found {
+    "<p role='alert'>No leaflet has that code. Please check it against your carton.</p>"
+  } else {
+    ""
+  }
+
+  document(
+    "Find your assembly leaflet",
+    """
+      {warning}
+      <form action="/">
+        <label>The code on your carton <input name="code" placeholder="XXXX-XXXX-XXXX" required></label>
+        <button>Show my leaflet</button>
+      </form>
+      """,
+  )
+}
+
+pub fn show_leaflet(carton_code: Str, leaflet: Leaflet) -> Html {
+  var bag = List<Html>(), tools = Set<Text>(), steps = List<Html>()
+  for _, hardware in leaflet.bag {
+    bag.push("<tr><td>{hardware.name}</td><td>{hardware.count}</td><td>{hardware.spares}</td></tr>")
+  }
+
+  names = Map.of(leaflet.steps, piece => (piece.id, piece.name))
+  for piece in leaflet.steps {
+    if piece.fastening is some(fastening) { tools.add(fastening.tool) }
+    steps.push("<li><b>{piece.name}.</b> {instruction(piece, names)} <i>{piece.note}</i></li>")
+  }
+
+  document(leaflet.title, """
+    <p>For cartons marked {carton_code}.</p>
+    <h2>In the hardware bag</h2>
+    <table><tr><th>Item</th><th>Packed</th><th>Left over</th></tr>{bag}</table>
+    <h2>Tools</h2>
+    <p>{if tools.is_empty() { "None" } else { tools.keys().join(", ") }}</p>
+    <h2>Steps</h2>
+    <p>Left, right, front and back are as you face the front of the furniture.</p>
+    <ol>{steps}</ol>
+    """)
+}
+
+fn instruction(piece: Piece, names: Map<Id, Name>) -> Text {
+  fastening = piece.fastening else return "Slide it into place {origin(piece.direction)}."
+  parts = fastening.joins.map(part => names[part]).join(" and ")
+  drive = "Drive it into {parts} {origin(piece.direction)}, with the {fastening.tool}."
+  if fastening.approach == piece.direction {
+    drive
+  } else {
+    "Reach in {origin(fastening.approach)}. {drive}"
+  }
+}
+
+table origin(direction: Direction) -> Str {
+  :right    => "from the left"
+  :left     => "from the right"
+  :backward => "from the front"
+  :forward  => "from the back"
+  :up       => "from below"
+  :down     => "from above"
+}
+
+fn document(title: Str, body: Html) -> Html {
+  """
+    <!doctype html>
+    <html lang="en">
+    <meta charset="utf-8">
+    <meta name="viewport" content="width=device-width, initial-scale=1">
+    <title>{title}</title>
+    <style>
+      body \{ font: 1.1rem/1.5 system-ui, sans-serif; max-width: 40rem; margin: auto; padding: 1rem }
+      th, td \{ text-align: left; padding-right: 2rem }
+      li \{ margin-bottom: 0.75rem; break-inside: avoid }
+      input, button \{ font: inherit }
+    </style>
+    <h1>{title}</h1>
+    {body}
+    </html>
+    """
+}
