@@ -1,7 +1,10 @@
 // These tests run the real server on a simulated network, disk and clock.
 import json
 import tasks
+import server/access_test { Customer }
+import server/request_search
 import server/scenarios { Reply, TestClient, anonymous, as_user, kill, power_loss, start }
+import server/two_worlds
 import ./design { Design }
 import ./samples { bench, bench_json, bench_with_early_seat }
 import ./names
@@ -257,5 +260,67 @@ test "a shopper types the code on their carton, and reads the leaflet" with scen
 
     missing = anonymous().get("/?code=0000-0000-0000")
     expect missing.status() == 404 and missing.contains("No leaflet has that code")
+  })
+}
+
+// The next three tests find every route by themselves. There's only one exporter, so the
+// "customers" that they set up are two teams of its staff, who share everything.
+fn set_up_team(name: Str) -> Customer {
+  (admin, engineer, writer) =
+    (log_in("admin"), hire("{name}-engineer", :engineer), hire("{name}-writer", :writer))
+  leaver_id = add_staff("{name}-leaver", :writer)
+  _ = admin.put("/staff/{leaver_id}/role", `{"role":"engineer"}`)
+  leaver = log_in("{name}-leaver")
+  _ = admin.delete("/staff/{leaver_id}")
+
+  product = "{name}-bench"
+  _ = add_product(writer, product)
+  _ = writer.post("/checks", bench_json)
+  _ = writer.post("/products/{product}/revisions", bench_json)
+  _ = writer.post("/products/{product}/revisions", json.encode(Design {
+    ..bench(),
+    title: "Draft by {name}",
+  }))
+
+  _ = leaflet_for(engineer.put("/products/{product}/batches/lot-1", `{"revision":1}`))
+
+  change =
+    json.object().put("old_password", "{name}-spare password").put("new_password", "a new password")
+  _ = hire("{name}-spare", :writer).post("/password", change.finish())
+
+  Customer {
+    people: [admin, engineer, writer],
+    refused: [
+      (engineer, "/staff/*"),
+      (writer, "/staff/*"),
+      (writer, "PUT /products/*"),
+      (leaver, "/* except / /healthz /login /leaflets/*"),
+    ],
+  }
+}
+
+test "each route refuses those who may not use it" with scenarios {
+  set_time_limit(5m)
+  access_test.run(with_server, set_up_team, [
+    :shared("/*"),
+    :shared_input("GET /leaflets/:code", "code"),
+  ])
+}
+
+test "no sequence of requests breaks a rule or gets a 500" (seed: request_search.Seed)
+    with scenarios {
+  set_time_limit(5m)
+  request_search.run(with_server, seed, set_up_team)
+}
+
+test "a shopper can't tell that there's a new draft" with scenarios {
+  set_time_limit(5m)
+  two_worlds.run(with_server, worlds => {
+    lan = set_up_bench()
+    _ = leaflet_for(release(lan, "lot-1", 1))
+    _ = worlds.secretly(owner: lan, outsiders: [anonymous()], () => save(lan, Design {
+      ..bench(),
+      title: "Next year's bench",
+    }))
   })
 }
