@@ -1,8 +1,9 @@
 #!/usr/bin/env python3
-"""Drives the built server over real sockets and files."""
+"""Drives the built server over real sockets and files, with the largest design that it takes."""
 import json
 import os
 import subprocess
+import time
 import urllib.error
 import urllib.request
 
@@ -19,31 +20,100 @@ def start():
     return server
 
 
-def call(path, body=None, token=None, status=200):
+def call(path, body=None, token=None, status=200, method=None):
     """Sends a GET, or a POST if there's a body, and returns the reply's text."""
     headers = {"content-type": "application/json"}
     if token:
         headers["authorization"] = f"Bearer {token}"
     data = None if body is None else json.dumps(body, ensure_ascii=False).encode()
-    request = urllib.request.Request(os.environ["URL"] + path, data, headers)
+    request = urllib.request.Request(os.environ["URL"] + path, data, headers, method=method)
+    began = time.monotonic()
     try:
         reply = opener.open(request, timeout=60)
     except urllib.error.HTTPError as refusal:
         reply = refusal
     text = reply.read().decode()
+    print(f"{time.monotonic() - began:5.2f} s, {len(data or ''):,} bytes sent: {path}")
     assert reply.status == status, f"{path}: {reply.status} {text[:300]}"
     return text
+
+
+def long_id(kind, number):
+    return f"{kind}-{number}".rjust(64, "x")
+
+
+def largest_design():
+    """Fifty stacks of ten boards, with forty screws through the top eight of each."""
+    name, note = "ế" * 120, "ộ" * 500
+    parts, fasteners = {}, {}
+    for number in range(500):
+        x, z = number // 10 * 1000, number % 10 * 10
+        blocks = [
+            {"x": [x, x + 900], "y": [y, y + 10], "z": [z, z + 10]} for y in range(0, 160, 10)
+        ]
+        parts[long_id("board", number)] = {
+            "name": name, "note": note, "direction": "down", "blocks": blocks,
+        }
+    for number in range(2000):
+        stack = number // 40
+        fasteners[long_id("screw", number)] = {
+            "hardware": long_id("kind", number % 200),
+            "tool": long_id("tool", number % 100),
+            "joins": [long_id("board", stack * 10 + layer) for layer in range(2, 10)],
+            "head": {"x": stack * 1000 + 20 + number % 40 * 20, "y": 80, "z": 100},
+            "direction": "down",
+            "note": note,
+        }
+    tool = {"name": name, "length": 200, "width": 30}
+    screw = {"name": name, "length": 75, "diameter": 4, "count": 11, "spares": 1}
+    return {
+        "title": name,
+        "parts": parts,
+        "fasteners": fasteners,
+        "tools": {long_id("tool", number): tool for number in range(100)},
+        "bag": {long_id("kind", number): screw for number in range(200)},
+        "steps": list(parts) + list(fasteners),
+    }
+
+
+def check_worst_cases(token):
+    design = largest_design()
+    design["steps"].reverse()
+    saved = json.loads(call("/products/bench/revisions", design, token, 201))
+    report = json.loads(call(f"/products/bench/revisions/{saved['revision']}/report", token=token))
+    assert report == saved["report"] and not report["can_release"]
+
+    design["steps"] = report["suggested_steps"]
+    assert json.loads(call("/checks", design, token))["can_release"]
+
+    # Everything is in everything else's way.
+    for part in design["parts"].values():
+        part["blocks"] = [{"x": [0, 90_000], "y": [0, 900], "z": [0, 900]}] * 16
+    assert json.loads(call("/products/bench/revisions", design, token, 201))["report"]["deadlock"]
+
+    design["parts"]["one-too-many"] = design["parts"][long_id("board", 0)]
+    call("/checks", design, token, 400)
 
 
 server = start()
 try:
     token = json.loads(call("/login", ADMIN))["token"]
     call("/products", {"id": "bench", "name": "Garden bench"}, token, 201)
+    call("/products/bench/revisions", largest_design(), token, 201)
+    released = json.loads(call("/products/bench/batches/lot-1", {"revision": 1}, token, 201, "PUT"))
+    code = released["carton_code"]
+    leaflet = call(f"/leaflets/{code}")
+    assert len(json.loads(leaflet)["leaflet"]["steps"]) == 2500
+    check_worst_cases(token)
 
+    # The leaflet is really on the disk.
     server.kill()
     server.wait()
     server = start()
-    call("/products", {"id": "bench", "name": "Garden bench"}, token, 409)
+    assert call(f"/leaflets/{code}") == leaflet
+    assert call(f"/?code={code}").count("<li>") == 2500
+    assert json.loads(call("/products/bench/revisions/1", token=token))["design"] == largest_design()
+    assert len(json.loads(call("/products/bench/revisions", token=token))["items"]) == 3
 
     server.terminate()
     assert server.wait(20) == 0, "the server didn't stop cleanly"
