@@ -18,3 +18,23 @@
    design changes afterward.
 5. Only an engineer releases a leaflet, and shoppers see nothing that hasn't been released.
 6. A suggested order works, and a writer is told that no order works only when that's true.
+
+## Other rules
+- A tool needs a square space as wide as the tool or its fastener, whichever is wider, and as long as
+  both together, behind the fastener's head. An odd width is rounded up to an even one.
+- A fastener stays in the way of later steps. Its head is taken to be no wider than its `diameter`,
+  and each one uses one item from the bag.
+- A design gets 400, and isn't saved, if it has an unknown field, names something that it doesn't
+  have, gives two pieces one id or repeats a step.
+- A report lists at most 10 obstructions for each step, and one deadlock.
+- A suggestion keeps the writer's order, and only delays steps that have to wait. A fastener with no
+  step goes in as soon as it can. It never changes a direction, and is never applied by itself.
+- Releasing a batch again with the same revision gets 200 and the same code. Any revision may be
+  released, not just the newest, and an engineer may release their own.
+- The service makes each batch's code. Shoppers may type it in either case, with or without hyphens
+  and spaces, and with O for 0 or I or L for 1.
+- The page's own words are in English, and it has no drawings. Names and notes may be in any language.
+- A title or a name has up to 120 characters, a note 500, an id 64, and a design's JSON 8 MiB. A block
+  lies within 1 km of the origin and a head within 900 m. A tool or a fastener measures up to 10 m.
+- Products, revisions and releases are kept for good. A disabled account stays disabled and keeps its
+  name, and an admin can't change or disable another admin.
