@@ -75,7 +75,7 @@ Lists of products, revisions and batches take `?limit=`, and `?from=` with the l
 **Proved,** for every design and every route that saves:
 - In a saved leaflet, no part or tool space shares any space with an earlier part or fastener, at any
   point on its way in. No fastener ends up in anything but the parts that it joins, and those are in
-  place first. No obstruction is reported for steps that have none.
+  place first. The search for obstructions finds nothing if there are none.
 - For each kind of hardware, the steps' fasteners plus the spares equal the count in the bag, and no
   step uses hardware that isn't in the bag.
 - An approved design's leaflet has the writer's bag and order, with every part and fastener once,
@@ -86,6 +86,7 @@ Lists of products, revisions and batches take `?limit=`, and `?from=` with the l
 an engineer or an admin adds a release, and a batch is released once.
 
 **Only tested:**
+- Which axis each direction's name stands for.
 - Working out a fastener's block and its tool space from their sizes, and that it goes into each
   part that it joins.
 - That a design with no problem is approved, that a suggestion has every piece, and that a deadlock

@@ -65,7 +65,9 @@ pub spec fn Design.describes(self, piece: Piece) -> Bool {
     @fasteners.get(piece.id) is some(fastener)
       and fastening.hardware == fastener.hardware
       and fastening.joins == fastener.joins
+      and fastening.joins.all(part => @parts.has(part))
       and @bag.has(fastening.hardware)
+      and not @parts.has(piece.id)
   } else {
     @parts.get(piece.id) is some(part)
       and piece.blocks == part.blocks
