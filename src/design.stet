@@ -59,20 +59,61 @@ pub type Length = Int where 1 <= it <= 10_000
 
 pub type Count = Int where 0 <= it <= 100_000
 
-// Whether the piece is one of this design's parts as it was drawn, or one of its fasteners.
+// Whether the piece is one of this design's parts or fasteners, just as the writer described it.
 pub spec fn Design.describes(self, piece: Piece) -> Bool {
+  opaque
+
   if piece.fastening is some(fastening) {
     @fasteners.get(piece.id) is some(fastener)
+      and not @parts.has(piece.id)
+      and fastener.joins.all(part => @parts.has(part))
+      and @bag.get(fastener.hardware) is some(hardware)
+      and @tools.get(fastener.tool) is some(tool)
+      and piece.name == hardware.name
+      and piece.note == fastener.note
+      and piece.direction == fastener.direction
+      and piece.blocks.size == 1
+      and is_shaft(piece.blocks[0], fastener, 0, hardware.length, hardware.diameter)
       and fastening.hardware == fastener.hardware
       and fastening.joins == fastener.joins
-      and fastening.joins.all(part => @parts.has(part))
-      and @bag.has(fastening.hardware)
-      and not @parts.has(piece.id)
+      and fastening.tool == tool.name
+      and fastening.approach == (fastener.approach else fastener.direction)
+      and is_shaft(
+        fastening.tool_space,
+        fastener,
+        -(hardware.length + tool.length),
+        0,
+        max(tool.width, hardware.diameter),
+      )
   } else {
     @parts.get(piece.id) is some(part)
+      and piece.name == part.name
+      and piece.note == part.note
       and piece.blocks == part.blocks
       and piece.direction == part.direction
   }
+}
+
+// Whether the block is the square space around something round that lies on the fastener's axis.
+// `from` and `to` are depths, measured from where its head ends up in the way that it's driven.
+// This doesn't use Direction's columns or `shaft`, so that a slip in those can't change it.
+pub spec fn is_shaft(block: Block, fastener: Fastener, from: Int, to: Int, width: Int) -> Bool {
+  Point { x, y, z } = fastener.head
+  is_along_x = is_centered(block.y, y, width) and is_centered(block.z, z, width)
+  is_along_y = is_centered(block.x, x, width) and is_centered(block.z, z, width)
+  is_along_z = is_centered(block.x, x, width) and is_centered(block.y, y, width)
+  match fastener.direction {
+    :right => is_along_x and block.x.0 == x + from and block.x.1 == x + to
+    :left => is_along_x and block.x.0 == x - to and block.x.1 == x - from
+    :backward => is_along_y and block.y.0 == y + from and block.y.1 == y + to
+    :forward => is_along_y and block.y.0 == y - to and block.y.1 == y - from
+    :up => is_along_z and block.z.0 == z + from and block.z.1 == z + to
+    :down => is_along_z and block.z.0 == z - to and block.z.1 == z - from
+  }
+}
+
+spec fn is_centered(span: Span, middle: Int, width: Int) -> Bool {
+  middle - span.0 == span.1 - middle and width <= span.1 - span.0 <= width + 1
 }
 
 // Returns every part and then every fastener, by id. Fails with 400 if one of them names something
@@ -123,6 +164,9 @@ pub fn Design.sequence(self, all: Map<Id, Piece>) -> List<Piece> {
 }
 
 fn Design.fastener_piece(self, id: Id, fastener: Fastener) -> Piece {
+  proved require @fasteners.get(id) == fastener and not @parts.has(id)
+  claim if succeeds { result.id == id and @describes(result) }
+
   Fastener { joins, head, direction, note, .. } = fastener
   hardware =
     @bag.get(fastener.hardware) else fail invalid("fasteners.{id}.hardware", "isn't in the bag")

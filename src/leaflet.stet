@@ -1,8 +1,9 @@
 // What shoppers are given, and the check that it has to pass first.
 import json { Json }
-import ./design { Bag, Design }
+import ./design { Bag, Design, is_shaft }
+import ./geometry { Block, moves_through, shares_space }
 import ./names { Name }
-import ./pieces { Piece }
+import ./pieces { Piece, collides }
 import ./problems { counts_match, nothing_collides, parts_come_first }
 
 // It has its own copy of everything, so it doesn't depend on how a later build reads a design.
@@ -38,7 +39,7 @@ pub fn approve(design: Design) -> Approved? {
       and every at in 0..design.steps.size { not design.steps[..at].has(design.steps[at]) }
   }
 
-  // What was checked is the writer's own part, and not some other shape.
+  // What was checked is the writer's own part or fastener, and not some other shape.
   claim if succeeds and result is some(approved) {
     every piece in approved.leaflet.steps { design.describes(piece) }
   }
@@ -46,4 +47,39 @@ pub fn approve(design: Design) -> Approved? {
   if not problems.find_all(design).is_empty() { return none }
   steps = design.sequence(design.pieces())
   Approved { leaflet: Leaflet { title: design.title, bag: design.bag, steps } }
+}
+
+// The harm that a tool's space is there to prevent, in terms of the writer's own sizes. The tool is
+// behind the fastener, which still sticks out of its hole by `sticks_out`. Neither meets an earlier
+// piece as they're brought to the hole, or as it's driven, except that the fastener enters the
+// parts that it joins.
+pub proof fn driving_meets_nothing(
+  design: Design,
+  piece: Piece,
+  placed: Piece,
+  sticks_out: Int,
+  tool_now: Block,
+  fastener_now: Block,
+) {
+  require design.describes(piece) and not collides(piece, placed) and piece.fastening is not none
+
+  claim if design.fasteners.get(piece.id) is some(fastener)
+      and design.bag.get(fastener.hardware) is some(hardware)
+      and design.tools.get(fastener.tool) is some(tool)
+      and 0 <= sticks_out <= hardware.length
+      and is_shaft(tool_now, fastener, -sticks_out - tool.length, -sticks_out, tool.width)
+      and is_shaft(
+        fastener_now,
+        fastener,
+        -sticks_out,
+        hardware.length - sticks_out,
+        hardware.diameter,
+      ) {
+    approach = fastener.approach else fastener.direction
+    every obstacle in placed.blocks {
+      not moves_through(tool_now, approach, obstacle)
+        and (sticks_out < hardware.length or not moves_through(fastener_now, approach, obstacle))
+        and (fastener.joins.has(placed.id) or not shares_space(fastener_now, obstacle))
+    }
+  }
 }
