@@ -4,7 +4,7 @@ import ./design { Bag, Design, is_shaft }
 import ./geometry { Block, moves_through, shares_space }
 import ./names { Name }
 import ./pieces { Piece, collides }
-import ./problems { counts_match, nothing_collides, parts_come_first }
+import ./problems { counts_match, fasteners_hold, nothing_collides, parts_come_first }
 
 // It has its own copy of everything, so it doesn't depend on how a later build reads a design.
 pub data Leaflet is Json { title: Name, bag: Bag, steps: List<Piece> }
@@ -13,6 +13,7 @@ pub spec fn is_sound(leaflet: Leaflet) -> Bool {
   Leaflet { steps, bag, .. } = leaflet
   nothing_collides(steps)
     and parts_come_first(steps)
+    and fasteners_hold(steps)
     and counts_match(steps, bag)
     and every piece in steps {
       if piece.fastening is some(fastening) { bag.has(fastening.hardware) }

@@ -56,7 +56,15 @@ pub fn Piece.obstruction(self, placed: Piece) -> Obstruction? {
   none
 }
 
+pub spec fn goes_into(piece: Piece, other: Piece) -> Bool {
+  any obstacle in other.blocks {
+    any block in piece.blocks { shares_space(block, obstacle) }
+  }
+}
+
 pub fn Piece.overlaps(self, other: Piece) -> Bool {
+  claim result == goes_into(self, other)
+
   other.blocks.any(obstacle => @blocks.any(block => block.overlaps(obstacle)))
 }
 

@@ -3,7 +3,7 @@
 import json { Json }
 import ./design { Bag, Design }
 import ./names { Id }
-import ./pieces { Obstruction, Piece, collides }
+import ./pieces { Obstruction, Piece, collides, goes_into }
 
 pub type Kind =
   | part_blocked
@@ -92,8 +92,17 @@ pub fn too_early(fastener: Piece, part: Id) -> Problem {
   Problem { kind: :too_early, subject: fastener.id, other: part, message }
 }
 
+// Whether the piece goes into everything that it joins. A part joins nothing.
+pub spec fn holds(piece: Piece, all: Map<Id, Piece>) -> Bool {
+  if piece.fastening is some(fastening) {
+    every id in fastening.joins { all.get(id) is some(part) and goes_into(piece, part) }
+  }
+}
+
 // A fastener that stops short of a part holds nothing, whatever the order.
 pub fn misses(all: Map<Id, Piece>) -> List<Problem> {
+  claim result.is_empty() == every _, piece in all { holds(piece, all) }
+
   var found = List<Problem>()
   for id, piece in all {
     fastening = piece.fastening else continue
@@ -105,6 +114,17 @@ pub fn misses(all: Map<Id, Piece>) -> List<Problem> {
   }
 
   found
+}
+
+// The same rule, for a leaflet's steps. What a fastener joins is always a part.
+pub spec fn fasteners_hold(steps: [Piece]) -> Bool {
+  every piece in steps {
+    every part in steps {
+      if piece.fastening is some(fastening) and fastening.joins.has(part.id) {
+        part.fastening is none and goes_into(piece, part)
+      }
+    }
+  }
 }
 
 pub fn left_out(steps: [Id], all: Map<Id, Piece>) -> List<Problem> {
