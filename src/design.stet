@@ -1,9 +1,11 @@
 // A design as a writer describes it, and the pieces that it stands for.
+part proofs/design
+
 import error
 import json { Json }
 import ./geometry { Block, Direction, Span }
 import ./names { Id, Name, Note }
-import ./pieces { Fastening, Piece }
+import ./pieces { Fastening, Piece, has_no_repeats }
 
 pub data Design is Json {
   title: Name,
@@ -116,28 +118,80 @@ spec fn is_centered(span: Span, middle: Int, width: Int) -> Bool {
   middle - span.0 == span.1 - middle and width <= span.1 - span.0 <= width + 1
 }
 
+// Whether these steps add each of the design's parts and fasteners once, in some order, and no
+// more.
+pub spec fn Design.is_built_by(self, steps: [Piece]) -> Bool {
+  @has_valid_fasteners()
+    and (every piece in steps { @describes(piece) })
+    and (every id, _ in @parts {
+      any piece in steps { piece.id == id }
+    })
+    and (every id, _ in @fasteners {
+      any piece in steps { piece.id == id }
+    })
+    and has_no_repeats(steps)
+}
+
+// Whether the steps are also in the writer's order.
+pub spec fn Design.is_built_as_written(self, steps: [Piece]) -> Bool {
+  @is_built_by(steps)
+    and steps.size == @steps.size
+    and every at in 0..steps.size { steps[at].id == @steps[at] }
+}
+
+// Whether each fastener has an id of its own, and names only what the design has.
+pub spec fn Design.has_valid_fasteners(self) -> Bool {
+  every id, fastener in @fasteners { not @parts.has(id) and @has_all_named_by(fastener) }
+}
+
+spec fn Design.has_all_named_by(self, fastener: Fastener) -> Bool {
+  @bag.has(fastener.hardware)
+    and @tools.has(fastener.tool)
+    and fastener.joins.all(part => @parts.has(part))
+}
+
+// Whether each step names a part or a fastener, and none repeats another.
+pub spec fn Design.has_valid_steps(self) -> Bool {
+  every at, id in @steps {
+    (@parts.has(id) or @fasteners.has(id)) and not @steps[..at].has(id)
+  }
+}
+
+// Whether these are all of the design's pieces, by id.
+pub spec fn Design.has_pieces(self, all: Map<Id, Piece>) -> Bool {
+  (every id, piece in all { piece.id == id and @describes(piece) })
+    and (every id, _ in @parts { all.has(id) })
+    and (every id, _ in @fasteners { all.has(id) })
+}
+
 // Returns every part and then every fastener, by id. Fails with 400 if one of them names something
 // that the design doesn't have.
 pub fn Design.pieces(self) -> Map<Id, Piece> {
-  claim if succeeds {
-    every id, piece in result { piece.id == id and @describes(piece) }
-  }
-
-  claim if succeeds {
-    every id, _ in @parts { result.has(id) }
-  }
-
-  claim if succeeds {
-    every id, _ in @fasteners { result.has(id) }
-  }
+  claim succeeds == @has_valid_fasteners()
+  claim if succeeds { @has_pieces(result) }
 
   var all = Map<Id, Piece>()
   for id, part in @parts {
+    invariant every known, piece in all {
+      piece.id == known and @describes(piece) and @parts.has(known)
+    }
+
+    invariant every known, _ in @parts { _rest.has(known) or all.has(known) }
+
     Part { name, blocks, direction, note } = part
     all[id] = Piece { id, name, note, blocks, direction, fastening: none }
   }
 
   for id, fastener in @fasteners {
+    invariant every known, piece in all {
+      piece.id == known and @describes(piece) and (@parts.has(known) or not _rest.has(known))
+    }
+
+    invariant every known, _ in @parts { all.has(known) }
+    invariant every known, earlier in @fasteners {
+      _rest.has(known) or (all.has(known) and not @parts.has(known) and @has_all_named_by(earlier))
+    }
+
     if all.has(id) { fail invalid("fasteners.{id}", "has the same id as a part") }
     all[id] = @fastener_piece(id, fastener)
   }
@@ -145,14 +199,18 @@ pub fn Design.pieces(self) -> Map<Id, Piece> {
   all
 }
 
+// Whether `steps` has the piece of `all` that each of the writer's steps names.
+pub spec fn Design.has_sequence(self, all: Map<Id, Piece>, steps: [Piece]) -> Bool {
+  steps.size == @steps.size and every at in 0..steps.size {
+    all.get(@steps[at]) == steps[at] and not @steps[..at].has(@steps[at])
+  }
+}
+
 // Returns the piece that each step adds. Fails with 400 if a step names nothing, or repeats
 // another.
 pub fn Design.sequence(self, all: Map<Id, Piece>) -> List<Piece> {
-  claim if succeeds {
-    result.size == @steps.size and every at in 0..result.size {
-      all.get(@steps[at]) == result[at] and not @steps[..at].has(@steps[at])
-    }
-  }
+  claim succeeds == every at, id in @steps { all.has(id) and not @steps[..at].has(id) }
+  claim if succeeds { @has_sequence(all, result) }
 
   var sequence = List<Piece>()
   for at, id in @steps {
@@ -165,6 +223,7 @@ pub fn Design.sequence(self, all: Map<Id, Piece>) -> List<Piece> {
 
 fn Design.fastener_piece(self, id: Id, fastener: Fastener) -> Piece {
   proved require @fasteners.get(id) == fastener and not @parts.has(id)
+  claim succeeds == @has_all_named_by(fastener)
   claim if succeeds { result.id == id and @describes(result) }
 
   Fastener { joins, head, direction, note, .. } = fastener

@@ -4,20 +4,23 @@ import ./design { Bag, Design, is_shaft }
 import ./geometry { Block, moves_through, shares_space }
 import ./names { Name }
 import ./pieces { Piece, collides }
-import ./problems { counts_match, fasteners_hold, nothing_collides, parts_come_first }
+import ./problems { can_be_followed, faultless_in_parts, is_faultless }
 
 // It has its own copy of everything, so it doesn't depend on how a later build reads a design.
 pub data Leaflet is Json { title: Name, bag: Bag, steps: List<Piece> }
 
 pub spec fn is_sound(leaflet: Leaflet) -> Bool {
   Leaflet { steps, bag, .. } = leaflet
-  nothing_collides(steps)
-    and parts_come_first(steps)
-    and fasteners_hold(steps)
-    and counts_match(steps, bag)
-    and every piece in steps {
-      if piece.fastening is some(fastening) { bag.has(fastening.hardware) }
-    }
+  can_be_followed(steps, bag) and every piece in steps {
+    if piece.fastening is some(fastening) { bag.has(fastening.hardware) }
+  }
+}
+
+// Whether the leaflet has this design's title and bag, and all of its pieces in the writer's order.
+pub spec fn is_leaflet_of(leaflet: Leaflet, design: Design) -> Bool {
+  leaflet.title == design.title
+    and leaflet.bag == design.bag
+    and design.is_built_as_written(leaflet.steps)
 }
 
 // Only `approve` makes one.
@@ -26,6 +29,13 @@ pub type Approved { pub readonly leaflet: Leaflet }
 
 // Returns none if the design has any problem. Its report says which.
 pub fn approve(design: Design) -> Approved? {
+  // A design is approved exactly when it can be built as it's written.
+  claim (succeeds and result is not none) == is_faultless(design)
+  claim never panics
+  claim terminates
+
+  claim if succeeds and result is some(approved) { is_leaflet_of(approved.leaflet, design) }
+
   claim if succeeds and result is some(approved) {
     Leaflet { steps, bag, .. } = approved.leaflet
     identical(bag, design.bag)
@@ -46,7 +56,9 @@ pub fn approve(design: Design) -> Approved? {
   }
 
   if not problems.find_all(design).is_empty() { return none }
-  steps = design.sequence(design.pieces())
+  all = design.pieces()
+  steps = design.sequence(all)
+  proof faultless_in_parts(design, all, steps)
   Approved { leaflet: Leaflet { title: design.title, bag: design.bag, steps } }
 }
 

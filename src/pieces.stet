@@ -22,6 +22,12 @@ pub data Fastening is Json {
   approach: Direction,
 }
 
+pub spec fn has_no_repeats(pieces: [Piece]) -> Bool {
+  every later in 0..pieces.size {
+    every earlier in 0..later { pieces[earlier].id != pieces[later].id }
+  }
+}
+
 // Whether putting this piece in would move anything through one that's already in place. A fastener
 // may go through the parts that it joins, but its tool may not.
 pub spec fn collides(piece: Piece, placed: Piece) -> Bool {

@@ -1,7 +1,7 @@
 // Builds a design step by step, and says what goes wrong. Each search here finds nothing exactly
 // when the rule above it holds.
 import json { Json }
-import ./design { Bag, Design }
+import ./design { Bag, Design, one_way_as_written, same_pieces }
 import ./names { Id }
 import ./pieces { Obstruction, Piece, collides, goes_into }
 
@@ -157,13 +157,54 @@ pub fn bag_mismatches(steps: [Piece], bag: Bag) -> List<Problem> {
   found
 }
 
+// Whether a shopper could follow these steps with this bag.
+pub spec fn can_be_followed(steps: [Piece], bag: Bag) -> Bool {
+  nothing_collides(steps)
+    and parts_come_first(steps)
+    and fasteners_hold(steps)
+    and counts_match(steps, bag)
+}
+
+// Whether the design can be built just as it's written.
+pub spec fn is_faultless(design: Design) -> Bool {
+  any steps: List<Piece> {
+    design.is_built_as_written(steps) and can_be_followed(steps, design.bag)
+  }
+}
+
 // Fails with 400 if the design names something that it doesn't have.
 pub fn find_all(design: Design) -> List<Problem> {
+  claim succeeds == (design.has_valid_fasteners() and design.has_valid_steps())
+  claim (succeeds and result.is_empty()) == is_faultless(design)
+
   all = design.pieces()
   steps = design.sequence(all)
+  proof faultless_in_parts(design, all, steps)
   obstructions(steps)
     + early_fasteners(steps)
     + misses(all)
     + left_out(design.steps, all)
     + bag_mismatches(steps, design.bag)
+}
+
+// Puts `is_faultless` in terms of what the searches above look at.
+pub proof fn faultless_in_parts(design: Design, all: Map<Id, Piece>, steps: List<Piece>) {
+  require design.has_valid_fasteners()
+    and design.has_pieces(all)
+    and design.has_sequence(all, steps)
+  claim is_faultless(design)
+    == (design.is_built_as_written(steps) and can_be_followed(steps, design.bag))
+  claim design.is_built_as_written(steps) == every id, _ in all { design.steps.has(id) }
+  claim if design.is_built_as_written(steps) {
+    fasteners_hold(steps) == every _, piece in all { holds(piece, all) }
+  }
+
+  one_way_as_written(design, all, steps, steps)
+  prove every other: List<Piece> {
+    if design.is_built_as_written(other) { other == steps }
+  } by {
+    one_way_as_written(design, all, steps, other)
+  }
+
+  if design.is_built_as_written(steps) { same_pieces(design, steps, all) }
 }
