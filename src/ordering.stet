@@ -1,43 +1,112 @@
 // Finds an order of steps that works. Whether one piece has to wait for another depends only on
 // those two, so an order exists unless some pieces wait for each other in a ring.
-import ./pieces { Piece }
+part proofs/ordering
+
+import ./pieces { Piece, collides, has_no_repeats }
 import ./problems { Problem, nothing_collides, parts_come_first }
 
 // A deadlock has, for each piece of a ring, what would go wrong if it went in before the next one.
 pub type Suggestion = order(List<Piece>) | deadlock(List<Problem>)
 
+pub spec fn order_works(steps: [Piece]) -> Bool {
+  nothing_collides(steps) and parts_come_first(steps)
+}
+
+// Whether the steps have each of the pieces once, and no others.
+pub spec fn is_order_of(steps: [Piece], pieces: [Piece]) -> Bool {
+  has_no_repeats(steps)
+    and (every piece in steps { pieces.has(piece) })
+    and every piece in pieces { steps.has(piece) }
+}
+
+// Whether all that each fastener joins is among the other pieces.
+pub spec fn has_joined_parts(pieces: [Piece]) -> Bool {
+  every piece in pieces {
+    if piece.fastening is some(fastening) {
+      every id in fastening.joins {
+        id != piece.id and any part in pieces { part.id == id }
+      }
+    }
+  }
+}
+
 // Each step takes the first of `preferred` that needn't wait, so an order that works is kept as it
-// is. `preferred` has to have every part that one of its fasteners joins.
+// is.
 pub fn suggest(preferred: [Piece]) -> Suggestion {
-  claim if result is :order(steps) { nothing_collides(steps) and parts_come_first(steps) }
-
-  count = preferred.size
-  waits = List.filled_by(count, a => {
-    List.filled_by(count, b => a != b and waits_for(preferred[a], preferred[b]))
-  })
-
-  var waiting_on = waits.map(row => row.count(is_waiting => is_waiting))
-  var left = List.filled_by(count, at => at), steps = List<Piece>()
-  while not left.is_empty() {
-    ready = left.find_where(at => waiting_on[at] == 0) else return :deadlock(
-      ring(left, waits).map(((a, b)) => why_it_waits(preferred[a], preferred[b]))
-    )
-
-    next = left.remove(ready)
-    steps.push(preferred[next])
-    for at in left {
-      if waits[at][next] { waiting_on[at] -= 1 }
+  proved require has_no_repeats(preferred) and has_joined_parts(preferred)
+  claim if result is :order(steps) { is_order_of(steps, preferred) and order_works(steps) }
+  claim if result is :deadlock(_) {
+    every steps: List<Piece> {
+      if is_order_of(steps, preferred) { not order_works(steps) }
     }
   }
 
-  if not problems.obstructions(steps).is_empty() or not problems.early_fasteners(steps).is_empty() {
-    panic("the suggested order doesn't work")
+  claim never panics
+  claim terminates
+
+  count = preferred.size
+  waits = table_of_waits(preferred)
+  var waiting_on = waits.map(row => row.count(is_waiting => is_waiting))
+  var left = List.filled_by(count, at => at), steps = List<Piece>()
+  prove counts_waits(waiting_on, left, waits) by { first_counts(waiting_on, left, waits) }
+
+  while not left.is_empty() {
+    invariant is_under_way(preferred, steps, left)
+    invariant counts_waits(waiting_on, left, waits)
+    decreases left.size
+
+    ready = left.find_where(at => waiting_on[at] == 0) else {
+      prove all_wait(left, waits)
+      prove every order: List<Piece> {
+        if is_order_of(order, preferred) { not order_works(order) }
+      } by {
+        order_fails(order, preferred, left, waits)
+      }
+
+      var reasons = List<Problem>()
+      for (a, b) in ring(left, waits) { reasons.push(why_it_waits(preferred[a], preferred[b])) }
+      return :deadlock(reasons)
+    }
+
+    prove every other in left { not waits[left[ready]][other] }
+    proof one_more_step(preferred, steps, left, ready, waits)
+    spec (was_left, was_waiting_on) = (left, waiting_on)
+    next = left.remove(ready)
+    steps.push(preferred[next])
+    for done, at in left {
+      invariant waiting_on.size == count
+      invariant every i in 0..left.size {
+        waiting_on[left[i]]
+          == was_waiting_on[left[i]] - if i < done and waits[left[i]][next] { 1 } else { 0 }
+      }
+
+      if waits[at][next] { waiting_on[at] -= 1 }
+    }
   }
 
   :order(steps)
 }
 
+// Row `a` says which of the other pieces have to go in before piece `a`.
+fn table_of_waits(pieces: [Piece]) -> List<List<Bool>> {
+  claim is_table_of_waits(result, pieces)
+  claim never panics
+
+  var waits = List<List<Bool>>()
+  for a, piece in pieces {
+    invariant waits.size == a and every at in 0..a { is_row_of_waits(waits[at], pieces, at) }
+
+    var row = List<Bool>()
+    for b, other in pieces { row.push(a != b and waits_for(piece, other)) }
+    waits.push(row)
+  }
+
+  waits
+}
+
 fn waits_for(piece: Piece, other: Piece) -> Bool {
+  claim result == must_follow(piece, other)
+
   piece.joins(other.id) or other.obstruction(piece) is not none
 }
 
@@ -52,11 +121,36 @@ fn why_it_waits(piece: Piece, other: Piece) -> Problem {
 // Returns the links of a ring. Every piece that's left waits for another, so following them has to
 // come back to one that was already passed.
 fn ring(left: [Int], waits: [List<Bool>]) -> List<(Int, Int)> {
+  proved require not left.is_empty()
+    and is_square(waits)
+    and are_positions(left, waits.size)
+    and all_wait(left, waits)
+  claim every link in result {
+    left.has(link.0) and left.has(link.1) and waits[link.0][link.1]
+  }
+
+  claim not result.is_empty()
+  claim never panics
+  claim terminates
+
   var links = List<(Int, Int)>(), at = left[0]
   loop {
+    invariant left.has(at)
+    invariant every link in links {
+      left.has(link.0) and left.has(link.1) and waits[link.0][link.1]
+    }
+
+    invariant every later in 0..links.size {
+      every earlier in 0..later { links[earlier].0 != links[later].0 }
+    }
+
+    invariant links.size <= waits.size
+    decreases waits.size - links.size
+
     if links.find_where(link => link.0 == at) is some(start) { return links.split_off(start) }
     next = left.first_where(other => waits[at][other]) else panic("every piece left is waiting")
     links.push((at, next))
+    proof pigeonhole_in_range(links, link => link.0, 0, waits.size)
     at = next
   }
 }

@@ -1,9 +1,11 @@
 // What a writer is told about a design.
+part proofs/report
+
 import json { Json }
 import ./design { Design }
 import ./names { Id }
-import ./ordering
-import ./pieces { Piece }
+import ./ordering { has_joined_parts }
+import ./pieces { Piece, has_no_repeats }
 import ./problems { Kind, Problem }
 
 // If the order is at fault, a report has either `suggested_steps` or a `deadlock`.
@@ -36,9 +38,23 @@ table is_about_order(kind: Kind) -> Bool {
 // The writer's steps, and then the parts that they left out. A fastener that they left out is put
 // first, so that it goes in as soon as it can, and parts aren't left loose.
 fn preferred_order(design: Design) -> List<Piece> {
+  claim succeeds == (design.has_valid_fasteners() and design.has_valid_steps())
+  claim if succeeds { design.is_built_by(result) and has_joined_parts(result) }
+
   all = design.pieces()
   left_out = all.values().filter(piece => not design.steps.has(piece.id))
-  left_out.filter(piece => piece.fastening is not none)
-    + design.sequence(all)
-    + left_out.filter(piece => piece.fastening is none)
+  fasteners = left_out.filter(piece => piece.fastening is not none)
+  written = design.sequence(all)
+  parts = left_out.filter(piece => piece.fastening is none)
+  prove has_no_repeats(all.values())
+  prove has_no_repeats(left_out)
+  prove has_no_repeats(fasteners) and has_no_repeats(parts) and has_no_repeats(written)
+  prove every piece in left_out {
+    all.get(piece.id) == piece and not design.steps.has(piece.id)
+  }
+
+  prove every piece in written { all.get(piece.id) == piece and design.steps.has(piece.id) }
+  prove every _, piece in all { left_out.has(piece) or written.has(piece) }
+  proof three_groups(design, all, fasteners, written, parts)
+  fasteners + written + parts
 }

@@ -1,0 +1,37 @@
+// Why a report's suggestion has all of the design's pieces.
+part of report
+
+proof fn three_groups(
+  design: Design,
+  all: Map<Id, Piece>,
+  fasteners: [Piece],
+  written: [Piece],
+  parts: [Piece],
+) {
+  require design.has_valid_fasteners() and design.has_pieces(all)
+  require has_no_repeats(fasteners) and has_no_repeats(parts) and has_no_repeats(written)
+  require every piece in fasteners {
+    all.get(piece.id) == piece and not design.steps.has(piece.id) and piece.fastening is not none
+  }
+
+  require every piece in parts {
+    all.get(piece.id) == piece and not design.steps.has(piece.id) and piece.fastening is none
+  }
+
+  require every piece in written { all.get(piece.id) == piece and design.steps.has(piece.id) }
+  require every _, piece in all {
+    fasteners.has(piece) or written.has(piece) or parts.has(piece)
+  }
+
+  claim design.is_built_by(fasteners + written + parts)
+    and has_joined_parts(fasteners + written + parts)
+
+  steps = fasteners + written + parts
+  prove has_no_repeats(fasteners + written)
+  prove has_no_repeats(steps)
+  prove every id, _ in all {
+    any piece in steps { piece.id == id }
+  }
+
+  prove design.is_built_by(steps)
+}
