@@ -3,14 +3,10 @@
 part proofs/ordering
 
 import ./pieces { Piece, collides, has_no_repeats }
-import ./problems { Problem, nothing_collides, parts_come_first }
+import ./problems { Problem, nothing_collides, order_works, parts_come_first }
 
 // A deadlock has, for each piece of a ring, what would go wrong if it went in before the next one.
 pub type Suggestion = order(List<Piece>) | deadlock(List<Problem>)
-
-pub spec fn order_works(steps: [Piece]) -> Bool {
-  nothing_collides(steps) and parts_come_first(steps)
-}
 
 // Whether the steps have each of the pieces once, and no others.
 pub spec fn is_order_of(steps: [Piece], pieces: [Piece]) -> Bool {

@@ -1,5 +1,7 @@
 // Builds a design step by step, and says what goes wrong. Each search here finds nothing exactly
 // when the rule above it holds.
+part proofs/problems
+
 import json { Json }
 import ./design { Bag, Design, one_way_as_written, same_pieces }
 import ./names { Id }
@@ -13,6 +15,11 @@ pub type Kind =
   | misses
   | left_out
   | bag_mismatch
+
+pub table is_about_order(kind: Kind) -> Bool {
+  :part_blocked or :tool_blocked or :fastener_blocked or :too_early or :left_out => true
+  :misses or :bag_mismatch => false
+}
 
 // `subject` is the piece or the hardware that's at fault, and `other` is the piece that it meets,
 // needs or misses. Steps count from 1.
@@ -35,6 +42,7 @@ pub spec fn nothing_collides(steps: [Piece]) -> Bool {
 
 pub fn obstructions(steps: [Piece]) -> List<Problem> {
   claim result.is_empty() == nothing_collides(steps)
+  claim every problem in result { is_about_order(problem.kind) }
 
   var found = List<Problem>()
   for at, piece in steps { found.append(obstructions_at(at + 1, piece, steps[..at])) }
@@ -43,6 +51,7 @@ pub fn obstructions(steps: [Piece]) -> List<Problem> {
 
 fn obstructions_at(step: Int, piece: Piece, assembled: [Piece]) -> List<Problem> {
   claim result.is_empty() == every placed in assembled { not collides(piece, placed) }
+  claim every problem in result { is_about_order(problem.kind) }
 
   var found = List<Problem>()
   for placed in assembled {
@@ -76,6 +85,7 @@ pub spec fn parts_come_first(steps: [Piece]) -> Bool {
 
 pub fn early_fasteners(steps: [Piece]) -> List<Problem> {
   claim result.is_empty() == parts_come_first(steps)
+  claim every problem in result { is_about_order(problem.kind) }
 
   var found = List<Problem>()
   for at, piece in steps {
@@ -102,6 +112,7 @@ pub spec fn holds(piece: Piece, all: Map<Id, Piece>) -> Bool {
 // A fastener that stops short of a part holds nothing, whatever the order.
 pub fn misses(all: Map<Id, Piece>) -> List<Problem> {
   claim result.is_empty() == every _, piece in all { holds(piece, all) }
+  claim every problem in result { not is_about_order(problem.kind) }
 
   var found = List<Problem>()
   for id, piece in all {
@@ -129,6 +140,7 @@ pub spec fn fasteners_hold(steps: [Piece]) -> Bool {
 
 pub fn left_out(steps: [Id], all: Map<Id, Piece>) -> List<Problem> {
   claim result.is_empty() == every id, _ in all { steps.has(id) }
+  claim every problem in result { is_about_order(problem.kind) }
 
   all.keys()
     .filter(id => not steps.has(id))
@@ -145,6 +157,7 @@ pub spec fn counts_match(steps: [Piece], bag: Bag) -> Bool {
 
 pub fn bag_mismatches(steps: [Piece], bag: Bag) -> List<Problem> {
   claim result.is_empty() == counts_match(steps, bag)
+  claim every problem in result { not is_about_order(problem.kind) }
 
   var found = List<Problem>()
   for id, hardware in bag {
@@ -157,12 +170,18 @@ pub fn bag_mismatches(steps: [Piece], bag: Bag) -> List<Problem> {
   found
 }
 
+pub spec fn order_works(steps: [Piece]) -> Bool {
+  nothing_collides(steps) and parts_come_first(steps)
+}
+
+// Whether the writer's steps add every piece, in an order that works.
+pub spec fn works_as_written(design: Design) -> Bool {
+  any steps: List<Piece> { design.is_built_as_written(steps) and order_works(steps) }
+}
+
 // Whether a shopper could follow these steps with this bag.
 pub spec fn can_be_followed(steps: [Piece], bag: Bag) -> Bool {
-  nothing_collides(steps)
-    and parts_come_first(steps)
-    and fasteners_hold(steps)
-    and counts_match(steps, bag)
+  order_works(steps) and fasteners_hold(steps) and counts_match(steps, bag)
 }
 
 // Whether the design can be built just as it's written.
@@ -176,35 +195,21 @@ pub spec fn is_faultless(design: Design) -> Bool {
 pub fn find_all(design: Design) -> List<Problem> {
   claim succeeds == (design.has_valid_fasteners() and design.has_valid_steps())
   claim (succeeds and result.is_empty()) == is_faultless(design)
+  claim if succeeds {
+    result.any(problem => is_about_order(problem.kind)) == not works_as_written(design)
+  }
 
   all = design.pieces()
   steps = design.sequence(all)
   proof faultless_in_parts(design, all, steps)
-  obstructions(steps)
+  found = obstructions(steps)
     + early_fasteners(steps)
     + misses(all)
     + left_out(design.steps, all)
     + bag_mismatches(steps, design.bag)
-}
 
-// Puts `is_faultless` in terms of what the searches above look at.
-pub proof fn faultless_in_parts(design: Design, all: Map<Id, Piece>, steps: List<Piece>) {
-  require design.has_valid_fasteners()
-    and design.has_pieces(all)
-    and design.has_sequence(all, steps)
-  claim is_faultless(design)
-    == (design.is_built_as_written(steps) and can_be_followed(steps, design.bag))
-  claim design.is_built_as_written(steps) == every id, _ in all { design.steps.has(id) }
-  claim if design.is_built_as_written(steps) {
-    fasteners_hold(steps) == every _, piece in all { holds(piece, all) }
-  }
-
-  one_way_as_written(design, all, steps, steps)
-  prove every other: List<Piece> {
-    if design.is_built_as_written(other) { other == steps }
-  } by {
-    one_way_as_written(design, all, steps, other)
-  }
-
-  if design.is_built_as_written(steps) { same_pieces(design, steps, all) }
+  prove if obstructions(steps).first() is some(first) { found.has(first) }
+  prove if early_fasteners(steps).first() is some(first) { found.has(first) }
+  prove if left_out(design.steps, all).first() is some(first) { found.has(first) }
+  found
 }

@@ -2,11 +2,11 @@
 part proofs/report
 
 import json { Json }
-import ./design { Design }
+import ./design { Design, pieces_are_unique }
 import ./names { Id }
-import ./ordering { has_joined_parts }
+import ./ordering { has_joined_parts, is_order_of }
 import ./pieces { Piece, has_no_repeats }
-import ./problems { Kind, Problem }
+import ./problems { Problem, is_about_order, is_faultless, order_works, works_as_written }
 
 // If the order is at fault, a report has either `suggested_steps` or a `deadlock`.
 pub data Report is Json {
@@ -18,21 +18,51 @@ pub data Report is Json {
 
 // Fails with 400 if the design names something that it doesn't have.
 pub fn Report.on(design: Design) -> Report {
+  claim succeeds == (design.has_valid_fasteners() and design.has_valid_steps())
+  claim never panics
+  claim terminates
+
+  // It agrees with `approve`, and never says no without a reason.
+  claim if succeeds {
+    result.can_release == is_faultless(design) and result.can_release == result.problems.is_empty()
+  }
+
+  // A suggested order has every part and fastener once, and works.
+  claim if succeeds and result.suggested_steps is some(ids) {
+    any steps: List<Piece> {
+      design.is_built_by(steps) and order_works(steps) and steps.map(piece => piece.id) == ids
+    }
+  }
+
+  // A writer is told that no order works only when that's true.
+  claim if succeeds and result.deadlock is not none {
+    every steps: List<Piece> {
+      if design.is_built_by(steps) { not order_works(steps) }
+    }
+  }
+
+  // They get one of those two answers exactly when their own order doesn't work.
+  claim if succeeds {
+    (result.suggested_steps is none and result.deadlock is none) == works_as_written(design)
+  }
+
   found = problems.find_all(design)
   var report = Report { can_release: found.is_empty(), problems: found }
   if report.problems.any(problem => is_about_order(problem.kind)) {
-    match ordering.suggest(preferred_order(design)) {
+    preferred = preferred_order(design)
+    prove every steps: List<Piece> {
+      design.is_built_by(steps) == is_order_of(steps, preferred)
+    } by {
+      same_orders(design, preferred, steps)
+    }
+
+    match ordering.suggest(preferred) {
       :order(steps) => report.suggested_steps = steps.map(piece => piece.id)
       :deadlock(ring) => report.deadlock = ring
     }
   }
 
   report
-}
-
-table is_about_order(kind: Kind) -> Bool {
-  :part_blocked or :tool_blocked or :fastener_blocked or :too_early or :left_out => true
-  :misses or :bag_mismatch => false
 }
 
 // The writer's steps, and then the parts that they left out. A fastener that they left out is put

@@ -2,7 +2,7 @@
 part of design
 
 // A design leaves nothing about a piece open.
-proof fn pieces_are_unique(design: Design, a: Piece, b: Piece) {
+pub proof fn pieces_are_unique(design: Design, a: Piece, b: Piece) {
   claim if design.describes(a) and design.describes(b) and a.id == b.id { a == b }
 }
 

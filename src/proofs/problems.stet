@@ -1,0 +1,25 @@
+// A lemma about the problems of a whole design.
+part of problems
+
+// Puts the two rules about a whole design in terms of what the searches above look at.
+pub proof fn faultless_in_parts(design: Design, all: Map<Id, Piece>, steps: List<Piece>) {
+  require design.has_valid_fasteners()
+    and design.has_pieces(all)
+    and design.has_sequence(all, steps)
+  claim is_faultless(design)
+    == (design.is_built_as_written(steps) and can_be_followed(steps, design.bag))
+  claim works_as_written(design) == (design.is_built_as_written(steps) and order_works(steps))
+  claim design.is_built_as_written(steps) == every id, _ in all { design.steps.has(id) }
+  claim if design.is_built_as_written(steps) {
+    fasteners_hold(steps) == every _, piece in all { holds(piece, all) }
+  }
+
+  one_way_as_written(design, all, steps, steps)
+  prove every other: List<Piece> {
+    if design.is_built_as_written(other) { other == steps }
+  } by {
+    one_way_as_written(design, all, steps, other)
+  }
+
+  if design.is_built_as_written(steps) { same_pieces(design, steps, all) }
+}
