@@ -24,8 +24,8 @@ pub spec fn is_leaflet_of(leaflet: Leaflet, design: Design) -> Bool {
 }
 
 // Only `approve` makes one.
-pub type Approved { pub readonly leaflet: Leaflet }
-  claim is_sound(@leaflet)
+pub type Approved { pub readonly design: Design, pub readonly leaflet: Leaflet }
+  claim is_sound(@leaflet) and is_leaflet_of(@leaflet, @design)
 
 // Returns none if the design has any problem. Its report says which.
 pub fn approve(design: Design) -> Approved? {
@@ -34,7 +34,7 @@ pub fn approve(design: Design) -> Approved? {
   claim never panics
   claim terminates
 
-  claim if succeeds and result is some(approved) { is_leaflet_of(approved.leaflet, design) }
+  claim if succeeds and result is some(approved) { identical(approved.design, design) }
 
   claim if succeeds and result is some(approved) {
     Leaflet { steps, bag, .. } = approved.leaflet
@@ -59,7 +59,7 @@ pub fn approve(design: Design) -> Approved? {
   all = design.pieces()
   steps = design.sequence(all)
   proof faultless_in_parts(design, all, steps)
-  Approved { leaflet: Leaflet { title: design.title, bag: design.bag, steps } }
+  Approved { design, leaflet: Leaflet { title: design.title, bag: design.bag, steps } }
 }
 
 // The harm that a tool's space is there to prevent, in terms of the writer's own sizes. The tool is
@@ -95,4 +95,13 @@ pub proof fn driving_meets_nothing(
         and (fastener.joins.has(placed.id) or not shares_space(fastener_now, obstacle))
     }
   }
+}
+
+// A design that's read from the store twice is only known to be equal, and not identical.
+pub proof fn equal_designs_share_leaflets(leaflet: Leaflet, design: Design, other: Design) {
+  require is_leaflet_of(leaflet, design) and other == design
+  claim is_leaflet_of(leaflet, other)
+
+  prove every piece in leaflet.steps { other.describes(piece) }
+  prove other.has_valid_fasteners()
 }

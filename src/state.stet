@@ -3,7 +3,7 @@ import server/saved_state { Tx }
 import server/store
 import ./carton_codes { Code }
 import ./design { Design }
-import ./leaflet { Approved, Leaflet, is_sound }
+import ./leaflet { Approved, Leaflet, equal_designs_share_leaflets, is_leaflet_of, is_sound }
 import ./names { Id, Name }
 import ./roles { Role }
 
@@ -35,15 +35,29 @@ pub State is store.Tables
 
 pub const database = saved_state.Database<State>.new()
 
-// Returns the new code for the batch's cartons. `approved` has to come from the release's revision.
+// Returns the new code for the batch's cartons. Panics if `approved` would become the leaflet of a
+// revision that it didn't come from. A design is approved before the write begins, so only
+// comparing the two here can show that.
 pub fn State.publish(edit self, release: Release, approved: Approved) -> Code {
+  claim not (old @releases).has(result) and @releases.row(result) == release
+
   key = (release.product, release.revision)
-  if not @leaflets.has(key) { @leaflets.insert(key, approved.leaflet) }
+  if not @leaflets.has(key) {
+    saved = @revisions.get(key) else panic("only a saved revision is released")
+    if saved.design != approved.design { panic("the approved design is the released revision's") }
+    proof equal_designs_share_leaflets(approved.leaflet, approved.design, saved.design)
+    @leaflets.insert(key, approved.leaflet)
+  }
 
   var code = carton_codes.draw()
   while @releases.has(code) { code = carton_codes.draw() }
   @releases.insert(code, release)
   code
+}
+
+// Whether the leaflet is sound, and was made from the design that's saved under this key.
+pub spec fn State.is_right_leaflet(self, key: (Id, Int), leaflet: Leaflet) -> Bool {
+  is_sound(leaflet) and @revisions.row(key) is some(saved) and is_leaflet_of(leaflet, saved.design)
 }
 
 pub State is saved_state.Stored {
@@ -85,7 +99,9 @@ pub State is saved_state.Stored {
     // This is proved but isn't run, since a large leaflet would hold up every other write.
     if not tx.skips_proof {
       proved require every key: (Id, Int) {
-        if leaflets.row(key) is some(added) and before.leaflets.row(key) is none { is_sound(added) }
+        if leaflets.row(key) is some(added) and before.leaflets.row(key) is none {
+          after.is_right_leaflet(key, added)
+        }
       }
     }
   }

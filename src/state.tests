@@ -1,6 +1,8 @@
 // These tests break each rule on purpose. The routes never do, so nothing else would notice if a
 // rule were weakened.
 
+import sim
+import tasks
 import ./samples { bench }
 
 fn revision(design: Design) -> Revision {
@@ -72,4 +74,21 @@ test "a release needs a leaflet and an engineer" {
     state => state.releases.put("000000000002", lot("lot-2", number)),
     role,
   ) == (role != :writer and number == 1)
+}
+
+test "a revision can't be published with another design's leaflet" {
+  wider = Design { ..bench(), title: "Wider bench" }
+  expect title_published(saved: wider, checked: wider) == "Wider bench"
+
+  sim.allow_panics(1)
+  expect tasks.isolated(
+    () => title_published(saved: wider, checked: bench())
+  ) fails tasks.StopReport { reason: :panic, .. }
+}
+
+fn title_published(saved: Design, checked: Design) -> Text? {
+  var state = with_bench()
+  state.revisions.insert(("bench", 2), revision(saved))
+  _ = state.publish(lot("lot-2", 2), try leaflet.approve(checked))
+  state.leaflets.get(("bench", 2))?.title
 }
