@@ -5,10 +5,10 @@ import server/http { Anyone, Response }
 import server/page
 import server/verbs { Verbs }
 import ./carton_codes
-import ./leaflet { Leaflet }
+import ./leaflet { Leaflet, is_leaflet_of, is_sound }
 import ./names { Id }
 import ./pages
-import ./state { database }
+import ./state { database, State }
 
 pub fn add_routes(edit router: http.Router<Text>) {
   router.read("GET /", show_page)
@@ -24,9 +24,29 @@ data Published is Json {
   leaflet: Leaflet,
 }
 
-fn find(typed: Str) -> Published? {
+fn find(state: State, typed: Str) -> Published? {
+  // Every code that was given out works, and no other does.
+  claim (result is not none)
+    == (carton_codes.read(typed) is some(code) and state.releases.row(code) is not none)
+
+  claim if result is some(found) {
+    carton_codes.read(typed) is some(code)
+      and state.releases.row(code) is some(release)
+      and found.carton_code == carton_codes.printed(code)
+      and (found.product, found.batch, found.revision)
+        == (release.product, release.batch, release.revision)
+      and state.leaflet_for(code) is some(leaflet)
+      and identical(found.leaflet, leaflet)
+  }
+
+  // What a shopper is given can be followed, and is for the design that their batch was built to.
+  claim if state.is_valid() and result is some(found) {
+    is_sound(found.leaflet)
+      and state.revisions.row((found.product, found.revision)) is some(saved)
+      and is_leaflet_of(found.leaflet, saved.design)
+  }
+
   code = try carton_codes.read(typed)
-  state = database.state()
   release = try state.releases.get(code)
   Published {
     carton_code: carton_codes.printed(code),
@@ -38,12 +58,13 @@ fn find(typed: Str) -> Published? {
   }
 }
 
-fn show(_: Anyone, code: Str) -> Published { error.found(find(code)) }
+fn show(_: Anyone, code: Str) -> Published { error.found(find(database.state(), code)) }
 
 data Search is http.Query { code: Text? }
 
 fn show_page(_: Anyone, search: Search) -> Response {
   typed = search.code else return page.html(200, pages.ask_for_code(was_not_found: false))
-  found = find(typed) else return page.html(404, pages.ask_for_code(was_not_found: true))
+  found = find(database.state(), typed)
+    else return page.html(404, pages.ask_for_code(was_not_found: true))
   page.html(200, pages.show_leaflet(found.carton_code, found.leaflet))
 }

@@ -60,6 +60,24 @@ pub spec fn State.is_right_leaflet(self, key: (Id, Int), leaflet: Leaflet) -> Bo
   is_sound(leaflet) and @revisions.row(key) is some(saved) and is_leaflet_of(leaflet, saved.design)
 }
 
+// The leaflet for the cartons that have this code.
+pub spec fn State.leaflet_for(self, code: Code) -> Leaflet? {
+  release = try @releases.row(code)
+  @leaflets.row((release.product, release.revision))
+}
+
+// What's true of all the rows, and not just of those that one change adds.
+pub spec fn State.is_valid(self) -> Bool {
+  (every key: (Id, Int) {
+    if @leaflets.row(key) is some(leaflet) { @is_right_leaflet(key, leaflet) }
+  })
+    and every code: Code {
+      if @releases.row(code) is not none { @leaflet_for(code) is not none }
+    }
+}
+
+pub proof fn new_state_is_valid() { claim State {}.is_valid() }
+
 pub State is saved_state.Stored {
   keeps_members = true
 
@@ -96,11 +114,20 @@ pub State is saved_state.Stored {
     only_engineers = releases.all_changes(before.releases, (_, _, _) => is_engineer)
     tx.guard_rule("only an engineer releases a leaflet", only_engineers)
 
-    // This is proved but isn't run, since a large leaflet would hold up every other write.
+    // These are proved but aren't run, since a large leaflet would hold up every other write.
     if not tx.skips_proof {
       proved require every key: (Id, Int) {
         if leaflets.row(key) is some(added) and before.leaflets.row(key) is none {
           after.is_right_leaflet(key, added)
+        }
+      }
+
+      proved require if before.is_valid() { after.is_valid() }
+
+      // The harm itself: a carton that's been packed never gets another leaflet, or loses its own.
+      proved require every code: Code {
+        if before.leaflet_for(code) is some(packed) {
+          after.leaflet_for(code) is some(now) and identical(now, packed)
         }
       }
     }
