@@ -8,3 +8,5 @@ limits src/main.stet
   may edit ($DATA or data) including $MORE_DATA
   // The proofs of the rules in src/state.stet have to cover every route.
   nobody may use saved_state.Tx.skip_proof
+  // A public route that reads the data belongs with those that src/privacy.stet covers.
+  only src/accounts, src/shoppers may use http.Anyone.admit

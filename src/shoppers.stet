@@ -58,13 +58,20 @@ fn find(state: State, typed: Str) -> Published? {
   }
 }
 
-fn show(_: Anyone, code: Str) -> Published { error.found(find(database.state(), code)) }
+// The handlers only pass the data on to the two functions that privacy.stet is about, so put any
+// new logic in those.
+fn show(_: Anyone, code: Str) -> Response { json_reply(database.state(), code) }
 
 data Search is http.Query { code: Text? }
 
-fn show_page(_: Anyone, search: Search) -> Response {
-  typed = search.code else return page.html(200, pages.ask_for_code(was_not_found: false))
-  found = find(database.state(), typed)
-    else return page.html(404, pages.ask_for_code(was_not_found: true))
+fn show_page(_: Anyone, search: Search) -> Response { page_reply(database.state(), search.code) }
+
+pub fn json_reply(state: State, typed: Str) -> Response {
+  http.json_of(200, error.found(find(state, typed)))
+}
+
+pub fn page_reply(state: State, code: Text?) -> Response {
+  typed = code else return page.html(200, pages.ask_for_code(was_not_found: false))
+  found = find(state, typed) else return page.html(404, pages.ask_for_code(was_not_found: true))
   page.html(200, pages.show_leaflet(found.carton_code, found.leaflet))
 }
