@@ -5,12 +5,12 @@ import server/http { Request, Response }
 import server/verbs { Verbs }
 import ./accounts
 import ./carton_codes { Code }
-import ./leaflet
+import ./leaflet { Approved }
 import ./names { Id }
 import ./paging { Listing, Wanted }
 import ./revisions
 import ./roles { Engineer, Writer }
-import ./state { database, Release }
+import ./state { database, Release, State }
 
 pub fn add_routes(edit router: http.Router<Text>) {
   router.write("PUT /products/:product/batches/:batch", release)
@@ -40,6 +40,10 @@ fn release(
   batch: Id,
   choice: Choice,
 ) -> Response {
+  claim before release_once(_, wanted, _) {
+    wanted.product == product and wanted.batch == batch and wanted.revision == choice.revision
+  }
+
   // A revision never changes, so it can be checked before the write, without holding up others.
   design = revisions.find(product, choice.revision).design
   approved = request.compute(() => leaflet.approve(design)) else fail error.conflict(
@@ -48,15 +52,7 @@ fn release(
   )
 
   database.write(request, engineer.caller, (state, tx) => {
-    if state.releases.find(it => it.batch, (product, batch)) is some((code, earlier)) {
-      if earlier.revision == choice.revision { return http.json_of(200, view(code, earlier)) }
-      fail error.conflict(
-        "That batch was released with revision {earlier.revision}.",
-        code: "already_released",
-      )
-    }
-
-    released = Release {
+    wanted = Release {
       product,
       batch,
       revision: choice.revision,
@@ -64,8 +60,52 @@ fn release(
       released_at: tx.now,
     }
 
-    http.json_of(201, view(state.publish(released, approved), released))
+    Outcome { code, released, is_new } = release_once(edit state, wanted, approved)
+    http.json_of(if is_new { 201 } else { 200 }, view(code, released))
   })
+}
+
+data Outcome { code: Code, released: Release, is_new: Bool }
+
+// Fails with 409 if the batch was released with another revision.
+fn release_once(edit state: State, wanted: Release, approved: Approved) -> Outcome {
+  // The code that's printed on the cartons is saved, with the batch and revision that were asked
+  // for.
+  claim if succeeds {
+    state.releases.row(result.code) == result.released
+      and is_same_batch(result.released, wanted)
+      and result.released.revision == wanted.revision
+  }
+
+  // Only a batch that has no code yet gets one, and such a batch is never refused.
+  claim (succeeds and result.is_new) == every code: Code {
+    if (old state).releases.row(code) is some(earlier) { not is_same_batch(earlier, wanted) }
+  }
+
+  claim if fails {
+    any code: Code {
+      state.releases.row(code) is some(earlier)
+        and is_same_batch(earlier, wanted)
+        and earlier.revision != wanted.revision
+    }
+  }
+
+  if state.releases.find(it => it.batch, (wanted.product, wanted.batch)) is some((code, earlier)) {
+    if earlier.revision == wanted.revision {
+      return Outcome { code, released: earlier, is_new: false }
+    }
+
+    fail error.conflict(
+      "That batch was released with revision {earlier.revision}.",
+      code: "already_released",
+    )
+  }
+
+  Outcome { code: state.publish(wanted, approved), released: wanted, is_new: true }
+}
+
+spec fn is_same_batch(a: Release, b: Release) -> Bool {
+  a.product == b.product and a.batch == b.batch
 }
 
 fn list(_: Writer, request: Request, product: Id, wanted: Wanted) -> Listing<BatchView> {
