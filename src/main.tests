@@ -263,6 +263,91 @@ test "a shopper types the code on their carton, and reads the leaflet" with scen
   })
 }
 
+type Furniture = bench | stool
+type Lot = first | second
+type RevisionNumber = Int where 1 <= it <= 3
+
+type Action =
+  | save_good(Furniture)
+  | save_faulty(Furniture)
+  | release(Furniture, Lot, RevisionNumber)
+  | cut_power
+
+type Actions = List<Action> where it.size <= 16
+
+data ModelRevision { product: Furniture, title: Text, is_good: Bool }
+data ModelCarton { product: Furniture, lot: Lot, revision: Int, title: Text, code: Text }
+
+// Each revision has a title of its own, by which its leaflet is known.
+test "every carton shows its own revision, whatever staff do" (actions: Actions) with scenarios {
+  set_time_limit(5m)
+  with_server(() => {
+    lan = hire("lan", :engineer)
+    for product in Furniture.all { _ = add_product(lan, product.name) }
+
+    var saved = List<ModelRevision>(), cartons = List<ModelCarton>()
+    opening: List<Action> = [:save_good(:bench), :save_good(:stool), :save_good(:bench)]
+    for at, action in opening + actions {
+      match action {
+        :save_good(product) | :save_faulty(product) => {
+          is_good = action is :save_good(_)
+          design = Design {
+            ..if is_good { bench() } else { bench_with_early_seat() },
+            title: "Design {at}.",
+          }
+
+          reply = lan.post("/products/{product.name}/revisions", json.encode(design))
+          saved.push(ModelRevision { product, title: design.title, is_good })
+          expect reply.int_at("revision") == saved.count(it => it.product == product)
+        }
+        :release(product, lot, revision) => {
+          reply = lan.put(
+            "/products/{product.name}/batches/{lot.name}",
+            json.object().put("revision", revision).finish(),
+          )
+          history = saved.filter(it => it.product == product)
+          if revision > history.size {
+            expect reply.status() == 404
+          } else if not history[revision - 1].is_good {
+            expect reply.status() == 409 and reply.text_at("error") == "has_problems"
+          } else if cartons.first_where(it => it.product == product and it.lot == lot)
+              is some(carton) {
+            if carton.revision == revision {
+              expect reply.status() == 200 and reply.text_at("carton_code") == carton.code
+            } else {
+              expect reply.status() == 409 and reply.text_at("error") == "already_released"
+            }
+          } else {
+            expect reply.status() == 201
+            cartons.push(ModelCarton {
+              product,
+              lot,
+              revision,
+              title: history[revision - 1].title,
+              code: reply.text_at("carton_code"),
+            })
+          }
+        }
+        :cut_power => {
+          power_loss()
+          start([])
+        }
+      }
+
+      for carton in cartons { expect_own_leaflet(carton) }
+    }
+  })
+}
+
+fn expect_own_leaflet(carton: ModelCarton) {
+  shown = anonymous().get("/leaflets/{carton.code}")
+  expect shown.text_at("leaflet.title") == carton.title
+    and shown.int_at("revision") == carton.revision
+  expect shown.text_at("product") == carton.product.name
+    and shown.text_at("batch") == carton.lot.name
+  expect anonymous().get("/?code={carton.code}").contains("<h1>{carton.title}</h1>")
+}
+
 // The next three tests find every route by themselves. There's only one exporter, so the
 // "customers" that they set up are two teams of its staff, who share everything.
 fn set_up_team(name: Str) -> Customer {
