@@ -235,6 +235,27 @@ test "when two revisions are released for a batch at once, only one is" with sce
   })
 }
 
+test "an engineer who's made a writer during a release either finishes it or gets 403"
+    with scenarios {
+  with_server(() => {
+    lan = set_up_bench()
+    id = add_staff("bo", :engineer)
+    (admin, bo) = (log_in("admin"), log_in("bo"))
+    statuses = simulate(only: [], () => tasks.map_index(2, i => {
+      reply = if i == 0 {
+        release(bo, "lot-1", 1)
+      } else {
+        admin.put("/staff/{id}/role", `{"role":"writer"}`)
+      }
+
+      reply.status()
+    }))
+
+    released_count = lan.get("/products/bench/batches").int_at("items.size")
+    expect statuses == [if released_count == 1 { 201 } else { 403 }, 204]
+  })
+}
+
 test "whatever fails, a code that was given out works, and a retry gets the same one"
     with scenarios {
   with_server(() => {

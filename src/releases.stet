@@ -9,7 +9,7 @@ import ./leaflet { Approved }
 import ./names { Id }
 import ./paging { Listing, Wanted }
 import ./revisions
-import ./roles { Engineer, Writer }
+import ./roles { Engineer, Role, Writer }
 import ./state { database, Release, State }
 
 pub fn add_routes(edit router: http.Router<Text>) {
@@ -52,6 +52,9 @@ fn release(
   )
 
   database.write(request, engineer.caller, (state, tx) => {
+    // The route has asked for this role already, but the proof of State.rules only sees the change.
+    if tx.role < Role.engineer.rank { fail error.forbidden() }
+
     wanted = Release {
       product,
       batch,

@@ -112,7 +112,8 @@ pub State is saved_state.Stored {
 
     is_engineer = tx.role >= Role.engineer.rank
     only_engineers = releases.all_changes(before.releases, (_, _, _) => is_engineer)
-    tx.guard_rule("only an engineer releases a leaflet", only_engineers)
+    kept_only_engineers = tx.keeps_rule("only an engineer releases a leaflet", only_engineers)
+    proved require kept_only_engineers
 
     // These are proved but aren't run, since a large leaflet would hold up every other write.
     if not tx.skips_proof {
