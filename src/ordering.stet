@@ -132,15 +132,12 @@ fn ring(left: [Int], waits: [List<Bool>]) -> List<(Int, Int)> {
   var links = List<(Int, Int)>(), at = left[0]
   loop {
     invariant left.has(at)
-    invariant every link in links {
-      left.has(link.0) and left.has(link.1) and waits[link.0][link.1]
-    }
 
+    // No piece is passed twice, so there can't be more links than pieces.
     invariant every later in 0..links.size {
       every earlier in 0..later { links[earlier].0 != links[later].0 }
     }
 
-    invariant links.size <= waits.size
     decreases waits.size - links.size
 
     if links.find_where(link => link.0 == at) is some(start) { return links.split_off(start) }

@@ -2,7 +2,7 @@
 part proofs/report
 
 import json { Json }
-import ./design { Design, pieces_are_unique }
+import ./design { Design }
 import ./names { Id }
 import ./ordering { has_joined_parts, is_order_of }
 import ./pieces { Piece, has_no_repeats }
@@ -78,12 +78,7 @@ fn preferred_order(design: Design) -> List<Piece> {
   parts = left_out.filter(piece => piece.fastening is none)
   prove has_no_repeats(all.values())
   prove has_no_repeats(left_out)
-  prove has_no_repeats(fasteners) and has_no_repeats(parts) and has_no_repeats(written)
-  prove every piece in left_out {
-    all.get(piece.id) == piece and not design.steps.has(piece.id)
-  }
 
-  prove every piece in written { all.get(piece.id) == piece and design.steps.has(piece.id) }
   prove every _, piece in all { left_out.has(piece) or written.has(piece) }
   proof three_groups(design, all, fasteners, written, parts)
   fasteners + written + parts

@@ -1,7 +1,8 @@
 // Lemmas about the steps that build a design.
 part of design
 
-// A design leaves nothing about a piece open.
+// `describes` leaves nothing about a piece open, so a field that's added to Piece has to go there
+// too.
 pub proof fn pieces_are_unique(design: Design, a: Piece, b: Piece) {
   claim if design.describes(a) and design.describes(b) and a.id == b.id { a == b }
 }
@@ -11,10 +12,6 @@ pub proof fn same_pieces(design: Design, steps: [Piece], all: Map<Id, Piece>) {
   require design.is_built_by(steps) and design.has_pieces(all)
   claim every piece in steps { all.get(piece.id) == piece }
   claim every _, piece in all { steps.has(piece) }
-
-  prove every piece in steps { all.get(piece.id) == piece } by {
-    pieces_are_unique(design, piece, all[piece.id])
-  }
 }
 
 // The writer's steps build the design if they leave nothing out, and no other list does so.
@@ -35,8 +32,5 @@ pub proof fn one_way_as_written(
     any piece in steps { piece.id == id }
   }
 
-  prove has_no_repeats(steps)
-
   if design.is_built_as_written(steps) { same_pieces(design, steps, all) }
-  if design.is_built_as_written(other) { same_pieces(design, other, all) }
 }

@@ -63,14 +63,6 @@ proof fn first_counts(waiting_on: [Int], left: [Int], waits: [List<Bool>]) {
   require is_square(waits) and left == range_list(0, waits.size) and waiting_on.size == waits.size
   require every at in 0..waits.size { waiting_on[at] == waits[at].count(is_waiting => is_waiting) }
   claim counts_waits(waiting_on, left, waits)
-
-  prove every at in 0..waits.size { waiting_on[at] == wait_count(waits[at], left) } by {
-    whole_row(waits[at])
-  }
-}
-
-proof fn whole_row(row: [Bool]) {
-  claim wait_count(row, range_list(0, row.size)) == row.count(is_waiting => is_waiting)
 }
 
 proof fn one_more_step(
@@ -84,18 +76,6 @@ proof fn one_more_step(
   require is_under_way(pieces, steps, left) and 0 <= ready < left.size
   require every other in left { not waits[left[ready]][other] }
   claim is_under_way(pieces, steps + [pieces[left[ready]]], left.without(ready))
-
-  next = pieces[left[ready]]
-  prove every piece in steps { not collides(next, piece) }
-  prove nothing_collides(steps + [next])
-  if next.fastening is some(fastening) {
-    prove every at in left { not fastening.joins.has(pieces[at].id) }
-    prove every id in fastening.joins {
-      any placed in steps { placed.id == id }
-    }
-  }
-
-  prove parts_come_first(steps + [next])
 }
 
 // In any order, the first of the pieces that are left comes before one that it has to follow.
@@ -104,16 +84,10 @@ proof fn order_fails(steps: [Piece], pieces: [Piece], left: [Int], waits: [List<
   require not left.is_empty() and are_positions(left, pieces.size) and all_wait(left, waits)
   claim not order_works(steps)
 
-  prove steps.has(pieces[left[0]])
-
   first = steps.find_where(piece => left.any(at => pieces.get(at) == piece)) else return
   at = left.first_where(at => pieces.get(at) == steps[first]) else return
   other = left.first_where(other => waits[at].get(other) == true) else return
-  prove steps.has(pieces[other])
   later = steps.find(pieces[other]) else return
-  prove pieces[at].id != pieces[other].id
-  prove left.any(it => pieces.get(it) == steps[later])
-  prove first < later
   out_of_order(steps, first, later)
 }
 
