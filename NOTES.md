@@ -8,16 +8,20 @@
   floor and the shopper's hands aren't checked. A part may be placed before anything holds it.
 - **Are there sub-assemblies, or parts that turn as they go in?** Here each step adds one part, in
   one straight line, or one fastener. Two halves that are built apart can't be described.
+- **How far must a fastener go into a part?** Here one millimetre is enough, even if it's only the
+  corner of the square around the fastener. Whether the joint is strong enough is left to the engineer.
 - **Is the service for one exporter?** Here it is, so all staff see every product.
 
 ## What must always hold
 1. No published step moves a part or a tool through something that's already assembled.
 2. The fasteners in a leaflet's steps, plus its declared spares, are exactly what's in the bag.
-3. A leaflet adds every part and fastener once, and never fastens a part that isn't there yet.
-4. The code on a carton always gives the leaflet that its batch was released with, however the
-   design changes afterward.
+3. A leaflet adds every part and fastener once, and never fastens a part that isn't there yet. Each
+   fastener goes into every part that it joins.
+4. The code on a carton always gives the leaflet of the revision that its batch was released with,
+   however the design changes afterward.
 5. Only an engineer releases a leaflet, and shoppers see nothing that hasn't been released.
 6. A suggested order works, and a writer is told that no order works only when that's true.
+7. A design that can be built as it's written can be released.
 
 ## Other rules
 - A tool needs a square space as wide as the tool or its fastener, whichever is wider, and as long as

@@ -72,26 +72,55 @@ Lists of products, revisions and batches take `?limit=`, and `?from=` with the l
 
 ## How sure it is
 
-**Proved,** for every design and every route that saves:
-- In a saved leaflet, no part or tool space shares any space with an earlier part or fastener, at any
-  point on its way in. No fastener ends up in anything but the parts that it joins, and those are in
-  place first. The search for obstructions finds nothing if there are none.
-- For each kind of hardware, the steps' fasteners plus the spares equal the count in the bag, and no
-  step uses hardware that isn't in the bag.
-- An approved design's leaflet has the writer's bag and order, with every part and fastener once,
-  and each part has the writer's blocks and direction.
-- A saved revision, release or leaflet is never changed or removed, and every release has a leaflet.
+**Proved,** for every design:
+- A design is approved exactly when it can be built as it's written. That means all of these:
+  - No part or tool space shares any space with an earlier part or fastener, at any point on its way
+    in.
+  - A fastener goes into each part that it joins, those are in place first, and it ends up in nothing
+    else. Any overlap counts as going in, however shallow.
+  - For each kind of hardware, the steps' fasteners plus the spares equal the count in the bag, and
+    no step uses hardware that isn't in the bag.
+  - The steps add every part and fastener once.
+- Its leaflet has the writer's title, bag, order, names, notes, blocks and directions. A fastener's
+  block and tool space are the ones that its head, direction, hardware and tool call for. So the tool
+  meets nothing at any depth as the fastener is driven, and the fastener meets only what it joins.
+- A report's `can_release` agrees with that approval, and it lists a problem whenever that's false.
+- A report has `suggested_steps` or a `deadlock` exactly when the writer's order doesn't work. The
+  suggestion has every piece once, with no obstruction and no early fastener. There's a deadlock only
+  if no order works, with the directions that the writer chose.
+- Approving and reporting end, and don't panic. They refuse a design as invalid only if it names
+  something that it doesn't have, gives two pieces one id or repeats a step.
 
-**Checked each time, as it runs:** a suggested order has no obstruction and no early fastener, only
-an engineer or an admin adds a release, and a batch is released once.
+**Proved,** for every route that saves:
+- A leaflet that's saved can be built, in the sense of the first three points above.
+- A saved revision, release or leaflet is never changed or removed, and every release has a leaflet.
+  So a code that leads to a leaflet always leads to that same one.
+- Only an engineer or an admin adds a release.
+
+**Proved,** of the functions that the routes call:
+- A release records the product, batch and revision that were asked for, under the code that it
+  returns. Once its revision is approved, a batch gets a new code exactly when it has none yet.
+- Looking up a code finds something exactly when it was given out, and then that's its own release's
+  batch, revision and leaflet.
+- The JSON, the page and the refusals that a shopper gets are the same whatever drafts and products
+  there are. That says nothing of how long they take.
+
+The proofs take the word of Stet's store and server libraries, and suppose that memory and time don't
+run out. They cover data that starts empty, and don't check again what an earlier build saved.
+
+**Checked each time, as it runs:**
+- A leaflet is saved only under the revision that it was made from. The release compares the two
+  designs, and would get 500 and save nothing if they differed. It's proved that no route can save
+  another design's leaflet by going round that.
+- The store refuses a second release of one batch.
 
 **Only tested:**
-- Which axis each direction's name stands for.
-- Working out a fastener's block and its tool space from their sizes, and that it goes into each
-  part that it joins.
-- That a design with no problem is approved, that a suggestion has every piece, and that a deadlock
-  is real. The search is compared with trying every order.
-- That a release saves the leaflet of the revision that was asked for, that a code looks up that
-  leaflet, and the page's words.
-- Who may call each route, that shoppers can't see drafts, and releases that race or meet a crash.
+- Reading a design's JSON, and which way each direction's name points for a part.
+- Each problem's kind, step, pieces and message, which pieces a deadlock names, and that a suggestion
+  keeps as much of the writer's order as NOTES.md says.
+- That a printed code reads back as itself, however it's typed.
+- Writing a leaflet or a release as JSON, and the page's words.
+- That the routes pass the right values to the proved functions, and send their answers. The server
+  is compared with a plain list of revisions and cartons, and tried with a draft and without it.
+- Who may call each route, and releases that race, meet a crash or meet a change of role.
 - The largest design, for which each route takes under a second.
