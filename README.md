@@ -97,7 +97,7 @@ Lists of products, revisions and batches take `?limit=`, and `?from=` with the l
   So a code that leads to a leaflet always leads to that same one.
 - Only an engineer or an admin adds a release.
 
-**Proved,** of the functions that the routes call:
+**Proved,** of the functions that the routes call, for each call that doesn't panic:
 - A release records the product, batch and revision that were asked for, under the code that it
   returns. Once its revision is approved, a batch gets a new code exactly when it has none yet.
 - Looking up a code finds something exactly when it was given out, and then that's its own release's
