@@ -70,6 +70,23 @@ test "a screw that only touches a part doesn't hold it" {
     == ["left-screw doesn't go into left-end.", "right-screw doesn't go into right-end."]
 }
 
+test "a bolt that passes by the edge of a part doesn't hold it" {
+  // The rail's lower front edge is at y = 180, z = 340. It's inside the square around each bolt.
+  (diameter, y, z, reaches_rail) = each(
+    (10, 176, 336, false),
+    (10, 177, 336, false),  // It only touches.
+    (10, 177, 337, true),
+    (5, 178, 338, false),
+    (6, 178, 338, true),
+  )
+
+  var design = bench()
+  design.bag["m6x70"].diameter = diameter
+  design.fasteners["left-bolt"].head.y = y
+  design.fasteners["left-bolt"].head.z = z
+  expect messages(design) == if reaches_rail { [] } else { ["left-bolt doesn't go into rail."] }
+}
+
 test "a fastener that no step adds isn't counted as used" {
   var design = bench()
   _ = design.steps.pop()
