@@ -46,6 +46,26 @@ pub spec fn moves_through(block: Block, direction: Direction, obstacle: Block) -
   }
 }
 
+// Whether a round shaft shares space with the obstacle. It runs down the middle of `around`, from
+// end to end, so it doesn't fill that block's corners.
+pub spec fn shaft_meets(around: Block, axis: Direction, diameter: Int, obstacle: Block) -> Bool {
+  shares_space(around, obstacle) and match axis {
+    :right | :left => circle_meets(around.y, around.z, diameter, obstacle.y, obstacle.z)
+    :backward | :forward => circle_meets(around.x, around.z, diameter, obstacle.x, obstacle.z)
+    :up | :down => circle_meets(around.x, around.y, diameter, obstacle.x, obstacle.y)
+  }
+}
+
+// Whether some point of a rectangle is inside the circle that's centered on spans `a` and `b`. The
+// point is in half millimetres, so the circle's radius is `diameter`.
+spec fn circle_meets(a: Span, b: Span, diameter: Int, side_a: Span, side_b: Span) -> Bool {
+  any from_a: Int, from_b: Int {
+    2 * side_a.0 <= a.0 + a.1 + from_a <= 2 * side_a.1
+      and 2 * side_b.0 <= b.0 + b.1 + from_b <= 2 * side_b.1
+      and from_a * from_a + from_b * from_b < diameter * diameter
+  }
+}
+
 pub fn Block.overlaps(self, other: Block) -> Bool {
   claim result == shares_space(self, other)
 

@@ -1,6 +1,6 @@
 // A piece is a part or a fastener, with all that's needed to put it in. Each step adds one.
 import json { Json }
-import ./geometry { Block, Direction, moves_through, shares_space }
+import ./geometry { Block, Direction, moves_through, shaft_meets, shares_space }
 import ./names { Id, Name, Note }
 
 pub data Piece is Json {
@@ -62,14 +62,17 @@ pub fn Piece.obstruction(self, placed: Piece) -> Obstruction? {
   none
 }
 
-pub spec fn goes_into(piece: Piece, other: Piece) -> Bool {
-  any obstacle in other.blocks {
-    any block in piece.blocks { shares_space(block, obstacle) }
+// Whether some of the fastener itself is in the part, and not just a corner of the block around it.
+pub spec fn goes_into(fastener: Piece, diameter: Int, part: Piece) -> Bool {
+  any obstacle in part.blocks {
+    any block in fastener.blocks { shaft_meets(block, fastener.direction, diameter, obstacle) }
   }
 }
 
 pub fn Piece.overlaps(self, other: Piece) -> Bool {
-  claim result == goes_into(self, other)
+  claim result == any obstacle in other.blocks {
+    any block in @blocks { shares_space(block, obstacle) }
+  }
 
   other.blocks.any(obstacle => @blocks.any(block => block.overlaps(obstacle)))
 }

@@ -103,15 +103,23 @@ pub fn too_early(fastener: Piece, part: Id) -> Problem {
 }
 
 // Whether the piece goes into everything that it joins. A part joins nothing.
-pub spec fn holds(piece: Piece, all: Map<Id, Piece>) -> Bool {
+pub spec fn holds(piece: Piece, all: Map<Id, Piece>, bag: Bag) -> Bool {
   if piece.fastening is some(fastening) {
-    every id in fastening.joins { all.get(id) is some(part) and goes_into(piece, part) }
+    every id in fastening.joins {
+      all.get(id) is some(part)
+        and bag.get(fastening.hardware) is some(hardware)
+        and goes_into(piece, hardware.diameter, part)
+    }
   }
 }
 
 // A fastener that stops short of a part holds nothing, whatever the order.
-pub fn misses(all: Map<Id, Piece>) -> List<Problem> {
-  claim result.is_empty() == every _, piece in all { holds(piece, all) }
+pub fn misses(all: Map<Id, Piece>, bag: Bag) -> List<Problem> {
+  proved require every _, piece in all {
+    if piece.fastening is some(fastening) { bag.has(fastening.hardware) }
+  }
+
+  claim result.is_empty() == every _, piece in all { holds(piece, all, bag) }
   claim every problem in result { not is_about_order(problem.kind) }
 
   var found = List<Problem>()
@@ -128,11 +136,13 @@ pub fn misses(all: Map<Id, Piece>) -> List<Problem> {
 }
 
 // The same rule, for a leaflet's steps. What a fastener joins is always a part.
-pub spec fn fasteners_hold(steps: [Piece]) -> Bool {
+pub spec fn fasteners_hold(steps: [Piece], bag: Bag) -> Bool {
   every piece in steps {
     every part in steps {
       if piece.fastening is some(fastening) and fastening.joins.has(part.id) {
-        part.fastening is none and goes_into(piece, part)
+        part.fastening is none
+          and bag.get(fastening.hardware) is some(hardware)
+          and goes_into(piece, hardware.diameter, part)
       }
     }
   }
@@ -181,7 +191,7 @@ pub spec fn works_as_written(design: Design) -> Bool {
 
 // Whether a shopper could follow these steps with this bag.
 pub spec fn can_be_followed(steps: [Piece], bag: Bag) -> Bool {
-  order_works(steps) and fasteners_hold(steps) and counts_match(steps, bag)
+  order_works(steps) and fasteners_hold(steps, bag) and counts_match(steps, bag)
 }
 
 // Whether the design can be built just as it's written.
@@ -204,7 +214,7 @@ pub fn find_all(design: Design) -> List<Problem> {
   proof faultless_in_parts(design, all, steps)
   found = obstructions(steps)
     + early_fasteners(steps)
-    + misses(all)
+    + misses(all, design.bag)
     + left_out(design.steps, all)
     + bag_mismatches(steps, design.bag)
 

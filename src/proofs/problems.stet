@@ -11,7 +11,7 @@ pub proof fn faultless_in_parts(design: Design, all: Map<Id, Piece>, steps: List
   claim works_as_written(design) == (design.is_built_as_written(steps) and order_works(steps))
   claim design.is_built_as_written(steps) == every id, _ in all { design.steps.has(id) }
   claim if design.is_built_as_written(steps) {
-    fasteners_hold(steps) == every _, piece in all { holds(piece, all) }
+    fasteners_hold(steps, design.bag) == every _, piece in all { holds(piece, all, design.bag) }
   }
 
   one_way_as_written(design, all, steps, steps)
