@@ -8,8 +8,9 @@
   floor and the shopper's hands aren't checked. A part may be placed before anything holds it.
 - **Are there sub-assemblies, or parts that turn as they go in?** Here each step adds one part, in
   one straight line, or one fastener. Two halves that are built apart can't be described.
-- **How far must a fastener go into a part?** Here one millimetre is enough, even if it's only the
-  corner of the square around the fastener. Whether the joint is strong enough is left to the engineer.
+- **How far must a fastener go into a part?** Here any overlap with its round shaft is enough, so it
+  may go in by 1 mm, graze a part's side, or end with its head standing clear of the wood. Whether the
+  joint is strong enough is left to the engineer. The alternative is a least depth for each hardware.
 - **Is the service for one exporter?** Here it is, so all staff see every product.
 
 ## What must always hold

@@ -77,7 +77,7 @@ Lists of products, revisions and batches take `?limit=`, and `?from=` with the l
   - No part or tool space shares any space with an earlier part or fastener, at any point on its way
     in.
   - A fastener goes into each part that it joins, those are in place first, and it ends up in nothing
-    else. Any overlap counts as going in, however shallow.
+    else. Any overlap with its round shaft counts as going in, however shallow.
   - For each kind of hardware, the steps' fasteners plus the spares equal the count in the bag, and
     no step uses hardware that isn't in the bag.
   - The steps add every part and fastener once.

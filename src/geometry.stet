@@ -4,6 +4,8 @@ import json { Json }
 
 pub type Coordinate = Int where -1_000_000 <= it <= 1_000_000
 
+pub type Diameter = Coordinate where it > 0
+
 // Where something starts and ends along one axis.
 pub type Span = (Coordinate, Coordinate) where it.0 < it.1, "must start before it ends"
 
@@ -60,16 +62,33 @@ pub spec fn shaft_meets(around: Block, axis: Direction, diameter: Int, obstacle:
 // point is in half millimetres, so the circle's radius is `diameter`.
 spec fn circle_meets(a: Span, b: Span, diameter: Int, side_a: Span, side_b: Span) -> Bool {
   any from_a: Int, from_b: Int {
-    2 * side_a.0 <= a.0 + a.1 + from_a <= 2 * side_a.1
-      and 2 * side_b.0 <= b.0 + b.1 + from_b <= 2 * side_b.1
+    leads_into(a, from_a, side_a)
+      and leads_into(b, from_b, side_b)
       and from_a * from_a + from_b * from_b < diameter * diameter
   }
+}
+
+spec fn leads_into(span: Span, from_middle: Int, side: Span) -> Bool {
+  opaque
+
+  2 * side.0 <= span.0 + span.1 + from_middle <= 2 * side.1
 }
 
 pub fn Block.overlaps(self, other: Block) -> Bool {
   claim result == shares_space(self, other)
 
   crosses(@x, 0, other.x) and crosses(@y, 0, other.y) and crosses(@z, 0, other.z)
+}
+
+// Whether the round shaft that runs down the middle of this block shares space with the obstacle.
+pub fn Block.shaft_overlaps(self, axis: Direction, diameter: Diameter, obstacle: Block) -> Bool {
+  claim result == shaft_meets(self, axis, diameter, obstacle)
+
+  @overlaps(obstacle) and match axis {
+    :right | :left => circle_overlaps(@y, @z, diameter, obstacle.y, obstacle.z)
+    :backward | :forward => circle_overlaps(@x, @z, diameter, obstacle.x, obstacle.z)
+    :up | :down => circle_overlaps(@x, @y, diameter, obstacle.x, obstacle.y)
+  }
 }
 
 pub fn Block.is_blocked_by(self, direction: Direction, obstacle: Block) -> Bool {
@@ -97,4 +116,33 @@ pub fn Block.is_blocked_by(self, direction: Direction, obstacle: Block) -> Bool 
 // Whether a span that arrives with this heading passes over any of the obstacle.
 fn crosses(span: Span, heading: Heading, obstacle: Span) -> Bool {
   (heading > 0 or span.0 < obstacle.1) and (heading < 0 or obstacle.0 < span.1)
+}
+
+fn circle_overlaps(a: Span, b: Span, diameter: Diameter, side_a: Span, side_b: Span) -> Bool {
+  claim result == circle_meets(a, b, diameter, side_a, side_b)
+
+  (from_a, from_b) = (nearest_offset(a, side_a), nearest_offset(b, side_b))
+  from_a * from_a + from_b * from_b < diameter * diameter
+}
+
+// How far it is from the middle of the span to the nearest point of `side`, in half millimetres.
+fn nearest_offset(span: Span, side: Span) -> Int {
+  claim leads_into(span, result, side)
+  claim every other: Int {
+    if leads_into(span, other, side) { result * result <= other * other }
+  }
+
+  middle = span.0 + span.1
+  nearest = middle.clamp(2 * side.0, 2 * side.1) - middle
+  prove every other: Int {
+    if leads_into(span, other, side) { nearest * nearest <= other * other }
+  } by {
+    squares_grow(nearest, other)
+  }
+
+  nearest
+}
+
+proof fn squares_grow(near: Int, far: Int) {
+  claim if near == 0 or 0 < near <= far or far <= near < 0 { near * near <= far * far }
 }

@@ -31,6 +31,14 @@ test "blocks that touch don't overlap" {
   expect cube(0, 0, 0).overlaps(cube(9, 9, 9))
 }
 
+test "a round shaft leaves out the edges of its block that run the same way" {
+  axis = each(Direction.all)
+  edges = [(cube(0, 9, 9), axis.x), (cube(9, 0, 9), axis.y), (cube(9, 9, 0), axis.z)]
+  for (obstacle, heading) in edges {
+    expect cube(0, 0, 0).shaft_overlaps(axis, 10, obstacle) == (heading == 0)
+  }
+}
+
 test "a block has to have some thickness" {
   expect json.try_decode<Block>(`{"x":[0,10],"y":[0,10],"z":[0,10]}`) == cube(0, 0, 0)
   expect json.try_decode<Block>(`{"x":[0,10],"y":[0,10],"z":[5,5]}`) is none

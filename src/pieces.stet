@@ -1,6 +1,6 @@
 // A piece is a part or a fastener, with all that's needed to put it in. Each step adds one.
 import json { Json }
-import ./geometry { Block, Direction, moves_through, shaft_meets, shares_space }
+import ./geometry { Block, Diameter, Direction, moves_through, shaft_meets, shares_space }
 import ./names { Id, Name, Note }
 
 pub data Piece is Json {
@@ -64,12 +64,22 @@ pub fn Piece.obstruction(self, placed: Piece) -> Obstruction? {
 
 // Whether some of the fastener itself is in the part, and not just a corner of the block around it.
 pub spec fn goes_into(fastener: Piece, diameter: Int, part: Piece) -> Bool {
+  opaque
+
   any obstacle in part.blocks {
     any block in fastener.blocks { shaft_meets(block, fastener.direction, diameter, obstacle) }
   }
 }
 
-pub fn Piece.overlaps(self, other: Piece) -> Bool {
+pub fn Piece.enters(self, diameter: Diameter, part: Piece) -> Bool {
+  claim result == goes_into(self, diameter, part)
+
+  part.blocks.any(obstacle => {
+    @blocks.any(block => block.shaft_overlaps(@direction, diameter, obstacle))
+  })
+}
+
+fn Piece.overlaps(self, other: Piece) -> Bool {
   claim result == any obstacle in other.blocks {
     any block in @blocks { shares_space(block, obstacle) }
   }

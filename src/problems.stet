@@ -113,10 +113,12 @@ pub spec fn holds(piece: Piece, all: Map<Id, Piece>, bag: Bag) -> Bool {
   }
 }
 
-// A fastener that stops short of a part holds nothing, whatever the order.
+// A fastener that stops short of a part, or passes by it, holds nothing, whatever the order.
 pub fn misses(all: Map<Id, Piece>, bag: Bag) -> List<Problem> {
   proved require every _, piece in all {
-    if piece.fastening is some(fastening) { bag.has(fastening.hardware) }
+    if piece.fastening is some(fastening) {
+      bag.has(fastening.hardware) and every id in fastening.joins { all.has(id) }
+    }
   }
 
   claim result.is_empty() == every _, piece in all { holds(piece, all, bag) }
@@ -124,9 +126,19 @@ pub fn misses(all: Map<Id, Piece>, bag: Bag) -> List<Problem> {
 
   var found = List<Problem>()
   for id, piece in all {
+    invariant found.is_empty()
+      == every known, done in all { _rest.has(known) or holds(done, all, bag) }
+
     fastening = piece.fastening else continue
-    for part in fastening.joins {
-      if piece.overlaps(all[part]) { continue }
+    diameter = bag[fastening.hardware].diameter
+    spec was_empty = found.is_empty()
+    for at, part in fastening.joins {
+      invariant found.is_empty()
+        == (was_empty and every joined in fastening.joins[..at] {
+          all.get(joined) is some(other) and goes_into(piece, diameter, other)
+        })
+
+      if piece.enters(diameter, all[part]) { continue }
       message = "{id} doesn't go into {part}."
       found.push(Problem { kind: :misses, subject: id, other: part, message })
     }
