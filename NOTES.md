@@ -34,8 +34,9 @@
 - A report lists at most 10 obstructions for each step, and one deadlock.
 - A suggestion keeps the writer's order, and only delays steps that have to wait. A fastener with no
   step goes in as soon as it can. It never changes a direction, and is never applied by itself.
-- Releasing a batch again with the same revision gets 200 and the same code. Any revision may be
-  released, not just the newest, and an engineer may release their own.
+- Releasing a batch again with the same revision gets 200 and the same code, even if a later build
+  finds a problem in that revision. Any revision may be released, not just the newest, and an engineer
+  may release their own.
 - The service makes each batch's code. Shoppers may type it in either case, with or without hyphens
   and spaces, and with O for 0 or I or L for 1.
 - The page's own words are in English, and it has no drawings. Names and notes may be in any language.

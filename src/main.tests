@@ -235,6 +235,16 @@ test "when two revisions are released for a batch at once, only one is" with sce
   })
 }
 
+test "when one revision is released for a batch twice at once, both get the same code"
+    with scenarios {
+  with_server(() => {
+    lan = set_up_bench()
+    replies = simulate(only: [], () => tasks.map_index(2, _ => release(lan, "lot-1", 1)))
+    expect replies.map(reply => reply.status()).sorted() == [200, 201]
+    expect replies[0].body == replies[1].body
+  })
+}
+
 test "an engineer who's made a writer during a release either finishes it or gets 403"
     with scenarios {
   with_server(() => {

@@ -44,6 +44,12 @@ fn release(
     wanted.product == product and wanted.batch == batch and wanted.revision == choice.revision
   }
 
+  // A repeat isn't judged again, since an earlier build may have released what this one wouldn't.
+  if database.state().releases.find(it => it.batch, (product, batch)) is some((code, earlier))
+      and earlier.revision == choice.revision {
+    return http.json_of(200, view(code, earlier))
+  }
+
   // A revision never changes, so it can be checked before the write, without holding up others.
   design = revisions.find(product, choice.revision).design
   approved = request.compute(() => leaflet.approve(design)) else fail error.conflict(
