@@ -294,6 +294,15 @@ test "a shopper types the code on their carton, and reads the leaflet" with scen
   })
 }
 
+test "a code that's pasted with other spaces or dashes still finds its leaflet" with scenarios {
+  with_server(() => {
+    code = release(set_up_bench(), "lot-1", 1).text_at("carton_code")
+    for pasted in ["{code}\t", code.replace("-", "\u{a0}"), code.replace("-", "\u{2011}")] {
+      expect anonymous().get("/?code={pasted.percent_encode()}").contains("Hội An garden bench")
+    }
+  })
+}
+
 type Furniture = bench | stool
 type Lot = first | second
 type RevisionNumber = Int where 1 <= it <= 3
