@@ -22,13 +22,3 @@ pub fn read(typed: Str) -> Code? {
   symbols = typed.upper_ascii().replace("-", "").replace(" ", "")
   Code.of(symbols.replace("O", "0").replace("I", "1").replace("L", "1"))
 }
-
-expect read(" 7k3m 9qxa-2trd ") == "7K3M9QXA2TRD"
-expect read("oOiI-lL23-4567") == "001111234567"
-expect read("7K3M-9QXA-2TR") is none and read("7K3M-9QXA-2TRU") is none and read("ghế") is none
-
-test "a printed code reads back as itself" (symbols: [u8; 12]) {
-  var code = ""
-  for symbol in symbols { code.push(alphabet[symbol % 32]) }
-  expect read(printed(code)) == code
-}

@@ -1,0 +1,35 @@
+import unicode
+
+expect read(" 7k3m 9qxa-2trd ") == "7K3M9QXA2TRD"
+expect read("oOiI-lL23-4567") == "001111234567"
+expect read("7K3M-9QXA-2TR") is none and read("7K3M-9QXA-2TRU") is none and read("ghế") is none
+
+test "a printed code reads back as itself" (symbols: [u8; 12]) {
+  var code = ""
+  for symbol in symbols { code.push(alphabet[symbol % 32]) }
+  expect read(printed(code)) == code
+}
+
+// Spaces and dashes of several kinds, and the invisible marks that come along with copied text.
+const separators: List<Text> = "- \t\r\n\u{a0}\u{ad}\u{2009}\u{200b}\u{200e}\u{2010}\u{2011}\u{2013}\u{2014}\u{202f}\u{3000}\u{feff}\u{ff0d}".char_list()
+  .map(c => "{c}")
+
+test "a code reads back, whatever separates its symbols" (symbols: [u8; 12], gaps: [List<u8>; 13]) {
+  var code = "", typed = ""
+  for at, gap in gaps {
+    for choice in gap { typed.add(separators[choice % separators.size]) }
+    if symbols.get(at) is some(symbol) {
+      code.push(alphabet[symbol % 32])
+      typed.push(if symbol < 128 { code[at] } else { code[at].lower_ascii() })
+    }
+  }
+
+  expect read(typed) == code
+}
+
+// Skipping one could turn a mistyped code into another batch's.
+test "no letter or digit is skipped, in any language" (extra: Char) {
+  if unicode.is_letter(extra) or unicode.is_digit(extra) {
+    expect read("7K3M-9QXA{extra}2TRD") is none
+  }
+}
