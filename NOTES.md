@@ -37,8 +37,8 @@
 - Releasing a batch again with the same revision gets 200 and the same code, even if a later build
   finds a problem in that revision. Any revision may be released, not just the newest, and an engineer
   may release their own.
-- The service makes each batch's code. Shoppers may type it in either case, with or without hyphens
-  and spaces, and with O for 0 or I or L for 1.
+- The service makes each batch's code. Shoppers may type it in either case, with O for 0 and I or
+  L for 1. Spaces and dashes of any kind are skipped, and so are invisible formatting marks.
 - The page's own words are in English, and it has no drawings. Names and notes may be in any language.
 - A title or a name has up to 120 characters, a note 500, an id 64, and a design's JSON 8 MiB. A block
   lies within 1 km of the origin and a head within 900 m. A tool or a fastener measures up to 10 m.

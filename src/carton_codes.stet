@@ -1,5 +1,6 @@
 // The code that's printed on a batch's cartons, such as 7K3M-9QXA-2TRD. It has 60 random bits, so
 // a typing mistake doesn't lead to another batch's leaflet, and nobody can list them by guessing.
+import unicode
 
 // I, L, O and U are left out, as they're easily misread.
 const alphabet = "0123456789ABCDEFGHJKMNPQRSTVWXYZ"
@@ -19,6 +20,18 @@ pub fn printed(code: Code) -> Text { "{code[..4]}-{code[4..8]}-{code[8..]}" }
 // Reads a code as a shopper might type it: in either case, with or without hyphens and spaces, and
 // with letters for the digits that they look like.
 pub fn read(typed: Str) -> Code? {
-  symbols = typed.upper_ascii().replace("-", "").replace(" ", "")
+  claim never panics
+  claim terminates
+
+  var symbols = ""
+  for c in typed.chars {
+    if not is_separator(c) { symbols.push_char(c.upper_ascii()) }
+  }
+
   Code.of(symbols.replace("O", "0").replace("I", "1").replace("L", "1"))
+}
+
+// A pasted code can have any kind of space or dash, and marks that can't be seen.
+fn is_separator(c: Char) -> Bool {
+  c.is_space() or unicode.category(c) is :dash_punctuation | :format
 }
