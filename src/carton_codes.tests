@@ -33,3 +33,10 @@ test "no letter or digit is skipped, in any language" (extra: Char) {
     expect read("7K3M-9QXA{extra}2TRD") is none
   }
 }
+
+test "new codes differ, and have every symbol in every position" {
+  var codes = Set<Text>()
+  for _ in 0..2_000 { codes.add(draw()) }
+  expect codes.size == 2_000
+  for at in 0..12 { expect Set.of(codes.map(code => code[at])).size == 32 }
+}

@@ -75,6 +75,14 @@ test "someone who has left is shut out at once" with scenarios {
   })
 }
 
+test "a token is no use once its owner has logged out" with scenarios {
+  with_server(() => {
+    mai = hire("mai", :writer)
+    expect mai.post("/logout", "").status() == 204
+    expect add_product(mai, "bench").status() == 401
+  })
+}
+
 test "staff can replace the password that they were given" with scenarios {
   with_server(() => {
     mai = hire("mai", :writer)
@@ -193,6 +201,24 @@ test "a carton keeps its leaflet through design changes and a power cut" with sc
     again = release(lan, "lot-1", 1)
     expect again.status() == 200 and again.body == first.body
     expect lan.get("/products/bench/batches").int_at("items.size") == 3
+  })
+}
+
+test "a leaflet's JSON has all of each step, as the writer sent it" with scenarios {
+  with_server(() => {
+    lan = hire("lan", :engineer)
+    _ = add_product(lan, "bench")
+    sent = bench_json.replace(`"direction": "right"`, `"direction": "right", "approach": "up"`)
+    _ = lan.post("/products/bench/revisions", sent)
+    shown = leaflet_for(release(lan, "lot-1", 1))
+    expect shown.json_at("leaflet.steps.1")
+      == `{"id":"rail","name":"Rail","note":"",`
+        + `"blocks":[{"x":[40,1160],"y":[180,220],"z":[340,400]}],"direction":"down"}`
+    expect shown.json_at("leaflet.steps.2")
+      == `{"id":"left-bolt","name":"M6 × 70 bolt","note":"",`
+        + `"blocks":[{"x":[0,70],"y":[197,203],"z":[367,373]}],"direction":"right",`
+        + `"fastening":{"hardware":"m6x70","joins":["left-end","rail"],"tool":"4 mm hex key",`
+        + `"tool_space":{"x":[-100,0],"y":[130,270],"z":[300,440]},"approach":"up"}}`
   })
 }
 

@@ -1,4 +1,5 @@
-import ./design { Design }
+import ./design { Design, Hardware, Part }
+import ./geometry { Block }
 import ./samples { bench }
 
 fn page_for(design: Design) -> Text {
@@ -23,6 +24,20 @@ test "the page has the bag, each tool once, and the steps in order" {
     "4 × 50 screw.</b> Drive it into Seat and Left end from above, with the PZ2 screwdriver.",
     "4 × 50 screw.</b> Drive it into Seat and Right end from above, with the PZ2 screwdriver.",
   ]
+}
+
+test "the page names all that a fastener joins, and hardware that's only spare" {
+  var design = bench()
+  pad = Block { x: (0, 40), y: (0, 400), z: (450, 455) }
+  design.parts["pad"] = Part { name: "Pad", blocks: [pad], direction: :down }
+  design.steps.insert(6, "pad")
+  design.fasteners["left-screw"].joins.insert(0, "pad")
+  design.fasteners["left-screw"].head.z = 455
+  design.bag["nail"] = Hardware { name: "Nail", length: 20, diameter: 1, count: 2, spares: 2 }
+
+  page = page_for(design)
+  expect page.contains("Drive it into Pad and Seat and Left end from above")
+  expect page.contains("<td>Nail</td><td>2</td><td>2</td>")
 }
 
 expect origin(:backward) == "from the front" and origin(:forward) == "from the back"

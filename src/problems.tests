@@ -61,6 +61,18 @@ test "a fastener waits for the parts that it joins" {
   design.steps.swap(1, 2)
   expect messages(design)
     == ["rail can't slide down past left-bolt.", "left-bolt can't go in until rail is in place."]
+  expect find_all(design)[1]
+    is Problem { kind: :too_early, step: some(2), subject: "left-bolt", other: some("rail"), .. }
+}
+
+test "a step's obstructions stop at ten" {
+  var design = Design { title: "Heap", parts: Map.of_pairs([("seat", bench().parts["seat"])]) }
+  for number in 1..=12 {
+    design.parts["seat-{number}"] = design.parts["seat"]
+    design.steps.push("seat-{number}")
+  }
+
+  expect find_all(design).count(problem => problem.step == 12) == 10
 }
 
 test "a screw that only touches a part doesn't hold it" {
