@@ -9,4 +9,4 @@ limits src/main.stet
   // The proofs of the rules in src/state.stet have to cover every route.
   nobody may use saved_state.Tx.skip_proof
   // A public route that reads the data belongs with those that src/privacy.stet covers.
-  only src/accounts, src/shoppers may use http.Anyone.admit
+  only src/accounts, src/shoppers may use http.Anyone.admit, http.IfSignedIn.admit, http.Visitor.admit
