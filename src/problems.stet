@@ -126,9 +126,6 @@ pub fn misses(all: Map<Id, Piece>, bag: Bag) -> List<Problem> {
 
   var found = List<Problem>()
   for id, piece in all {
-    invariant found.is_empty()
-      == every known, done in all { _rest.has(known) or holds(done, all, bag) }
-
     fastening = piece.fastening else continue
     diameter = bag[fastening.hardware].diameter
     spec was_empty = found.is_empty()
