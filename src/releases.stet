@@ -44,9 +44,12 @@ fn release(
     wanted.product == product and wanted.batch == batch and wanted.revision == choice.revision
   }
 
+  claim before find_repeat(_, of_product, of_batch, revision) {
+    of_product == product and of_batch == batch and revision == choice.revision
+  }
+
   // A repeat isn't judged again, since an earlier build may have released what this one wouldn't.
-  if database.state().releases.find(it => it.batch, (product, batch)) is some((code, earlier))
-      and earlier.revision == choice.revision {
+  if find_repeat(database.state(), product, batch, choice.revision) is some((code, earlier)) {
     return http.json_of(200, view(code, earlier))
   }
 
@@ -72,6 +75,17 @@ fn release(
     Outcome { code, released, is_new } = release_once(edit state, wanted, approved)
     http.json_of(if is_new { 201 } else { 200 }, view(code, released))
   })
+}
+
+// Returns the batch's code and release, if it was released with this revision.
+fn find_repeat(state: State, product: Id, batch: Id, revision: Int) -> (Code, Release)? {
+  claim if result is some((code, earlier)) {
+    state.releases.row(code) == earlier
+      and (earlier.product, earlier.batch, earlier.revision) == (product, batch, revision)
+  }
+
+  (code, earlier) = try state.releases.find(it => it.batch, (product, batch))
+  if earlier.revision == revision { (code, earlier) } else { none }
 }
 
 data Outcome { code: Code, released: Release, is_new: Bool }
