@@ -1,6 +1,27 @@
 # Notes
 
 ## Open questions
+- **How is an admin who leaves shut out?** Here they can't be. No admin can change or disable another,
+  even one that's added later by `ADMIN_NAME`, so they can go on releasing leaflets and adding staff.
+  Until that's settled, give the role to as few as you can. Either admins could disable each other, or
+  the `ADMIN_NAME` account could outrank them. A forgotten password can't be reset either.
+- **May an admin release a leaflet?** The spec names only an engineer. Here an admin may too, since
+  they could give themselves an engineer's account anyway.
+- **Should the shopper's page say where each piece goes?** Here it has names, directions and notes,
+  and only the JSON has positions and sizes. Two parts, tools or kinds of hardware may share a name,
+  and then a shopper can't tell which one was checked for a step, and may use the long screw for the
+  short one. The page could show sizes and positions, or a release could need different names.
+- **How are nuts, washers and wide heads described?** Here a fastener is one plain shaft that goes
+  into parts. A nut on a bolt is refused as an obstruction, so it can only be listed as a spare, or
+  as a part that isn't counted in the bag. A head that stands out isn't in the way of later steps,
+  unless the writer includes it in `head`, `length` and `diameter`.
+- **Should a tool's space be round?** Here it's a square of one width, right down to the head. That
+  never lets an obstruction through, but it refuses a part that's only in the square's corner, or a
+  screw in a hole that's narrower than the tool's handle, and may call either a deadlock.
+- **Should storage or requests be limited?** Here they aren't. Every revision stays in memory, so about
+  45 of the largest fill a server of 512 MB, and then large saves and leaflets can get 503. A flood of
+  requests for the largest leaflet makes other shoppers wait a few seconds. The alternatives are a
+  quota or keeping revisions on disk, and a rate for each address.
 - **Can a released leaflet be corrected?** Here it can't, even for a typing mistake, since a
   correction can't be told from a design change. Release the new revision under a new batch name,
   and print the new code.
@@ -20,15 +41,16 @@
    fastener goes into every part that it joins.
 4. The code on a carton always gives the leaflet of the revision that its batch was released with,
    however the design changes afterward.
-5. Only an engineer releases a leaflet, and shoppers see nothing that hasn't been released.
-6. A suggested order works, and a writer is told that no order works only when that's true.
-7. A design that can be built as it's written can be released.
+5. Only an engineer or an admin releases a leaflet, and shoppers see nothing that hasn't been released.
+6. A suggested order works, and a writer is told that no order works only when that's true, given the
+   spaces below for tools and fasteners.
+7. A design that can be built as it's written, with those spaces, can be released.
 
 ## Other rules
 - A tool needs a square space as wide as the tool or its fastener, whichever is wider, and as long as
   both together, behind the fastener's head. An odd width is rounded up to an even one.
-- A fastener stays in the way of later steps. Its head is taken to be no wider than its `diameter`,
-  and each one uses one item from the bag.
+- A fastener stays in the way of later steps, as a square that's rounded up in the same way. Its head
+  is taken to be no wider than its `diameter`, and each one uses one item from the bag.
 - A design gets 400, and isn't saved, if it has an unknown field, names something that it doesn't
   have, gives two pieces one id or repeats a step.
 - A report lists at most 10 obstructions for each step, and one deadlock.

@@ -81,6 +81,9 @@ Lists of products, revisions and batches take `?limit=`, and `?from=` with the l
   - For each kind of hardware, the steps' fasteners plus the spares equal the count in the bag, and
     no step uses hardware that isn't in the bag.
   - The steps add every part and fastener once.
+
+  To find what's in the way, here and below, a tool or a fastener is taken to fill the square around
+  it. So a design can be refused, or called a deadlock, although a round tool would just fit.
 - Its leaflet has the writer's title, bag, order, names, notes, blocks and directions. A fastener's
   block and tool space are the ones that its head, direction, hardware and tool call for. So the tool
   meets nothing at any depth as the fastener is driven, and the fastener meets only what it joins.
@@ -106,7 +109,8 @@ Lists of products, revisions and batches take `?limit=`, and `?from=` with the l
   there are. That says nothing of how long they take.
 
 The proofs take the word of Stet's store and server libraries, and suppose that memory and time don't
-run out. They cover data that starts empty, and don't check again what an earlier build saved.
+run out. They cover data that starts empty, and don't check again what an earlier build saved. A
+revision's report always uses today's rules, so read it to check a leaflet that was released before.
 
 **Checked each time, as it runs:**
 - A leaflet is saved only under the revision that it was made from. The release compares the two
@@ -118,9 +122,9 @@ run out. They cover data that starts empty, and don't check again what an earlie
 - Reading a design's JSON, and which way each direction's name points for a part.
 - Each problem's kind, step, pieces and message, which pieces a deadlock names, and that a suggestion
   keeps as much of the writer's order as NOTES.md says.
-- That a printed code reads back as itself, however it's typed.
+- That new codes are random, and that a printed one reads back as itself, typed as NOTES.md allows.
 - Writing a leaflet or a release as JSON, and the page's words.
 - That the routes pass the right values to the proved functions, and send their answers. The server
   is compared with a plain list of revisions and cartons, and tried with a draft and without it.
 - Who may call each route, and releases that race, meet a crash or meet a change of role.
-- The largest design, for which each route takes under a second.
+- That the routes take the largest design. Timed by hand, each takes under a second.
