@@ -44,9 +44,18 @@ A part or a fastener may also have a `note` for the shopper.
 
 A report has `can_release` and a list of `problems`, each with a `message` and one of these kinds:
 `part_blocked`, `tool_blocked`, `fastener_blocked` (it would hit another fastener, or a part that it
-doesn't join), `too_early`, `misses` (it doesn't go into a part that it joins), `left_out` and
-`bag_mismatch`. If the order is at fault, it also has `suggested_steps`, or else a `deadlock` that
-names pieces which block each other in any order.
+doesn't join), `too_early`, `misses` (it doesn't go into a part that it joins), `left_out`,
+`bag_mismatch` and `same_name`. If the order is at fault, it also has `suggested_steps`, or else a
+`deadlock` that names pieces which block each other in any order.
+
+`same_name` is for kinds of hardware whose names match, and for tools whose names do, whether or not a
+step uses them. The id that sorts first, byte by byte, is `other`, and each of the rest is the `subject`
+of one problem. Parts may share a name, and a tool may share one with hardware. Two names match if
+they're equal after these changes, and no others:
+- Case is folded by Unicode's full, default rules, so "Đ" matches "đ", and "ß" matches "SS".
+- Accents are put in one canonical form, so "í" matches "i" with a combining acute, but not "i" or "ì".
+- White space at either end is dropped, and each run of it inside becomes one space. That's any of
+  Unicode's White_Space, such as a tab or a no-break space, but not a zero-width space.
 
 ## Routes
 

@@ -1,5 +1,5 @@
 import ./report { Report }
-import ./samples { bench, bench_with_early_seat }
+import ./samples { bench, bench_with_early_seat, bench_with_same_names }
 
 test "a design with no problem is approved, with its steps in the writer's order" {
   leaflet = approve(bench())?.leaflet else panic("the bench wasn't approved")
@@ -13,7 +13,13 @@ test "a design isn't approved with any kind of problem" {
   short_screws.bag["4x50"].length = 30
   no_seat.steps.truncate(5)
   no_seat.bag["4x50"].spares = 3
-  for design in [bench_with_early_seat(), wrong_bag, short_screws, no_seat] {
+  for design in [
+    bench_with_early_seat(),
+    wrong_bag,
+    short_screws,
+    no_seat,
+    bench_with_same_names(),
+  ] {
     expect approve(design) is none
   }
 }

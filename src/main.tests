@@ -6,7 +6,7 @@ import server/request_search
 import server/scenarios { Reply, TestClient, anonymous, as_user, kill, power_loss, start }
 import server/two_worlds
 import ./design { Design }
-import ./samples { bench, bench_json, bench_with_early_seat }
+import ./samples { bench, bench_json, bench_with_early_seat, bench_with_same_names }
 import ./names
 
 fn with_server(scene: fn()) {
@@ -245,6 +245,21 @@ test "a release needs an engineer, and a revision with no problems" with scenari
     expect refusal.status() == 409 and refusal.text_at("error") == "has_problems"
     expect lan.get("/products/bench/batches").int_at("items.size") == 0
     expect anonymous().get("/leaflets/0000-0000-0000").status() == 404
+  })
+}
+
+test "a design whose hardware or tools share a name is saved, but isn't released" with scenarios {
+  with_server(() => {
+    lan = set_up_bench()
+    saved = save(lan, bench_with_same_names())
+    expect saved.status() == 201 and saved.json_at("report.can_release") == "false"
+    expect saved.json_at("report.problems.0")
+      == `{"kind":"same_name","subject":"m6x70","other":"4x50",`
+        + `"message":"The hardware m6x70 has the same name as 4x50."}`
+
+    refusal = release(lan, "lot-1", 3)
+    expect refusal.status() == 409 and refusal.text_at("error") == "has_problems"
+    expect lan.get("/products/bench/batches").int_at("items.size") == 0
   })
 }
 

@@ -1,4 +1,5 @@
 // The kinds of text that staff send.
+import unicode
 
 // What staff call a product, a batch or something in a design, such as "left-leg". Upper case isn't
 // allowed, so that "lot-7" and "Lot-7" can't be taken for two batches.
@@ -9,6 +10,10 @@ pub type Name = Text
   where not it.is_blank() and it.char_count() <= 120, "must be 1 to 120 characters"
 
 pub type Note = Text where it.char_count() <= 500, "must be at most 500 characters"
+
+// Two names match if they have the same key: they differ only in case, in their spaces, or in how
+// an accent is encoded. A page shows any run of spaces as one, so a shopper can't see those.
+pub fn match_key(name: Name) -> Text { unicode.words(unicode.name_key(name)).join(" ") }
 
 fn is_id(text: Str) -> Bool {
   1 <= text.size <= 64 and text.bytes.all(byte => byte is 'a'..='z' | '0'..='9' | '-' | '_')

@@ -4,7 +4,7 @@ part proofs/problems
 
 import json { Json }
 import ./design { Bag, Design, one_way_as_written, same_pieces }
-import ./names { Id }
+import ./names { Id, match_key }
 import ./pieces { Obstruction, Piece, collides, goes_into }
 
 pub type Kind =
@@ -15,14 +15,15 @@ pub type Kind =
   | misses
   | left_out
   | bag_mismatch
+  | same_name
 
 pub table is_about_order(kind: Kind) -> Bool {
   :part_blocked or :tool_blocked or :fastener_blocked or :too_early or :left_out => true
-  :misses or :bag_mismatch => false
+  :misses or :bag_mismatch or :same_name                                         => false
 }
 
-// `subject` is the piece or the hardware that's at fault, and `other` is the piece that it meets,
-// needs or misses. Steps count from 1.
+// `subject` is the piece, hardware or tool that's at fault, and `other` is the one that it meets,
+// needs, misses or shares a name with. Steps count from 1.
 pub data Problem is Json {
   kind: Kind,
   step: Int? = none,
@@ -189,6 +190,41 @@ pub fn bag_mismatches(steps: [Piece], bag: Bag) -> List<Problem> {
   found
 }
 
+// Whether a name means one kind of hardware, or one tool, even among those that no step uses.
+pub spec fn has_distinct_names(design: Design) -> Bool {
+  (every id, hardware in design.bag {
+    every other_id, other in design.bag {
+      if match_key(hardware.name) == match_key(other.name) { id == other_id }
+    }
+  })
+    and every id, tool in design.tools {
+      every other_id, other in design.tools {
+        if match_key(tool.name) == match_key(other.name) { id == other_id }
+      }
+    }
+}
+
+pub fn same_names(design: Design) -> List<Problem> {
+  claim result.is_empty() == has_distinct_names(design)
+  claim every problem in result { not is_about_order(problem.kind) }
+
+  same_names_among("hardware", design.bag.map((id, hardware) => (id, match_key(hardware.name))))
+    + same_names_among("tool", design.tools.map((id, tool) => (id, match_key(tool.name))))
+}
+
+// Among those with one key, each is reported against the id that sorts first.
+fn same_names_among(noun: Str, keys: [(Id, Text)]) -> List<Problem> {
+  var found = List<Problem>()
+  in_order = keys.sorted()
+  for at, (id, key) in in_order {
+    (first, _) = in_order[..at].first_where(earlier => earlier.1 == key) else continue
+    message = "The {noun} {id} has the same name as {first}."
+    found.push(Problem { kind: :same_name, subject: id, other: first, message })
+  }
+
+  found
+}
+
 pub spec fn order_works(steps: [Piece]) -> Bool {
   nothing_collides(steps) and parts_come_first(steps)
 }
@@ -203,9 +239,9 @@ pub spec fn can_be_followed(steps: [Piece], bag: Bag) -> Bool {
   order_works(steps) and fasteners_hold(steps, bag) and counts_match(steps, bag)
 }
 
-// Whether the design can be built just as it's written.
+// Whether the design can be built just as it's written, with no guess at what a name means.
 pub spec fn is_faultless(design: Design) -> Bool {
-  any steps: List<Piece> {
+  has_distinct_names(design) and any steps: List<Piece> {
     design.is_built_as_written(steps) and can_be_followed(steps, design.bag)
   }
 }
@@ -226,6 +262,7 @@ pub fn find_all(design: Design) -> List<Problem> {
     + misses(all, design.bag)
     + left_out(design.steps, all)
     + bag_mismatches(steps, design.bag)
+    + same_names(design)
 
   prove if obstructions(steps).first() is some(first) { found.has(first) }
   prove if early_fasteners(steps).first() is some(first) { found.has(first) }

@@ -1,4 +1,4 @@
-import ./samples { bench, bench_with_early_seat }
+import ./samples { bench, bench_with_early_seat, bench_with_same_names }
 
 expect Report.on(bench()) == Report { can_release: true, problems: [] }
 
@@ -25,4 +25,30 @@ test "no order is suggested for a wrong bag" {
   design.bag["4x50"].count = 9
   expect Report.on(design)
     is Report { can_release: false, suggested_steps: none, deadlock: none, .. }
+}
+
+test "a shared name has no step, and by itself brings no suggestion" {
+  expect Report.on(bench_with_same_names()) == Report {
+    can_release: false,
+    problems: [
+      Problem {
+        kind: :same_name,
+        subject: "m6x70",
+        other: "4x50",
+        message: "The hardware m6x70 has the same name as 4x50.",
+      },
+      Problem {
+        kind: :same_name,
+        subject: "screwdriver",
+        other: "hex-key",
+        message: "The tool screwdriver has the same name as hex-key.",
+      },
+    ],
+  }
+}
+
+test "a shared name doesn't keep an order from being suggested" {
+  report = Report.on(Design { ..bench_with_same_names(), steps: bench_with_early_seat().steps })
+  expect report.problems.map(problem => problem.kind) == [:tool_blocked, :same_name, :same_name]
+  expect report.suggested_steps == bench().steps
 }

@@ -15,3 +15,11 @@ pub fn bench_with_early_seat() -> Design {
   design.steps.swap(4, 5)
   design
 }
+
+// Both kinds of hardware are "Screw", and both tools are "Driver".
+pub fn bench_with_same_names() -> Design {
+  var design = bench()
+  for id in ["m6x70", "4x50"] { design.bag[id].name = "Screw" }
+  for id in ["hex-key", "screwdriver"] { design.tools[id].name = "Driver" }
+  design
+}

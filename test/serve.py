@@ -42,6 +42,10 @@ def long_id(kind, number):
     return f"{kind}-{number}".rjust(64, "x")
 
 
+def long_name(number):
+    return {"name": str(number).rjust(120, "ế")}
+
+
 def largest_design():
     """Fifty stacks of ten boards, with forty screws through the top eight of each."""
     name, note = "ế" * 120, "ộ" * 500
@@ -64,14 +68,14 @@ def largest_design():
             "direction": "down",
             "note": note,
         }
-    tool = {"name": name, "length": 200, "width": 30}
-    screw = {"name": name, "length": 75, "diameter": 4, "count": 11, "spares": 1}
+    tool = {"length": 200, "width": 30}
+    screw = {"length": 75, "diameter": 4, "count": 11, "spares": 1}
     return {
         "title": name,
         "parts": parts,
         "fasteners": fasteners,
-        "tools": {long_id("tool", number): tool for number in range(100)},
-        "bag": {long_id("kind", number): screw for number in range(200)},
+        "tools": {long_id("tool", number): tool | long_name(number) for number in range(100)},
+        "bag": {long_id("kind", number): screw | long_name(number) for number in range(200)},
         "steps": list(parts) + list(fasteners),
     }
 
@@ -85,6 +89,11 @@ def check_worst_cases(token):
 
     design["steps"] = report["suggested_steps"]
     assert json.loads(call("/checks", design, token))["can_release"]
+
+    for named in [*design["tools"].values(), *design["bag"].values()]:
+        named["name"] = design["title"]
+    problems = json.loads(call("/checks", design, token))["problems"]
+    assert [problem["kind"] for problem in problems] == ["same_name"] * (199 + 99)
 
     # Everything is in everything else's way.
     for part in design["parts"].values():

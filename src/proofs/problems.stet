@@ -7,7 +7,9 @@ pub proof fn faultless_in_parts(design: Design, all: Map<Id, Piece>, steps: List
     and design.has_pieces(all)
     and design.has_sequence(all, steps)
   claim is_faultless(design)
-    == (design.is_built_as_written(steps) and can_be_followed(steps, design.bag))
+    == (has_distinct_names(design)
+      and design.is_built_as_written(steps)
+      and can_be_followed(steps, design.bag))
   claim works_as_written(design) == (design.is_built_as_written(steps) and order_works(steps))
   claim design.is_built_as_written(steps) == every id, _ in all { design.steps.has(id) }
   claim if design.is_built_as_written(steps) {
