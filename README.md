@@ -57,6 +57,14 @@ they're equal after these changes, and no others:
 - White space at either end is dropped, and each run of it inside becomes one space. That's any of
   Unicode's White_Space, such as a tab or a no-break space, but not a zero-width space.
 
+## The shopper's page
+
+Each row of the bag gives a size, as diameter × length. A part's step gives the size of the box around
+it (x × y × z), and where that box's left, front, bottom corner ends up. A fastener's step gives where
+the middle of its head ends up. Places are measured from the *starting corner*, which is that corner
+of the first step's part, and read like "40 mm right, 180 mm back, 340 mm up". Zeros are left out.
+The leaflet's JSON keeps the design's own coordinates.
+
 ## Routes
 
 Each role may do all that those above it may. Errors look like `{"error":…,"message":…,"field":…}`.

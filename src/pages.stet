@@ -1,9 +1,11 @@
 // The pages that a shopper reads or prints.
 import markup
+import ./design { Hardware }
 import ./geometry { Direction }
 import ./leaflet { Leaflet }
 import ./names { Id, Name }
 import ./pieces { Piece }
+import ./places { Offset }
 
 pub fn ask_for_code(was_not_found: Bool) -> Html {
   warning: Html = if was_not_found {
@@ -27,23 +29,30 @@ pub fn ask_for_code(was_not_found: Bool) -> Html {
 pub fn show_leaflet(carton_code: Str, leaflet: Leaflet) -> Html {
   var bag = List<Html>(), tools = Set<Text>(), steps = List<Html>()
   for _, hardware in leaflet.bag {
-    bag.push("<tr><td>{hardware.name}</td><td>{hardware.count}</td><td>{hardware.spares}</td></tr>")
+    Hardware { name, diameter, length, count, spares } = hardware
+    size = "{diameter} × {length} mm"
+    bag.push("<tr><td>{name}</td><td>{size}</td><td>{count}</td><td>{spares}</td></tr>")
   }
 
+  first = leaflet.steps.first() else panic("every design has a part")
   names = Map.of(leaflet.steps, piece => (piece.id, piece.name))
   for piece in leaflet.steps {
     if piece.fastening is some(fastening) { tools.add(fastening.tool) }
-    steps.push("<li><b>{piece.name}.</b> {instruction(piece, names)} <i>{piece.note}</i></li>")
+    words = "{instruction(piece, names)} {measurements(piece, first)}"
+    steps.push("<li><b>{piece.name}.</b> {words} <i>{piece.note}</i></li>")
   }
 
   document(leaflet.title, """
     <p>For cartons marked {carton_code}.</p>
     <h2>In the hardware bag</h2>
-    <table><tr><th>Item</th><th>Packed</th><th>Left over</th></tr>{bag}</table>
+    <table><tr><th>Item</th><th>Diameter × length</th><th>Packed</th><th>Left over</th></tr>{bag}</table>
     <h2>Tools</h2>
     <p>{if tools.is_empty() { "None" } else { tools.keys().join(", ") }}</p>
     <h2>Steps</h2>
     <p>Left, right, front and back are as you face the front of the furniture.</p>
+    <p>Picture the smallest box around each part, once it's in place. A part's size is that box's
+    width × depth × height, and its corner is the box's left, front, bottom corner. Every place is
+    measured from the <b>starting corner</b>, which is the corner of {first.name} in step 1.</p>
     <ol>{steps}</ol>
     """)
 }
@@ -57,6 +66,24 @@ fn instruction(piece: Piece, names: Map<Id, Name>) -> Text {
   } else {
     "Reach in {origin(fastening.approach)}. {drive}"
   }
+}
+
+fn measurements(piece: Piece, first: Piece) -> Text {
+  place = in_words(places.place_of(piece, first))
+  if piece.fastening is not none { return "The middle of its head ends up {place}." }
+  Offset { x, y, z } = places.size_of(piece)
+  "It measures {x} × {y} × {z} mm, and its corner ends up {place}."
+}
+
+fn in_words(place: Offset) -> Text {
+  ways = [(place.x, "right", "left"), (place.y, "back", "forward"), (place.z, "up", "down")]
+  var moves = List<Text>()
+  for (distance, way, other_way) in ways {
+    if distance > 0 { moves.push("{distance} mm {way}") }
+    if distance < 0 { moves.push("{-distance} mm {other_way}") }
+  }
+
+  if moves.is_empty() { "at the starting corner" } else { moves.join(", ") }
 }
 
 table origin(direction: Direction) -> Str {

@@ -1,4 +1,4 @@
-import ./design { Design, Hardware, Part }
+import ./design { Design, Hardware, Part, Point }
 import ./geometry { Block }
 import ./samples { bench }
 
@@ -7,22 +7,69 @@ fn page_for(design: Design) -> Text {
   show_leaflet("0000-0000-0000", approved.leaflet).text()
 }
 
+fn steps_on(page: Str) -> List<Text> {
+  page.split_text("<li><b>").list()[1..].map(item => copy item.cut_text(" <i>").0)
+}
+
 test "the page has the bag, each tool once, and the steps in order" {
   var design = bench()
   design.fasteners["right-bolt"].approach = :up
   page = page_for(design)
-  expect page.contains("<td>4 × 50 screw</td><td>3</td><td>1</td>")
+  expect page.contains("<td>4 × 50 screw</td><td>4 × 50 mm</td><td>3</td><td>1</td>")
+  expect page.contains("<td>M6 × 70 bolt</td><td>6 × 70 mm</td><td>2</td><td>0</td>")
   expect page.contains("<p>4 mm hex key, PZ2 screwdriver</p>")
 
-  expect page.split_text("<li><b>").list()[1..].map(item => item.cut_text(" <i>").0) == [
-    "Left end.</b> Slide it into place from above.",
-    "Rail.</b> Slide it into place from above.",
-    "M6 × 70 bolt.</b> Drive it into Left end and Rail from the left, with the 4 mm hex key.",
-    "Right end.</b> Slide it into place from the right.",
-    "M6 × 70 bolt.</b> Reach in from below. Drive it into Right end and Rail from the right, with the 4 mm hex key.",
-    "Seat.</b> Slide it into place from above.",
-    "4 × 50 screw.</b> Drive it into Seat and Left end from above, with the PZ2 screwdriver.",
-    "4 × 50 screw.</b> Drive it into Seat and Right end from above, with the PZ2 screwdriver.",
+  expect steps_on(page) == [
+    "Left end.</b> Slide it into place from above. "
+      + "It measures 40 × 400 × 420 mm, and its corner ends up at the starting corner.",
+    "Rail.</b> Slide it into place from above. "
+      + "It measures 1120 × 40 × 60 mm, and its corner ends up 40 mm right, 180 mm back, 340 mm up.",
+    "M6 × 70 bolt.</b> Drive it into Left end and Rail from the left, with the 4 mm hex key. "
+      + "The middle of its head ends up 200 mm back, 370 mm up.",
+    "Right end.</b> Slide it into place from the right. "
+      + "It measures 40 × 400 × 420 mm, and its corner ends up 1160 mm right.",
+    "M6 × 70 bolt.</b> Reach in from below. "
+      + "Drive it into Right end and Rail from the right, with the 4 mm hex key. "
+      + "The middle of its head ends up 1200 mm right, 200 mm back, 370 mm up.",
+    "Seat.</b> Slide it into place from above. "
+      + "It measures 1320 × 400 × 120 mm, and its corner ends up 60 mm left, 330 mm up.",
+    "4 × 50 screw.</b> Drive it into Seat and Left end from above, with the PZ2 screwdriver. "
+      + "The middle of its head ends up 20 mm right, 200 mm back, 450 mm up.",
+    "4 × 50 screw.</b> Drive it into Seat and Right end from above, with the PZ2 screwdriver. "
+      + "The middle of its head ends up 1180 mm right, 200 mm back, 450 mm up.",
+  ]
+}
+
+test "the steps read the same wherever the design's origin is" {
+  var moved = bench()
+  for id, part in bench().parts {
+    moved.parts[id].blocks = part.blocks.map(block => Block {
+      x: (block.x.0 + 1000, block.x.1 + 1000),
+      y: (block.y.0 - 500, block.y.1 - 500),
+      z: (block.z.0 + 7, block.z.1 + 7),
+    })
+  }
+
+  for id, fastener in bench().fasteners {
+    Point { x, y, z } = fastener.head
+    moved.fasteners[id].head = Point { x: x + 1000, y: y - 500, z: z + 7 }
+  }
+
+  moved.bag["4x50"].diameter = 5
+  page = page_for(moved)
+  expect steps_on(page) == steps_on(page_for(bench()))
+  expect page.contains("<td>5 × 50 mm</td>")
+}
+
+test "places are measured from the first step's part, which the page names once" {
+  var design = bench()
+  design.steps.swap(0, 1)
+  page = page_for(design)
+  expect page.count("measured from") == 1 and page.contains("the corner of Rail in step 1.")
+  expect steps_on(page)[..3].map(step => copy (step.cut_text(" ends up ").1 else "")) == [
+    "at the starting corner.",
+    "40 mm left, 180 mm forward, 340 mm down.",
+    "40 mm left, 20 mm back, 30 mm up.",
   ]
 }
 
@@ -37,7 +84,7 @@ test "the page names all that a fastener joins, and hardware that's only spare" 
 
   page = page_for(design)
   expect page.contains("Drive it into Pad and Seat and Left end from above")
-  expect page.contains("<td>Nail</td><td>2</td><td>2</td>")
+  expect page.contains("<td>Nail</td><td>1 × 20 mm</td><td>2</td><td>2</td>")
 }
 
 expect origin(:backward) == "from the front" and origin(:forward) == "from the back"
@@ -45,5 +92,7 @@ expect origin(:backward) == "from the front" and origin(:forward) == "from the b
 test "a writer's words aren't taken for markup" {
   var design = bench()
   design.parts["seat"].note = "<script>"
+  design.parts["left-end"].name = "<script>"
   expect page_for(design).contains("<i>&lt;script&gt;</i>")
+  expect not page_for(design).contains("<script>")
 }
