@@ -83,7 +83,7 @@ Each role may do all that those above it may. Errors look like `{"error":…,"me
 | | `GET /products/:product/batches` | Lists the released batches and their codes |
 | `engineer` | `PUT /products/:product/batches/:batch` | Releases `{revision}`, and gives the `carton_code`. It's 409 if the revision has problems, or the batch has another |
 | `admin` | `POST /staff`, `GET /staff` | Adds `{name, password, role}`, or lists them |
-| | `PUT /staff/:id/role`, `DELETE /staff/:id` | Sets `{role}`, or disables the account |
+| | `PUT /staff/:id/role`, `DELETE /staff/:id` | Sets `{role}`, or disables the account. It may be another admin's, but one's own gets 403 |
 
 Lists of products, revisions and batches take `?limit=`, and `?from=` with the last page's `next`.
 

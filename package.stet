@@ -10,3 +10,5 @@ limits src/main.stet
   nobody may use saved_state.Tx.skip_proof
   // A public route that reads the data belongs with those that src/privacy.stet covers.
   only src/accounts, src/shoppers may use http.Anyone.admit, http.IfSignedIn.admit, http.Visitor.admit
+  // This lets a change edit any account, so it's kept behind accounts.permission_over.
+  only src/accounts may use members.allowed_by_app

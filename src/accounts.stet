@@ -74,7 +74,7 @@ data RoleChange is Json { role: Role }
 
 fn set_role(admin: Admin, request: Request, id: Str, change: RoleChange) -> Response {
   database.write(request, admin, (_, tx) => {
-    members.set_role(edit tx, id, change.role.rank, members.as_staff(admin), database)
+    members.set_role(edit tx, id, change.role.rank, permission_over(tx, id), database)
     http.empty(204)
   })
 }
@@ -82,9 +82,24 @@ fn set_role(admin: Admin, request: Request, id: Str, change: RoleChange) -> Resp
 // The account is kept, so that nobody else can take a name that the records mention.
 fn disable(admin: Admin, request: Request, id: Str) -> Response {
   database.write(request, admin, (_, tx) => {
-    members.disable(edit tx, id, members.as_staff(admin), database)
+    members.disable(edit tx, id, permission_over(tx, id), database)
     http.empty(204)
   })
+}
+
+// An admin may change any account but their own. The library's `as_staff` leaves out other admins.
+fn permission_over(tx: Tx, id: Str) -> members.Permission {
+  // Whatever then happens to that account, there's still an admin: the one who makes the change.
+  claim succeeds == (id != tx.user_id and is_admin(tx, tx.user_id))
+
+  // The route has asked for this role already, but another admin may have taken it away since.
+  if not is_admin(tx, tx.user_id) { fail error.forbidden() }
+  if id == tx.user_id { fail error.forbidden(code: "outranked") }
+  members.allowed_by_app()
+}
+
+fn is_admin(tx: Tx, id: Str) -> Bool {
+  tx.members.get(id) is some(member) and member.role == Role.admin.rank and not member.disabled
 }
 
 // The name of whoever is making a change, for the records.

@@ -3,7 +3,7 @@ import json
 import tasks
 import server/access_test { Customer }
 import server/request_search
-import server/scenarios { Reply, TestClient, anonymous, as_user, kill, power_loss, start }
+import server/scenarios { Reply, TestClient, anonymous, as_user, kill, power_loss, start, wait }
 import server/two_worlds
 import ./design { Design }
 import ./samples { bench, bench_json, bench_with_early_seat, bench_with_same_names }
@@ -305,6 +305,128 @@ test "an engineer who's made a writer during a release either finishes it or get
     released_count = lan.get("/products/bench/batches").int_at("items.size")
     expect statuses == [if released_count == 1 { 201 } else { 403 }, 204]
   })
+}
+
+type Removal = disable | demote
+
+fn remove(admin: TestClient, id: Str, removal: Removal) -> Reply {
+  match removal {
+    :disable => admin.delete("/staff/{id}")
+    :demote => admin.put("/staff/{id}/role", `{"role":"writer"}`)
+  }
+}
+
+fn id_of(name: Str) -> Text {
+  anonymous().post("/login", "name={name}&password={name}+password", :form).text_at("id")
+}
+
+test "an admin who has left is shut out, and what they released stays" with scenarios {
+  with_server(() => {
+    _ = set_up_bench()
+    bo = hire("bo", :admin)
+    released = release(bo, "lot-1", 1)
+    original = leaflet_for(released)
+    expect remove(log_in("admin"), id_of("bo"), :disable).status() == 204
+    expect release(bo, "lot-2", 1).status() == 401
+
+    power_loss()
+    start([])
+    expect release(bo, "lot-2", 1).status() == 401
+    expect leaflet_for(released).status() == 200 and leaflet_for(released).body == original.body
+  })
+}
+
+test "the first admin can be removed, and a restart doesn't bring them back" with scenarios {
+  removal = each(Removal.all)
+  with_server(() => {
+    _ = set_up_bench()
+    (first, bo) = (log_in("admin"), hire("bo", :admin))
+    expect remove(bo, id_of("admin"), removal).status() == 204
+    refusal = if removal == :disable { 401 } else { 403 }
+    expect release(first, "lot-1", 1).status() == refusal
+
+    start([])
+    expect release(first, "lot-1", 1).status() == refusal
+    expect remove(first, id_of("bo"), removal).status() == refusal
+    expect bo.get("/staff").int_at("staff.size") == 3
+  })
+}
+
+test "an admin can't change or disable their own account" with scenarios {
+  with_server(() => {
+    (bo, id) = (hire("bo", :admin), id_of("bo"))
+    for removal in Removal.all {
+      refusal = remove(bo, id, removal)
+      expect refusal.status() == 403 and refusal.text_at("error") == "outranked"
+      expect remove(bo, "nobody", removal).status() == 404
+    }
+
+    expect bo.put("/staff/{id}/role", `{"role":"admin"}`).status() == 403
+    expect bo.get("/staff").status() == 200
+  })
+}
+
+test "when the only two admins remove each other at once, one of them stays" with scenarios {
+  removals = [each(Removal.all), each(Removal.all)]
+  with_server(() => {
+    admins = [log_in("admin"), hire("bo", :admin)]
+    ids = [id_of("admin"), id_of("bo")]
+    statuses = simulate(only: [], () => {
+      tasks.map_index(2, i => remove(admins[i], ids[1 - i], removals[i]).status())
+    })
+
+    expect statuses.sorted() is [204, 401 | 403]
+    for i, admin in admins {
+      expect (admin.get("/staff").status() == 200) == (statuses[i] == 204)
+    }
+  })
+}
+
+// A slow body gets the request past sign-in before the removal, and to its change after it. With no
+// removal, the same request works.
+test "a request that's under way when its admin is removed has no effect" with scenarios {
+  set_time_limit(5m)
+
+  // After a few seconds, it's the server library that refuses the request, with 503.
+  (removal, delay, refusal) = each<(Removal?, Duration, Int?)>(
+    (none, 1s, none),
+    (:disable, 1s, 401),
+    (:demote, 1s, 403),
+    (none, 10s, none),
+    (:disable, 10s, 503),
+    (:demote, 10s, 503),
+  )
+
+  (method, path, body) = each(
+    ("PUT", "/products/bench/batches/lot-1", `{"revision":1}`),
+    ("POST", "/staff", `{"name":"bo-again","password":"a long password","role":"admin"}`),
+    ("PUT", "/staff/ID/role", `{"role":"writer"}`),
+    ("DELETE", "/staff/ID", `{"why":"A body isn't needed, but it may be sent."}`),
+  )
+
+  with_server(() => {
+    _ = set_up_bench()
+    (admin, bo, bo_id) = (log_in("admin"), hire("bo", :admin), id_of("bo"))
+    call = bo.with_slow_body(delay).new_request(method, path.replace("ID", id_of("admin")), body)
+    (before, reply) = tasks.all(
+      () => {
+        wait(delay / 2)
+        if removal is some(how) { expect remove(admin, bo_id, how).status() == 204 }
+        staff_and_batches(admin)
+      },
+      () => call.send(),
+    )
+
+    if refusal is some(status) {
+      expect reply.status() == status and staff_and_batches(admin) == before
+    } else {
+      expect reply.status() is 201 | 204 and staff_and_batches(admin) != before
+    }
+  })
+}
+
+fn staff_and_batches(admin: TestClient) -> Text {
+  admin.get("/staff").body + admin.get("/products/bench/batches").body
 }
 
 test "whatever fails, a code that was given out works, and a retry gets the same one"
