@@ -551,6 +551,52 @@ fn expect_own_leaflet(carton: ModelCarton) {
   expect anonymous().get("/?code={carton.code}").contains("<h1>{carton.title}</h1>")
 }
 
+type Colleague = admin | bo | mai
+
+// With no role, the account is disabled.
+data StaffChange { actor: Colleague, target: Colleague, role: Role? }
+type StaffChanges = List<StaffChange> where it.size <= 12
+
+data ModelAccount { role: Role = :admin, is_disabled: Bool = false }
+
+test "whatever admins do to each other, one is left, and only those who are left can act" (
+  changes: StaffChanges,
+) with scenarios {
+  set_time_limit(5m)
+  with_server(() => {
+    clients = [log_in("admin"), hire("bo", :admin), hire("mai", :admin)]
+    ids = Colleague.all.map(colleague => id_of(colleague.name))
+    var model = List.filled(3, ModelAccount {})
+    for change in changes {
+      (actor, target) = (Int(change.actor), Int(change.target))
+      reply = if change.role is some(role) {
+        clients[actor].put(
+          "/staff/{ids[target]}/role",
+          json.object().put("role", role.name).finish(),
+        )
+      } else {
+        clients[actor].delete("/staff/{ids[target]}")
+      }
+
+      if model[actor].is_disabled {
+        expect reply.status() == 401
+      } else if model[actor].role != :admin or actor == target {
+        expect reply.status() == 403
+      } else {
+        expect reply.status() == 204
+        if change.role is some(role) {
+          model[target].role = role
+        } else {
+          model[target].is_disabled = true
+        }
+      }
+
+      can_list = clients.map(client => client.get("/staff").status() == 200)
+      expect can_list == model.map(account => account == ModelAccount {}) and can_list.has(true)
+    }
+  })
+}
+
 // The next three tests find every route by themselves. There's only one exporter, so the
 // "customers" that they set up are two teams of its staff, who share everything.
 fn set_up_team(name: Str) -> Customer {
