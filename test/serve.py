@@ -1,8 +1,11 @@
 #!/usr/bin/env python3
-"""Drives the built server over real sockets and files, with the largest design that it takes."""
+"""Drives the built server over real sockets and files, with the largest design that it takes,
+and with data that an earlier build saved."""
+import hashlib
 import json
 import os
 import subprocess
+import tarfile
 import time
 import urllib.error
 import urllib.request
@@ -11,8 +14,8 @@ ADMIN = {"name": "admin", "password": "a long password"}
 opener = urllib.request.build_opener(urllib.request.ProxyHandler({}))
 
 
-def start():
-    settings = {"ADMIN_NAME": ADMIN["name"], "ADMIN_PASSWORD": ADMIN["password"]}
+def start(data="data"):
+    settings = {"DATA": data, "ADMIN_NAME": ADMIN["name"], "ADMIN_PASSWORD": ADMIN["password"]}
     server = subprocess.Popen(
         [os.environ["PROGRAM"]], env=os.environ | settings, stdout=subprocess.PIPE
     )
@@ -104,6 +107,25 @@ def check_worst_cases(token):
     call("/checks", design, token, 400)
 
 
+def check_earlier_data():
+    """The build of commit 0263cbc saved this data. It has a second admin, bo, and the bench with
+    all its hardware named "Screw" and its tools "Driver", which that build released as lot-1."""
+    code = "TV35-B11V-6KAT"
+    leaflet_as_it_was = "ccd60658ebebc9d6a793e904fcb136c58270f1d5b4e4844a2dc95d264d9e3b0a"
+    assert hashlib.sha256(call(f"/leaflets/{code}").encode()).hexdigest() == leaflet_as_it_was
+    page = call(f"/?code={code}")
+    assert "6 × 70 mm" in page and "1180 mm right, 200 mm back, 450 mm up" in page
+
+    first, bo = (json.loads(call("/login", ADMIN | {"name": name})) for name in ["admin", "bo"])
+    token = bo["token"]
+    call(f"/staff/{first['id']}", token=token, status=204, method="DELETE")
+    call("/staff", token=first["token"], status=401)
+
+    assert code in call("/products/bench/batches/lot-1", {"revision": 1}, token, 200, "PUT")
+    call("/products/bench/batches/lot-2", {"revision": 1}, token, 409, "PUT")
+    assert call("/products/bench/revisions/1/report", token=token).count("same_name") == 2
+
+
 server = start()
 try:
     token = json.loads(call("/login", ADMIN))["token"]
@@ -126,5 +148,10 @@ try:
 
     server.terminate()
     assert server.wait(20) == 0, "the server didn't stop cleanly"
+
+    with tarfile.open(os.path.join(os.path.dirname(__file__), "earlier-data.tar.gz")) as archive:
+        archive.extractall("earlier")
+    server = start("earlier")
+    check_earlier_data()
 finally:
     server.kill()
