@@ -2,9 +2,9 @@
 import json { Json }
 import ./design { Bag, Design, is_shaft }
 import ./geometry { Block, moves_through, shares_space }
-import ./names { Name }
+import ./names { Name, names_match }
 import ./pieces { Piece, collides }
-import ./problems { can_be_followed, faultless_in_parts, is_faultless }
+import ./problems { can_be_followed, faultless_in_parts, has_distinct_names, is_faultless }
 
 // It has its own copy of everything, so it doesn't depend on how a later build reads a design.
 pub data Leaflet is Json { title: Name, bag: Bag, steps: List<Piece> }
@@ -25,7 +25,7 @@ pub spec fn is_leaflet_of(leaflet: Leaflet, design: Design) -> Bool {
 
 // Only `approve` makes one.
 pub type Approved { pub readonly design: Design, pub readonly leaflet: Leaflet }
-  claim is_sound(@leaflet) and is_leaflet_of(@leaflet, @design)
+  claim is_sound(@leaflet) and is_leaflet_of(@leaflet, @design) and has_distinct_names(@design)
 
 // Returns none if the design has any problem. Its report says which.
 pub fn approve(design: Design) -> Approved? {
@@ -95,6 +95,22 @@ pub proof fn driving_meets_nothing(
         and (sticks_out < hardware.length or not moves_through(fastener_now, approach, obstacle))
         and (fastener.joins.has(placed.id) or not shares_space(fastener_now, obstacle))
     }
+  }
+}
+
+// The harm that distinct names are there to prevent. Whichever hardware or tool a shopper finds by
+// the name in a step, it's the one that was checked for that step.
+pub proof fn names_leave_no_guess(design: Design, piece: Piece) {
+  require has_distinct_names(design) and design.describes(piece)
+
+  claim if piece.fastening is some(fastening) {
+    design.fasteners.get(piece.id) is some(fastener)
+      and (every id, hardware in design.bag {
+        names_match(hardware.name, piece.name) == (id == fastener.hardware)
+      })
+      and every id, tool in design.tools {
+        names_match(tool.name, fastening.tool) == (id == fastener.tool)
+      }
   }
 }
 

@@ -15,6 +15,13 @@ pub type Note = Text where it.char_count() <= 500, "must be at most 500 characte
 // an accent is encoded. A page shows any run of spaces as one, so a shopper can't see those.
 pub fn match_key(name: Name) -> Text { unicode.words(unicode.name_key(name)).join(" ") }
 
+// A rule of the store can't suppose that `match_key` returns, since it could run out of memory.
+pub spec fn names_match(a: Name, b: Name) -> Bool {
+  if match_key(a) returns key {
+    if match_key(b) returns other_key { key == other_key }
+  }
+}
+
 fn is_id(text: Str) -> Bool {
   1 <= text.size <= 64 and text.bytes.all(byte => byte is 'a'..='z' | '0'..='9' | '-' | '_')
 }

@@ -4,7 +4,7 @@ part proofs/problems
 
 import json { Json }
 import ./design { Bag, Design, one_way_as_written, same_pieces }
-import ./names { Id, match_key }
+import ./names { Id, match_key, names_match }
 import ./pieces { Obstruction, Piece, collides, goes_into }
 
 pub type Kind =
@@ -192,14 +192,16 @@ pub fn bag_mismatches(steps: [Piece], bag: Bag) -> List<Problem> {
 
 // Whether a name means one kind of hardware, or one tool, even among those that no step uses.
 pub spec fn has_distinct_names(design: Design) -> Bool {
+  opaque
+
   (every id, hardware in design.bag {
     every other_id, other in design.bag {
-      if match_key(hardware.name) == match_key(other.name) { id == other_id }
+      if names_match(hardware.name, other.name) { id == other_id }
     }
   })
     and every id, tool in design.tools {
       every other_id, other in design.tools {
-        if match_key(tool.name) == match_key(other.name) { id == other_id }
+        if names_match(tool.name, other.name) { id == other_id }
       }
     }
 }
@@ -214,10 +216,22 @@ pub fn same_names(design: Design) -> List<Problem> {
 
 // Among those with one key, each is reported against the id that sorts first.
 fn same_names_among(noun: Str, keys: [(Id, Text)]) -> List<Problem> {
+  claim result.is_empty() == every one in keys {
+    every other in keys {
+      if one.1 == other.1 { one.0 == other.0 }
+    }
+  }
+
+  claim every problem in result { problem.kind == :same_name }
+
   var found = List<Problem>()
   in_order = keys.sorted()
   for at, (id, key) in in_order {
-    (first, _) = in_order[..at].first_where(earlier => earlier.1 == key) else continue
+    invariant found.is_empty()
+      == every one in in_order[..at] { in_order.first_where(other => other.1 == one.1)?.0 == one.0 }
+
+    (first, _) = in_order.first_where(other => other.1 == key) else panic("it has its own key")
+    if first == id { continue }
     message = "The {noun} {id} has the same name as {first}."
     found.push(Problem { kind: :same_name, subject: id, other: first, message })
   }

@@ -5,6 +5,7 @@ import ./carton_codes { Code }
 import ./design { Design }
 import ./leaflet { Approved, Leaflet, equal_designs_share_leaflets, is_leaflet_of, is_sound }
 import ./names { Id, Name }
+import ./problems { equal_designs_share_names, has_distinct_names }
 import ./roles { Role }
 
 pub data Product { name: Name }
@@ -35,16 +36,17 @@ pub State is store.Tables
 
 pub const database = saved_state.Database<State>.new()
 
-// Returns the new code for the batch's cartons. Panics if `approved` would become the leaflet of a
-// revision that it didn't come from. A design is approved before the write begins, so only
-// comparing the two here can show that.
+// Returns the new code for the batch's cartons. Panics if `approved` didn't come from the revision
+// that's released. A design is approved before the write begins, so only comparing the two here can
+// show that.
 pub fn State.publish(edit self, release: Release, approved: Approved) -> Code {
   claim not (old @releases).has(result) and @releases.row(result) == release
 
   key = (release.product, release.revision)
+  saved = @revisions.get(key) else panic("only a saved revision is released")
+  if saved.design != approved.design { panic("the approved design is the released revision's") }
+  proof equal_designs_share_names(approved.design, saved.design)
   if not @leaflets.has(key) {
-    saved = @revisions.get(key) else panic("only a saved revision is released")
-    if saved.design != approved.design { panic("the approved design is the released revision's") }
     proof equal_designs_share_leaflets(approved.leaflet, approved.design, saved.design)
     @leaflets.insert(key, approved.leaflet)
   }
@@ -58,6 +60,11 @@ pub fn State.publish(edit self, release: Release, approved: Approved) -> Code {
 // Whether the leaflet is sound, and was made from the design that's saved under this key.
 pub spec fn State.is_right_leaflet(self, key: (Id, Int), leaflet: Leaflet) -> Bool {
   is_sound(leaflet) and @revisions.row(key) is some(saved) and is_leaflet_of(leaflet, saved.design)
+}
+
+spec fn State.has_distinct_names_for(self, release: Release) -> Bool {
+  @revisions.row((release.product, release.revision)) is some(saved)
+    and has_distinct_names(saved.design)
 }
 
 // The leaflet for the cartons that have this code.
@@ -120,6 +127,13 @@ pub State is saved_state.Stored {
       proved require every key: (Id, Int) {
         if leaflets.row(key) is some(added) and before.leaflets.row(key) is none {
           after.is_right_leaflet(key, added)
+        }
+      }
+
+      // This is about the release, since an earlier build may have saved its revision's leaflet.
+      proved require every code: Code {
+        if releases.row(code) is some(added) and before.releases.row(code) is none {
+          after.has_distinct_names_for(added)
         }
       }
 

@@ -1,4 +1,4 @@
-// A lemma about the problems of a whole design.
+// Lemmas about the problems of a whole design.
 part of problems
 
 // Puts the two rules about a whole design in terms of what the searches above look at.
@@ -24,4 +24,9 @@ pub proof fn faultless_in_parts(design: Design, all: Map<Id, Piece>, steps: List
   }
 
   if design.is_built_as_written(steps) { same_pieces(design, steps, all) }
+}
+
+pub proof fn equal_designs_share_names(design: Design, other: Design) {
+  require has_distinct_names(design) and other == design
+  claim has_distinct_names(other)
 }
