@@ -1,15 +1,36 @@
 // Where a leaflet's pieces end up, as a shopper measures it. This works from the blocks that were
 // checked, and not from the design, so it needs nothing that an earlier build didn't save.
+import ./design { Design }
 import ./geometry { Block, Coordinate, Span }
+import ./leaflet { Leaflet, is_leaflet_of, is_sound }
 import ./pieces { Piece }
 
 // Millimetres to the right, to the back and up. They're negative for the other ways.
 pub data Offset { x: Int, y: Int, z: Int }
 
-// The smallest box that holds all of the blocks.
-pub fn box_around(blocks: [Block]) -> Block {
+// Whether the box holds all of the blocks, and each of its six sides touches one.
+spec fn is_box_around(box: Block, blocks: [Block]) -> Bool {
+  blocks.all(
+    block => is_within(block.x, box.x) and is_within(block.y, box.y) and is_within(block.z, box.z)
+  )
+    and blocks.any(block => block.x.0 == box.x.0)
+    and blocks.any(block => block.x.1 == box.x.1)
+    and blocks.any(block => block.y.0 == box.y.0)
+    and blocks.any(block => block.y.1 == box.y.1)
+    and blocks.any(block => block.z.0 == box.z.0)
+    and blocks.any(block => block.z.1 == box.z.1)
+}
+
+spec fn is_within(span: Span, outer: Span) -> Bool { outer.0 <= span.0 and span.1 <= outer.1 }
+
+fn box_around(blocks: [Block]) -> Block {
+  require not blocks.is_empty()
+  claim is_box_around(result, blocks)
+
   var box = blocks[0]
-  for block in blocks {
+  for at, block in blocks {
+    invariant if at == 0 { box == blocks[0] } else { is_box_around(box, blocks[..at]) }
+
     box = Block { x: cover(box.x, block.x), y: cover(box.y, block.y), z: cover(box.z, block.z) }
   }
 
@@ -46,4 +67,34 @@ fn head_of(fastener: Piece) -> Offset {
 // A shaft runs on from its head. Across it, its block has an even width, so the middle is exact.
 fn head_in(span: Span, heading: Int) -> Coordinate {
   if heading > 0 { span.0 } else if heading < 0 { span.1 } else { (span.0 + span.1) / 2 }
+}
+
+// Every leaflet has a starting corner.
+pub proof fn first_step_is_a_part(leaflet: Leaflet, design: Design) {
+  require is_sound(leaflet) and is_leaflet_of(leaflet, design)
+  claim leaflet.steps.first() is some(first)
+    and first.fastening is none
+    and design.parts.has(first.id)
+}
+
+// The sizes and places are the writer's own. `start` is the box around the first step's part.
+pub proof fn measures_match_design(design: Design, piece: Piece, first: Piece, start: Block) {
+  require design.describes(piece) and design.describes(first)
+  require design.parts.get(first.id) is some(part) and is_box_around(start, part.blocks)
+
+  claim if design.parts.get(piece.id) is some(part) {
+    (box, size) = (box_around(part.blocks), size_of(piece))
+    is_at(place_of(piece, first), start, box.x.0, box.y.0, box.z.0)
+      and size.x == box.x.1 - box.x.0
+      and size.y == box.y.1 - box.y.0
+      and size.z == box.z.1 - box.z.0
+  } else {
+    design.fasteners.get(piece.id) is some(fastener)
+      and is_at(place_of(piece, first), start, fastener.head.x, fastener.head.y, fastener.head.z)
+  }
+}
+
+// Whether a shopper who measures this place from the box's corner gets to this point of the design.
+spec fn is_at(place: Offset, start: Block, x: Int, y: Int, z: Int) -> Bool {
+  start.x.0 + place.x == x and start.y.0 + place.y == y and start.z.0 + place.z == z
 }
