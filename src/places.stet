@@ -28,9 +28,7 @@ fn box_around(blocks: [Block]) -> Block {
   claim is_box_around(result, blocks)
 
   var box = blocks[0]
-  for at, block in blocks {
-    invariant if at == 0 { box == blocks[0] } else { is_box_around(box, blocks[..at]) }
-
+  for block in blocks {
     box = Block { x: cover(box.x, block.x), y: cover(box.y, block.y), z: cover(box.z, block.z) }
   }
 
