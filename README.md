@@ -10,8 +10,9 @@ by the code on their carton.
     stet build
     ADMIN_NAME=admin ADMIN_PASSWORD='a long password' tmp/main
 
-It listens on `HOST` and `PORT` (127.0.0.1:8080), and keeps its data in `DATA` (data/). In another
-shell, with curl and jq:
+It listens on `HOST` and `PORT` (127.0.0.1:8080), and keeps its data in `DATA` (data/). `ADMIN_NAME`
+adds an admin once, so a restart doesn't bring back one who was removed. In another shell, with curl
+and jq:
 
     URL=http://127.0.0.1:8080
     TOKEN=$(curl -s $URL/login --json '{"name":"admin","password":"a long password"}' | jq -r .token)
@@ -90,7 +91,7 @@ Lists of products, revisions and batches take `?limit=`, and `?from=` with the l
 ## How sure it is
 
 **Proved,** for every design:
-- A design is approved exactly when it can be built as it's written. That means all of these:
+- A design is approved exactly when all of these hold, as it's written:
   - No part or tool space shares any space with an earlier part or fastener, at any point on its way
     in.
   - A fastener goes into each part that it joins, those are in place first, and it ends up in nothing
@@ -98,12 +99,17 @@ Lists of products, revisions and batches take `?limit=`, and `?from=` with the l
   - For each kind of hardware, the steps' fasteners plus the spares equal the count in the bag, and
     no step uses hardware that isn't in the bag.
   - The steps add every part and fastener once.
+  - No two kinds of hardware have matching names, and no two tools do. So the name in a step leads to
+    the one that was checked. Which names match is only tested.
 
   To find what's in the way, here and below, a tool or a fastener is taken to fill the square around
   it. So a design can be refused, or called a deadlock, although a round tool would just fit.
 - Its leaflet has the writer's title, bag, order, names, notes, blocks and directions. A fastener's
   block and tool space are the ones that its head, direction, hardware and tool call for. So the tool
   meets nothing at any depth as the fastener is driven, and the fastener meets only what it joins.
+- The numbers that are worked out for a step are the writer's own: the size and corner of the smallest
+  box around a part, or a fastener's head, measured from the first step's corner. That step is always
+  a part. Putting those numbers and the bag's sizes on the page is only tested.
 - A report's `can_release` agrees with that approval, and it lists a problem whenever that's false.
 - A report has `suggested_steps` or a `deadlock` exactly when the writer's order doesn't work. The
   suggestion has every piece once, with no obstruction and no early fastener. There's a deadlock only
@@ -116,6 +122,8 @@ Lists of products, revisions and batches take `?limit=`, and `?from=` with the l
 - A saved revision, release or leaflet is never changed or removed, and every release has a leaflet.
   So a code that leads to a leaflet always leads to that same one.
 - Only an engineer or an admin adds a release.
+- A new release's revision has no matching names among its hardware, or among its tools, even if an
+  earlier build released that revision for another batch.
 
 **Proved,** of the functions that the routes call, for each call that doesn't panic:
 - A release records the product, batch and revision that were asked for, under the code that it
@@ -124,15 +132,18 @@ Lists of products, revisions and batches take `?limit=`, and `?from=` with the l
   batch, revision and leaflet.
 - The JSON, the page and the refusals that a shopper gets are the same whatever drafts and products
   there are. That says nothing of how long they take.
+- Permission to disable an account or change its role is given exactly when the caller is, at that
+  moment, an admin who isn't disabled, and the account isn't theirs. That the routes ask for it, so
+  that there's always an admin left, is only tested.
 
 The proofs take the word of Stet's store and server libraries, and suppose that memory and time don't
 run out. They cover data that starts empty, and don't check again what an earlier build saved. A
 revision's report always uses today's rules, so read it to check a leaflet that was released before.
 
 **Checked each time, as it runs:**
-- A leaflet is saved only under the revision that it was made from. The release compares the two
-  designs, and would get 500 and save nothing if they differed. It's proved that no route can save
-  another design's leaflet by going round that.
+- A batch is released, and a leaflet saved, only under the revision that was approved. The release
+  compares the two designs, and would get 500 and save nothing if they differed. It's proved that no
+  route can save another design's leaflet by going round that.
 - The store refuses a second release of one batch.
 
 **Only tested:**
@@ -144,4 +155,7 @@ revision's report always uses today's rules, so read it to check a leaflet that 
 - That the routes pass the right values to the proved functions, and send their answers. The server
   is compared with a plain list of revisions and cartons, and tried with a draft and without it.
 - Who may call each route, and releases that race, meet a crash or meet a change of role.
+- That a removed admin is shut out, even in a write that's under way or after a restart, and that of
+  two who remove each other at once, one stays. Changes among admins are compared with a plain model.
+- That an earlier build's data keeps its codes and leaflets, and its pages gain sizes and places.
 - That the routes take the largest design. Timed by hand, each takes under a second.
