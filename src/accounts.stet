@@ -90,16 +90,17 @@ fn disable(admin: Admin, request: Request, id: Str) -> Response {
 // An admin may change any account but their own. The library's `as_staff` leaves out other admins.
 fn permission_over(tx: Tx, id: Str) -> members.Permission {
   // Whatever then happens to that account, there's still an admin: the one who makes the change.
-  claim succeeds == (id != tx.user_id and is_admin(tx, tx.user_id))
+  claim succeeds
+    == (tx.members.get(tx.user_id) is some(member)
+      and member.role == Role.admin.rank
+      and not member.disabled
+      and id != tx.user_id)
 
   // The route has asked for this role already, but another admin may have taken it away since.
-  if not is_admin(tx, tx.user_id) { fail error.forbidden() }
+  caller = tx.members.get(tx.user_id) else fail error.forbidden()
+  if caller.disabled or caller.role != Role.admin.rank { fail error.forbidden() }
   if id == tx.user_id { fail error.forbidden(code: "outranked") }
   members.allowed_by_app()
-}
-
-fn is_admin(tx: Tx, id: Str) -> Bool {
-  tx.members.get(id) is some(member) and member.role == Role.admin.rank and not member.disabled
 }
 
 // The name of whoever is making a change, for the records.
