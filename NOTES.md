@@ -59,4 +59,6 @@
 - An admin may disable any other account or change its role, even the first admin's, but gets 403 for
   their own. That applies from the account's next request, and a write of theirs that's under way is
   refused too. What they released stays. If two admins remove each other at once, only one succeeds.
+- Accounts that a removed admin added stay as they are, with the passwords that admin gave them until
+  their owners change those.
 - A disabled account stays disabled and keeps its name. A forgotten password can't be reset.
