@@ -1,15 +1,23 @@
 # Notes
 
 ## Open questions
-- **How are nuts and washers described?** Here a fastener is one plain shaft that goes into parts. A
-  nut on a bolt is refused as an obstruction, so it can only be listed as a spare, or as a part that
-  isn't counted in the bag.
+- **Is a washer blocked by something that it only has to pass?** The ticket names only where it ends up,
+  but also says that no step moves a washer through anything. So a washer needs its own width all the
+  way from the `head` point to its place, and one that's wider than the nut or washer behind it can be
+  `fastener_blocked` by a lip that those would clear.
+- **May a bolt go into its barrel nut's head or washers?** Here it may only go into the barrel nut's
+  shaft, and the rest is in its way.
+- **May a nut's hardware have a head?** Here it may, as a cap that stands behind its outer face. The
+  cap needn't lie on the bolt's shaft, and doesn't limit how far that sticks out.
 
 ## What must always hold
-1. No published step moves a part or a tool through something that's already assembled.
-2. The fasteners in a leaflet's steps, plus its declared spares, are exactly what's in the bag.
-3. A leaflet adds every part and fastener once, and never fastens a part that isn't there yet. Each
-   fastener goes into every part that it joins.
+1. No published step moves anything through what's already assembled, heads and washers included. But a
+   shaft goes into the parts that it joins and its barrel nut, a nut goes along its bolt's shaft with its
+   washers and tool, and a part slides onto its dowel's shaft in the way that the dowel was driven.
+2. The fasteners and washers in a leaflet's steps, plus its declared spares, are exactly what's in the bag.
+3. A leaflet adds every part and fastener once, and never fastens to something that isn't there yet. Each
+   fastener goes into every part that it joins or receives, and each bolt lines up with and reaches its
+   nut or barrel nut.
 4. The code on a carton always gives the leaflet of the revision that its batch was released with,
    however the design changes afterward.
 5. Only an engineer or an admin releases a leaflet, and shoppers see nothing that hasn't been released.
@@ -25,18 +33,23 @@
 - Each step adds one part, in one straight line, or one fastener. Sub-assemblies and parts that turn
   can't be described. Gravity, the floor and the shopper's hands aren't checked, so a part may be
   placed before anything holds it.
-- A tool needs a square space as wide as the tool or its fastener, whichever is wider, and as long as
-  both together, behind the fastener's head. An odd width is rounded up to an even one.
-- A fastener stays in the way of later steps, as a square that's rounded up in the same way. Its head
-  is taken to be no wider than its `diameter`, and each one uses one item from the bag. A head that
-  stands out is only in the way if the writer includes it in `head`, `length` and `diameter`.
+- A tool needs a square space behind the fastener's `head` point, as wide as the widest of the tool, the
+  fastener, its head and its washers. It's as long as the tool, the fastener and its head together. A
+  nut's is longer by its washers, and by how far its bolt's tip is past its outer face. An odd width is
+  rounded up to an even one.
+- A fastener, its head and its washers stay in the way of later steps, each as a square that's rounded
+  up in the same way. Each fastener and washer uses one item from the bag. Hardware with no head sizes
+  is taken to have no head that stands out.
+- A bolt may have several nuts, and each is in the way of the next. Holding the bolt steady isn't checked.
 - How far a fastener goes into a part is the engineer's business. It may go in by 1 mm, graze a part's
   side, or end with its head standing clear of the wood.
 - Kinds of hardware that share a name get `same_name`, and so do tools, whether or not a step uses
   them. Case, extra spaces and how an accent is encoded don't tell names apart. Parts may share a
   name, and a tool may share one with hardware.
 - A design gets 400, and isn't saved, if it has an unknown field, names something that it doesn't
-  have, gives two pieces one id or repeats a step.
+  have, gives two pieces one id or repeats a step. So does hardware with one head size, even if no step
+  uses it, and a nut with an empty `joins` or `receives`. A nut's washers have to be wider than its
+  bolt, but not than the nut.
 - A report lists at most 10 obstructions for each step, and one deadlock.
 - A suggestion keeps the writer's order, and only delays steps that have to wait. A fastener with no
   step goes in as soon as it can. It never changes a direction, and is never applied by itself.
@@ -50,6 +63,7 @@
 - The page's own words are in English, and it has no drawings. Names and notes may be in any language.
 - The page gives each size in the bag, and where each piece ends up. Places are measured from the
   left, front, bottom corner of the box around the first step's part. Earlier releases' pages do too.
+- The page lists a nut's washers as the design does, from the nut onward, so the last goes on first.
 - A title or a name has up to 120 characters, a note 500, an id 64, and a design's JSON 8 MiB. A block
   lies within 1 km of the origin and a head within 900 m. A tool or a fastener measures up to 10 m.
 - The service is for one exporter, so all staff see every product.
