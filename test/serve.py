@@ -23,6 +23,19 @@ def start(data="data"):
     return server
 
 
+def restart_on(server, name):
+    """Stops the server, and starts another on the data in one of this folder's archives."""
+    server.terminate()
+    assert server.wait(20) == 0, "the server didn't stop cleanly"
+    with tarfile.open(os.path.join(os.path.dirname(__file__), f"{name}.tar.gz")) as archive:
+        archive.extractall(name)
+    return start(name)
+
+
+def digest(text):
+    return hashlib.sha256(text.encode()).hexdigest()
+
+
 def call(path, body=None, token=None, status=200, method=None):
     """Sends a GET, or a POST if there's a body, and returns the reply's text."""
     headers = {"content-type": "application/json"}
@@ -112,7 +125,7 @@ def check_earlier_data():
     all its hardware named "Screw" and its tools "Driver", which that build released as lot-1."""
     code = "TV35-B11V-6KAT"
     leaflet_as_it_was = "ccd60658ebebc9d6a793e904fcb136c58270f1d5b4e4844a2dc95d264d9e3b0a"
-    assert hashlib.sha256(call(f"/leaflets/{code}").encode()).hexdigest() == leaflet_as_it_was
+    assert digest(call(f"/leaflets/{code}")) == leaflet_as_it_was
     page = call(f"/?code={code}")
     assert "6 × 70 mm" in page and "1180 mm right, 200 mm back, 450 mm up" in page
 
@@ -124,6 +137,24 @@ def check_earlier_data():
     assert code in call("/products/bench/batches/lot-1", {"revision": 1}, token, 200, "PUT")
     call("/products/bench/batches/lot-2", {"revision": 1}, token, 409, "PUT")
     assert call("/products/bench/revisions/1/report", token=token).count("same_name") == 2
+
+
+def check_plain_bench():
+    """The build of commit 530afa6, which knew no washers, nuts or dowels, released the example
+    bench as lot-1. The digests are of that build's replies."""
+    code = "XN84-PWN0-KA4K"
+    token = json.loads(call("/login", ADMIN))["token"]
+    leaflet, page = call(f"/leaflets/{code}"), call(f"/?code={code}")
+    revision = call("/products/bench/revisions/1", token=token)
+    assert digest(leaflet) == "7b87fc7eeb6fab9a81341604a62ea6e4e5a11b99aa90313bd3b32ee1f872b352"
+    assert digest(page) == "59a5206bf614a395274950c3bb473e9cfd625aeabf9cabf0f95c9d2f35819cb4"
+    assert digest(revision) == "eb2334fd4189d5a0e45bedc64caae2d0f2bbccc57802f1e8747cfab6b5573c68"
+
+    report = json.loads(call("/products/bench/revisions/1/report", token=token))
+    assert report == {"can_release": True, "problems": []}
+    batch = json.loads(call("/products/bench/batches/lot-2", {"revision": 1}, token, 201, "PUT"))
+    again = call(f"/leaflets/{batch['carton_code']}")
+    assert json.loads(again)["leaflet"] == json.loads(leaflet)["leaflet"]
 
 
 server = start()
@@ -146,12 +177,9 @@ try:
     assert json.loads(call("/products/bench/revisions/1", token=token))["design"] == largest_design()
     assert len(json.loads(call("/products/bench/revisions", token=token))["items"]) == 3
 
-    server.terminate()
-    assert server.wait(20) == 0, "the server didn't stop cleanly"
-
-    with tarfile.open(os.path.join(os.path.dirname(__file__), "earlier-data.tar.gz")) as archive:
-        archive.extractall("earlier")
-    server = start("earlier")
+    server = restart_on(server, "earlier-data")
     check_earlier_data()
+    server = restart_on(server, "plain-bench-data")
+    check_plain_bench()
 finally:
     server.kill()
