@@ -1,5 +1,5 @@
 // A design as a writer describes it, and the pieces that it stands for.
-part proofs/design
+part validity, proofs/design
 
 import error
 import json { Json }
@@ -139,17 +139,6 @@ pub spec fn Design.is_built_as_written(self, steps: [Piece]) -> Bool {
     and every at in 0..steps.size { steps[at].id == @steps[at] }
 }
 
-// Whether each fastener has an id of its own, and names only what the design has.
-pub spec fn Design.has_valid_fasteners(self) -> Bool {
-  every id, fastener in @fasteners { not @parts.has(id) and @has_all_named_by(fastener) }
-}
-
-spec fn Design.has_all_named_by(self, fastener: Fastener) -> Bool {
-  @bag.has(fastener.hardware)
-    and @tools.has(fastener.tool)
-    and fastener.joins.all(part => @parts.has(part))
-}
-
 // Whether each step names a part or a fastener, and none repeats another.
 pub spec fn Design.has_valid_steps(self) -> Bool {
   every at, id in @steps {
@@ -164,12 +153,12 @@ pub spec fn Design.has_pieces(self, all: Map<Id, Piece>) -> Bool {
     and (every id, _ in @fasteners { all.has(id) })
 }
 
-// Returns every part and then every fastener, by id. Fails with 400 if one of them names something
-// that the design doesn't have.
+// Returns every part and then every fastener, by id. Fails with 400 if the fasteners aren't valid.
 pub fn Design.pieces(self) -> Map<Id, Piece> {
   claim succeeds == @has_valid_fasteners()
   claim if succeeds { @has_pieces(result) }
 
+  @check_fasteners()
   var all = Map<Id, Piece>()
   for id, part in @parts {
     invariant every known, piece in all {
@@ -183,16 +172,10 @@ pub fn Design.pieces(self) -> Map<Id, Piece> {
   }
 
   for id, fastener in @fasteners {
-    invariant every known, piece in all {
-      piece.id == known and @describes(piece) and (@parts.has(known) or not _rest.has(known))
-    }
-
+    invariant every known, piece in all { piece.id == known and @describes(piece) }
     invariant every known, _ in @parts { all.has(known) }
-    invariant every known, earlier in @fasteners {
-      _rest.has(known) or (all.has(known) and not @parts.has(known) and @has_all_named_by(earlier))
-    }
+    invariant every known, _ in @fasteners { _rest.has(known) or all.has(known) }
 
-    if all.has(id) { fail invalid("fasteners.{id}", "has the same id as a part") }
     all[id] = @fastener_piece(id, fastener)
   }
 
@@ -222,18 +205,11 @@ pub fn Design.sequence(self, all: Map<Id, Piece>) -> List<Piece> {
 }
 
 fn Design.fastener_piece(self, id: Id, fastener: Fastener) -> Piece {
-  proved require @fasteners.get(id) == fastener and not @parts.has(id)
-  claim succeeds == @has_all_named_by(fastener)
-  claim if succeeds { result.id == id and @describes(result) }
+  proved require @fasteners.get(id) == fastener and @has_valid_fasteners()
+  claim result.id == id and @describes(result)
 
   Fastener { joins, head, direction, note, .. } = fastener
-  hardware =
-    @bag.get(fastener.hardware) else fail invalid("fasteners.{id}.hardware", "isn't in the bag")
-  tool =
-    @tools.get(fastener.tool) else fail invalid("fasteners.{id}.tool", "isn't one of the tools")
-  if not joins.all(part => @parts.has(part)) {
-    fail invalid("fasteners.{id}.joins", "names something that isn't a part")
-  }
+  (hardware, tool) = (@bag[fastener.hardware], @tools[fastener.tool])
 
   // At the start the whole fastener stands outside its hole, with the tool behind it.
   reach = hardware.length + tool.length
@@ -263,8 +239,4 @@ fn shaft(start: Point, direction: Direction, length: Int, diameter: Length) -> B
 fn shaft_span(start: Position, run: Int, radius: Int) -> Span {
   if run == 0 { return (start - radius, start + radius) }
   (min(start, start + run), max(start, start + run))
-}
-
-fn invalid(field: Str, message: Literal) -> error.Error {
-  error.with_field(error.bad_request("{message}", code: "invalid_design"), field)
 }

@@ -1,0 +1,37 @@
+// What a design's fasteners have to get right before it's checked or saved at all. If they don't,
+// it gets 400.
+part of design
+
+pub spec fn Design.has_valid_fasteners(self) -> Bool {
+  every id, fastener in @fasteners { @is_valid_fastener(id, fastener) }
+}
+
+fn Design.check_fasteners(self) {
+  claim succeeds == @has_valid_fasteners()
+
+  for id, fastener in @fasteners { @check_fastener(id, fastener) }
+}
+
+// Whether the fastener has an id of its own, and names only what the design has.
+spec fn Design.is_valid_fastener(self, id: Id, fastener: Fastener) -> Bool {
+  not @parts.has(id)
+    and @bag.has(fastener.hardware)
+    and @tools.has(fastener.tool)
+    and fastener.joins.all(part => @parts.has(part))
+}
+
+fn Design.check_fastener(self, id: Id, fastener: Fastener) {
+  claim succeeds == @is_valid_fastener(id, fastener)
+
+  at = "fasteners.{id}"
+  if @parts.has(id) { fail invalid(at, "has the same id as a part") }
+  if not @bag.has(fastener.hardware) { fail invalid("{at}.hardware", "isn't in the bag") }
+  if not @tools.has(fastener.tool) { fail invalid("{at}.tool", "isn't one of the tools") }
+  if not fastener.joins.all(part => @parts.has(part)) {
+    fail invalid("{at}.joins", "names something that isn't a part")
+  }
+}
+
+fn invalid(field: Str, message: Literal) -> error.Error {
+  error.with_field(error.bad_request("{message}", code: "invalid_design"), field)
+}
