@@ -44,13 +44,16 @@ pub type Joins = List<Id>
 // `width` is the diameter of the circle that the tool sweeps as it turns.
 pub data Tool { name: Name, length: Length, width: Length }
 
-// One kind of fastener in the bag. `count` is how many are packed, including the spares.
+// One kind of fastener in the bag. `count` is how many are packed, including the spares. If it has
+// the two sizes of a head, that stands behind the fastener's `head` point.
 pub data Hardware is Json {
   name: Name,
   length: Length,
   diameter: Length,
   count: Count,
   spares: Count = 0,
+  head_height: Length? = none,
+  head_diameter: Length? = none,
 }
 
 pub data Point { x: Position, y: Position, z: Position }
@@ -80,12 +83,13 @@ pub spec fn Design.describes(self, piece: Piece) -> Bool {
       and fastening.joins == fastener.joins
       and fastening.tool == tool.name
       and fastening.approach == (fastener.approach else fastener.direction)
+      and is_head(fastening.head, fastener, hardware)
       and is_shaft(
         fastening.tool_space,
         fastener,
-        -(hardware.length + tool.length),
+        -(hardware.length + (hardware.head_height else 0) + tool.length),
         0,
-        max(tool.width, hardware.diameter),
+        max(max(tool.width, hardware.diameter), hardware.head_diameter else 0),
       )
   } else {
     @parts.get(piece.id) is some(part)
@@ -93,6 +97,14 @@ pub spec fn Design.describes(self, piece: Piece) -> Bool {
       and piece.note == part.note
       and piece.blocks == part.blocks
       and piece.direction == part.direction
+  }
+}
+
+spec fn is_head(head: Block?, fastener: Fastener, hardware: Hardware) -> Bool {
+  if hardware.head_height is some(height) and hardware.head_diameter is some(diameter) {
+    head is some(block) and is_shaft(block, fastener, -height, 0, diameter)
+  } else {
+    head is none
   }
 }
 
@@ -208,35 +220,45 @@ fn Design.fastener_piece(self, id: Id, fastener: Fastener) -> Piece {
   proved require @fasteners.get(id) == fastener and @has_valid_fasteners()
   claim result.id == id and @describes(result)
 
-  Fastener { joins, head, direction, note, .. } = fastener
+  Fastener { joins, direction, note, .. } = fastener
   (hardware, tool) = (@bag[fastener.hardware], @tools[fastener.tool])
 
   // At the start the whole fastener stands outside its hole, with the tool behind it.
-  reach = hardware.length + tool.length
+  reach = hardware.length + (hardware.head_height else 0) + tool.length
+  width = max(max(tool.width, hardware.diameter), hardware.head_diameter else 0)
   fastening = Fastening {
     hardware: fastener.hardware,
     joins,
     tool: tool.name,
-    tool_space: shaft(head, direction, -reach, max(tool.width, hardware.diameter)),
+    tool_space: fastener.block(-reach, 0, width),
     approach: fastener.approach else direction,
+    head: fastener.head_block(hardware),
   }
 
-  body = shaft(head, direction, hardware.length, hardware.diameter)
-  Piece { id, name: hardware.name, note, blocks: [body], direction, fastening }
+  shaft = fastener.block(0, hardware.length, hardware.diameter)
+  Piece { id, name: hardware.name, note, blocks: [shaft], direction, fastening }
 }
 
-// Returns the block around a round shaft that runs from `start` in a direction, or against it if
-// `length` is negative. An odd diameter is rounded up, so the block never leaves any of it out.
-fn shaft(start: Point, direction: Direction, length: Int, diameter: Length) -> Block {
+fn Fastener.head_block(self, hardware: Hardware) -> Block? {
+  claim is_head(result, self, hardware)
+
+  (height, diameter) = (try hardware.head_height, try hardware.head_diameter)
+  @block(-height, 0, diameter)
+}
+
+// Returns the block around something round on the fastener's axis, between two depths from its
+// `head` point. An odd diameter is rounded up, so the block never leaves any of it out.
+fn Fastener.block(self, from: Int, to: Int, diameter: Length) -> Block {
   radius = diameter.ceil_div(2)
   Block {
-    x: shaft_span(start.x, direction.x * length, radius),
-    y: shaft_span(start.y, direction.y * length, radius),
-    z: shaft_span(start.z, direction.z * length, radius),
+    x: span_of(@head.x, @direction.x, from, to, radius),
+    y: span_of(@head.y, @direction.y, from, to, radius),
+    z: span_of(@head.z, @direction.z, from, to, radius),
   }
 }
 
-fn shaft_span(start: Position, run: Int, radius: Int) -> Span {
-  if run == 0 { return (start - radius, start + radius) }
-  (min(start, start + run), max(start, start + run))
+fn span_of(start: Position, heading: Int, from: Int, to: Int, radius: Int) -> Span {
+  if heading > 0 { return (start + from, start + to) }
+  if heading < 0 { return (start - to, start - from) }
+  (start - radius, start + radius)
 }

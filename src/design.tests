@@ -1,4 +1,4 @@
-import ./samples { bench, bench_json }
+import ./samples { bench, bench_json, with_bolt_heads }
 
 test "a part keeps its blocks and its direction" {
   seat = bench().pieces()["seat"]
@@ -65,4 +65,31 @@ test "a step that names nothing, or repeats another, is refused" {
   var design = bench()
   design.steps.push(each("armrest", "rail"))
   expect design.sequence(design.pieces()) fails e and error.field_of(e) == "steps[8]"
+}
+
+fn refused_field(design: Design) -> Text? {
+  _ = design.pieces() catch e {
+    expect e.status == 400
+    return error.field_of(e)
+  }
+
+  none
+}
+
+test "a head stands behind the head point, and makes the tool's space longer and wide enough" {
+  var design = with_bolt_heads(bench(), diameter: 11, height: 4)
+  design.tools["hex-key"].width = 2
+  bolt = design.pieces()["right-bolt"]
+  expect bolt.blocks == [block((1130, 1200), (197, 203), (367, 373))]
+  expect bolt.fastening?.head == block((1200, 1204), (194, 206), (364, 376))
+  expect bolt.fastening?.tool_space == block((1200, 1304), (194, 206), (364, 376))
+}
+
+test "a head needs both of its sizes, even if no step uses it" {
+  var design = bench()
+  nail = Hardware { name: "Nail", length: 20, diameter: 1, count: 0 }
+  design.bag["nail"] = Hardware { ..nail, head_height: 1 }
+  expect refused_field(design) == "bag.nail.head_diameter"
+  design.bag["nail"] = Hardware { ..nail, head_diameter: 3 }
+  expect refused_field(design) == "bag.nail.head_height"
 }

@@ -29,7 +29,7 @@ pub fn ask_for_code(was_not_found: Bool) -> Html {
 pub fn show_leaflet(carton_code: Str, leaflet: Leaflet) -> Html {
   var bag = List<Html>(), tools = Set<Text>(), steps = List<Html>()
   for _, hardware in leaflet.bag {
-    Hardware { name, diameter, length, count, spares } = hardware
+    Hardware { name, diameter, length, count, spares, .. } = hardware
     size = "{diameter} × {length} mm"
     bag.push("<tr><td>{name}</td><td>{size}</td><td>{count}</td><td>{spares}</td></tr>")
   }
@@ -70,7 +70,11 @@ fn instruction(piece: Piece, names: Map<Id, Name>) -> Text {
 
 fn measurements(piece: Piece, first: Piece) -> Text {
   place = in_words(places.place_of(piece, first))
-  if piece.fastening is not none { return "The middle of its head ends up {place}." }
+  if piece.fastening is some(fastening) {
+    hint = if fastening.head is none { "" } else { " Measure to the underside of the head." }
+    return "The middle of its head ends up {place}.{hint}"
+  }
+
   Offset { x, y, z } = places.size_of(piece)
   "It measures {x} × {y} × {z} mm, and its corner ends up {place}."
 }

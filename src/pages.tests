@@ -1,6 +1,6 @@
 import ./design { Design, Hardware, Part, Point }
 import ./geometry { Block }
-import ./samples { bench }
+import ./samples { bench, with_bolt_heads }
 
 fn page_for(design: Design) -> Text {
   approved = leaflet.approve(design) else panic("the design wasn't approved")
@@ -95,4 +95,10 @@ test "a writer's words aren't taken for markup" {
   design.parts["left-end"].name = "<script>"
   expect page_for(design).contains("<i>&lt;script&gt;</i>")
   expect not page_for(design).contains("<script>")
+}
+
+test "a head that stands out doesn't move its fastener's place" {
+  expect steps_on(page_for(with_bolt_heads(bench(), diameter: 10, height: 4)))[2].ends_with(
+    "The middle of its head ends up 200 mm back, 370 mm up. Measure to the underside of the head."
+  )
 }

@@ -7,7 +7,7 @@ pub data Piece is Json {
   id: Id,
   name: Name,
   note: Note,
-  blocks: List<Block>,  // where it ends up
+  blocks: List<Block>,  // where a part ends up, or a fastener's shaft
   direction: Direction,
   fastening: Fastening?,  // none for a part
 }
@@ -20,6 +20,8 @@ pub data Fastening is Json {
   tool_space: Block,
   // The way that they travel to get there.
   approach: Direction,
+  // Where its head ends up, if that stands out.
+  head: Block? = none,
 }
 
 pub spec fn has_no_repeats(pieces: [Piece]) -> Bool {
@@ -28,17 +30,22 @@ pub spec fn has_no_repeats(pieces: [Piece]) -> Bool {
   }
 }
 
-// Whether putting this piece in would move anything through one that's already in place. A fastener
-// may go through the parts that it joins, but its tool may not.
+// Whether putting this piece in would move anything through one that's already in place. A shaft
+// may go into the parts that it joins. Nothing may go through a head.
 pub spec fn collides(piece: Piece, placed: Piece) -> Bool {
-  any obstacle in placed.blocks {
-    if piece.fastening is some(fastening) {
-      moves_through(fastening.tool_space, fastening.approach, obstacle)
-        or (not fastening.joins.has(placed.id)
-          and any block in piece.blocks { shares_space(block, obstacle) })
-    } else {
-      any block in piece.blocks { moves_through(block, piece.direction, obstacle) }
-    }
+  may_enter = piece.fastening is some(own) and own.joins.has(placed.id)
+  (any obstacle in placed.blocks { hits(piece, obstacle, may_enter) })
+    or (placed.fastening?.head is some(head) and hits(piece, head, false))
+}
+
+// Whether anything that moves in this piece's step meets the obstacle, apart from its shaft if that
+// may enter it.
+spec fn hits(piece: Piece, obstacle: Block, may_enter: Bool) -> Bool {
+  if piece.fastening is some(fastening) {
+    moves_through(fastening.tool_space, fastening.approach, obstacle)
+      or (not may_enter and any block in piece.blocks { shares_space(block, obstacle) })
+  } else {
+    any block in piece.blocks { moves_through(block, piece.direction, obstacle) }
   }
 }
 
@@ -48,18 +55,38 @@ pub type Obstruction = part | tool | fastener
 pub fn Piece.obstruction(self, placed: Piece) -> Obstruction? {
   claim (result is not none) == collides(self, placed)
 
-  fastening = @fastening else {
-    is_blocked = placed.blocks.any(obstacle => {
-      @blocks.any(block => block.is_blocked_by(@direction, obstacle))
-    })
-
-    return if is_blocked { :part } else { none }
+  if @fastening is none {
+    return if @is_stopped(:part, placed) { :part } else { none }
   }
 
-  Fastening { tool_space, approach, .. } = fastening
-  if placed.blocks.any(obstacle => tool_space.is_blocked_by(approach, obstacle)) { return :tool }
-  if @overlaps(placed) and not @joins(placed.id) { return :fastener }
+  if @is_stopped(:tool, placed) { return :tool }
+  if @is_stopped(:fastener, placed) { return :fastener }
   none
+}
+
+// The blocks are compared before the ids, since that's quicker and most pieces are far apart.
+inline fn Piece.is_stopped(self, moving: Obstruction, placed: Piece) -> Bool {
+  if placed.blocks.any(obstacle => @meets(moving, obstacle)) and not @may_pass(moving, placed) {
+    return true
+  }
+
+  placed.fastening?.head is some(head) and @meets(moving, head)
+}
+
+inline fn Piece.meets(self, moving: Obstruction, obstacle: Block) -> Bool {
+  match moving {
+    :part => @blocks.any(block => block.is_blocked_by(@direction, obstacle))
+    :tool => @fastening is some(own) and own.tool_space.is_blocked_by(own.approach, obstacle)
+    :fastener => @blocks.any(block => block.overlaps(obstacle))
+  }
+}
+
+// Whether it may go through the `blocks` of the piece that's in place.
+fn Piece.may_pass(self, moving: Obstruction, placed: Piece) -> Bool {
+  match moving {
+    :part | :tool => false
+    :fastener => @joins(placed.id)
+  }
 }
 
 // Whether some of the fastener itself is in the part, and not just a corner of the block around it.
@@ -77,14 +104,6 @@ pub fn Piece.enters(self, diameter: Diameter, part: Piece) -> Bool {
   part.blocks.any(obstacle => {
     @blocks.any(block => block.shaft_overlaps(@direction, diameter, obstacle))
   })
-}
-
-fn Piece.overlaps(self, other: Piece) -> Bool {
-  claim result == any obstacle in other.blocks {
-    any block in @blocks { shares_space(block, obstacle) }
-  }
-
-  other.blocks.any(obstacle => @blocks.any(block => block.overlaps(obstacle)))
 }
 
 pub fn Piece.joins(self, part: Id) -> Bool {

@@ -1,7 +1,7 @@
 import ./design { Hardware, Part, Tool }
 import ./geometry { Block }
 import ./names { Name }
-import ./samples { bench, bench_with_early_seat }
+import ./samples { bench, bench_with_early_seat, with_bolt_heads }
 
 fn messages(design: Design) -> List<Text> { find_all(design).map(problem => problem.message) }
 
@@ -178,4 +178,25 @@ test "parts may share a name, and a tool may share one with hardware" {
   design.tools["hex-key"].name = "End"
   design.bag["m6x70"].name = "End"
   expect messages(design) == []
+}
+
+test "a part can't slide through a head" {
+  expect messages(with_bolt_heads(bench(), diameter: 30, height: 30)) == []
+  expect messages(with_bolt_heads(bench(), diameter: 30, height: 31))
+    == ["seat can't slide down past left-bolt.", "seat can't slide down past right-bolt."]
+}
+
+test "a head is in the way of a later tool" {
+  var design = with_bolt_heads(bench(), diameter: each(20, 21), height: 4)
+  design.tools["hex-key"].width = 2
+  design.bag["m6x70"].count = 3
+  design.fasteners["low-bolt"] = design.fasteners["left-bolt"]
+  design.fasteners["low-bolt"].head.z = 350
+  design.steps.insert(3, "low-bolt")
+  expect messages(design)
+    == if design.bag["m6x70"].head_diameter == 20 {
+      []
+    } else {
+      ["The tool can't reach low-bolt, as left-bolt is in the way."]
+    }
 }

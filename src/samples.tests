@@ -1,6 +1,6 @@
 // Designs that several tests share.
 import json
-import ./design { Design }
+import ./design { Design, Length }
 
 pub const bench_json: Str = embed "../examples/bench.json"
 
@@ -21,5 +21,11 @@ pub fn bench_with_same_names() -> Design {
   var design = bench()
   for id in ["m6x70", "4x50"] { design.bag[id].name = "Screw" }
   for id in ["hex-key", "screwdriver"] { design.tools[id].name = "Driver" }
+  design
+}
+
+pub fn with_bolt_heads(take design: Design, diameter: Length, height: Length) -> Design {
+  design.bag["m6x70"].head_diameter = diameter
+  design.bag["m6x70"].head_height = height
   design
 }

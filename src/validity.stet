@@ -3,13 +3,24 @@
 part of design
 
 pub spec fn Design.has_valid_fasteners(self) -> Bool {
-  every id, fastener in @fasteners { @is_valid_fastener(id, fastener) }
+  (every _, hardware in @bag {
+    (hardware.head_height is none) == (hardware.head_diameter is none)
+  }) and every id, fastener in @fasteners { @is_valid_fastener(id, fastener) }
 }
 
 fn Design.check_fasteners(self) {
   claim succeeds == @has_valid_fasteners()
 
+  for id, hardware in @bag { check_head(id, hardware) }
   for id, fastener in @fasteners { @check_fastener(id, fastener) }
+}
+
+fn check_head(id: Id, hardware: Hardware) {
+  match (hardware.head_height, hardware.head_diameter) {
+    (some(_), none) => fail invalid("bag.{id}.head_diameter", "is needed with head_height")
+    (none, some(_)) => fail invalid("bag.{id}.head_height", "is needed with head_diameter")
+    else => {}
+  }
 }
 
 // Whether the fastener has an id of its own, and names only what the design has.
