@@ -5,7 +5,7 @@ import error
 import json { Json }
 import ./geometry { Block, Direction, Span }
 import ./names { Id, Name, Note }
-import ./pieces { Fastening, Piece, has_no_repeats }
+import ./pieces { Fastening, Piece, Washer, has_no_repeats }
 
 pub data Design is Json {
   title: Name,
@@ -36,7 +36,11 @@ pub data Fastener {
   direction: Direction,
   approach: Direction? = none,
   note: Note = "",
+  washers: Washers? = none,
 }
+
+// Kinds of hardware, in order from the `head` point onward. A washer's `length` is its thickness.
+pub type Washers = List<Id> where it.size <= 4, "must name at most 4 washers"
 
 pub type Joins = List<Id>
   where 1 <= it.size <= 8 and Set.of(it).size == it.size, "must name 1 to 8 different parts"
@@ -44,8 +48,8 @@ pub type Joins = List<Id>
 // `width` is the diameter of the circle that the tool sweeps as it turns.
 pub data Tool { name: Name, length: Length, width: Length }
 
-// One kind of fastener in the bag. `count` is how many are packed, including the spares. If it has
-// the two sizes of a head, that stands behind the fastener's `head` point.
+// One kind of fastener or washer in the bag. `count` is how many are packed, including the spares.
+// If it has the two sizes of a head, that stands behind the fastener's `head` point.
 pub data Hardware is Json {
   name: Name,
   length: Length,
@@ -58,7 +62,7 @@ pub data Hardware is Json {
 
 pub data Point { x: Position, y: Position, z: Position }
 
-// These leave room in a Coordinate for a fastener and its tool.
+// These leave room in a Coordinate for a fastener, its head, its washers and its tool.
 pub type Position = Int where -900_000 <= it <= 900_000
 pub type Length = Int where 1 <= it <= 10_000
 
@@ -84,12 +88,16 @@ pub spec fn Design.describes(self, piece: Piece) -> Bool {
       and fastening.tool == tool.name
       and fastening.approach == (fastener.approach else fastener.direction)
       and is_head(fastening.head, fastener, hardware)
+      and @are_washers(fastening.washers, fastener, 0)
       and is_shaft(
         fastening.tool_space,
         fastener,
         -(hardware.length + (hardware.head_height else 0) + tool.length),
         0,
-        max(max(tool.width, hardware.diameter), hardware.head_diameter else 0),
+        max(
+          max(tool.width, hardware.diameter),
+          max(hardware.head_diameter else 0, @widest(fastener.washers else [])),
+        ),
       )
   } else {
     @parts.get(piece.id) is some(part)
@@ -106,6 +114,29 @@ spec fn is_head(head: Block?, fastener: Fastener, hardware: Hardware) -> Bool {
   } else {
     head is none
   }
+}
+
+// Whether these are the fastener's washers, each against the last, with the first at depth `start`.
+spec fn Design.are_washers(self, washers: [Washer], fastener: Fastener, start: Int) -> Bool {
+  ids = fastener.washers else []
+  washers.size == ids.size and every at in 0..ids.size {
+    @is_washer(washers[at], fastener, ids[at], start + @thickness(ids[..at]))
+  }
+}
+
+spec fn Design.is_washer(self, washer: Washer, fastener: Fastener, id: Id, depth: Int) -> Bool {
+  washer.hardware == id
+    and @bag.get(id) is some(kind)
+    and is_shaft(washer.block, fastener, depth, depth + kind.length, kind.diameter)
+    and is_shaft(washer.path, fastener, 0, depth + kind.length, kind.diameter)
+}
+
+pub spec fn Design.thickness(self, washers: [Id]) -> Int {
+  washers.sum(id => @bag.get(id)?.length else 0)
+}
+
+spec fn Design.widest(self, washers: [Id]) -> Int {
+  washers.map(id => @bag.get(id)?.diameter else 0).max() else 0
 }
 
 // Whether the block is the square space around something round that lies on the fastener's axis.
@@ -225,7 +256,9 @@ fn Design.fastener_piece(self, id: Id, fastener: Fastener) -> Piece {
 
   // At the start the whole fastener stands outside its hole, with the tool behind it.
   reach = hardware.length + (hardware.head_height else 0) + tool.length
-  width = max(max(tool.width, hardware.diameter), hardware.head_diameter else 0)
+  var width = max(max(tool.width, hardware.diameter), hardware.head_diameter else 0)
+  for washer in fastener.washers else [] { width = max(width, @bag[washer].diameter) }
+
   fastening = Fastening {
     hardware: fastener.hardware,
     joins,
@@ -233,6 +266,7 @@ fn Design.fastener_piece(self, id: Id, fastener: Fastener) -> Piece {
     tool_space: fastener.block(-reach, 0, width),
     approach: fastener.approach else direction,
     head: fastener.head_block(hardware),
+    washers: @washers_on(fastener, 0),
   }
 
   shaft = fastener.block(0, hardware.length, hardware.diameter)
@@ -244,6 +278,24 @@ fn Fastener.head_block(self, hardware: Hardware) -> Block? {
 
   (height, diameter) = (try hardware.head_height, try hardware.head_diameter)
   @block(-height, 0, diameter)
+}
+
+fn Design.washers_on(self, fastener: Fastener, start: Int) -> List<Washer> {
+  claim @are_washers(result, fastener, start)
+
+  var washers = List<Washer>(), depth = start
+  for id in fastener.washers else [] {
+    Hardware { length, diameter, .. } = @bag[id]
+    washers.push(Washer {
+      hardware: id,
+      block: fastener.block(depth, depth + length, diameter),
+      path: fastener.block(0, depth + length, diameter),
+    })
+
+    depth += length
+  }
+
+  washers
 }
 
 // Returns the block around something round on the fastener's axis, between two depths from its

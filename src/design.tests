@@ -1,4 +1,4 @@
-import ./samples { bench, bench_json, with_bolt_heads }
+import ./samples { bench, bench_json, washer, with_bolt_heads, with_washers }
 
 test "a part keeps its blocks and its direction" {
   seat = bench().pieces()["seat"]
@@ -92,4 +92,34 @@ test "a head needs both of its sizes, even if no step uses it" {
   expect refused_field(design) == "bag.nail.head_diameter"
   design.bag["nail"] = Hardware { ..nail, head_diameter: 3 }
   expect refused_field(design) == "bag.nail.head_height"
+}
+
+test "washers lie in order from the head point, and the tool's space is as wide as the widest" {
+  var design = with_washers(bench())
+  design.tools["hex-key"].width = 2
+  design.bag["wide"] = Hardware { name: "Wide washer", length: 3, diameter: 19, count: 1 }
+  design.fasteners["right-bolt"].washers = ["washer", "wide", "washer"]
+  fastening = design.pieces()["right-bolt"].fastening else panic("it's a fastener")
+  expect fastening.washers.map(it => it.block) == [
+    block((1200, 1202), (194, 206), (364, 376)),
+    block((1197, 1200), (190, 210), (360, 380)),
+    block((1195, 1197), (194, 206), (364, 376)),
+  ]
+
+  expect fastening.washers[1].path == block((1197, 1202), (190, 210), (360, 380))
+  expect fastening.tool_space == block((1202, 1302), (190, 210), (360, 380))
+}
+
+test "a washer has to be in the bag, have no head and be wider than its shaft" {
+  (kind, is_valid) = each<(Hardware?, Bool)>(
+    (none, false),
+    (Hardware { ..washer, head_height: 1, head_diameter: 14 }, false),
+    (Hardware { ..washer, diameter: 6 }, false),
+    (Hardware { ..washer, diameter: 7 }, true),
+  )
+
+  var design = with_washers(bench())
+  design.fasteners["right-bolt"].washers = ["washer", "other"]
+  if kind is some(hardware) { design.bag["other"] = hardware }
+  expect refused_field(design) == if is_valid { none } else { "fasteners.right-bolt.washers" }
 }

@@ -12,7 +12,9 @@ pub data Leaflet is Json { title: Name, bag: Bag, steps: List<Piece> }
 pub spec fn is_sound(leaflet: Leaflet) -> Bool {
   Leaflet { steps, bag, .. } = leaflet
   can_be_followed(steps, bag) and every piece in steps {
-    if piece.fastening is some(fastening) { bag.has(fastening.hardware) }
+    if piece.fastening is some(fastening) {
+      bag.has(fastening.hardware) and every washer in fastening.washers { bag.has(washer.hardware) }
+    }
   }
 }
 

@@ -1,6 +1,6 @@
 // The pages that a shopper reads or prints.
 import markup
-import ./design { Hardware }
+import ./design { Bag, Hardware }
 import ./geometry { Direction }
 import ./leaflet { Leaflet }
 import ./names { Id, Name }
@@ -38,7 +38,8 @@ pub fn show_leaflet(carton_code: Str, leaflet: Leaflet) -> Html {
   names = Map.of(leaflet.steps, piece => (piece.id, piece.name))
   for piece in leaflet.steps {
     if piece.fastening is some(fastening) { tools.add(fastening.tool) }
-    words = "{instruction(piece, names)} {measurements(piece, first)}"
+    words =
+      "{washers_for(piece, leaflet.bag)}{instruction(piece, names)} {measurements(piece, first)}"
     steps.push("<li><b>{piece.name}.</b> {words} <i>{piece.note}</i></li>")
   }
 
@@ -55,6 +56,13 @@ pub fn show_leaflet(carton_code: Str, leaflet: Leaflet) -> Html {
     measured from the <b>starting corner</b>, which is the corner of {first.name} in step 1.</p>
     <ol>{steps}</ol>
     """)
+}
+
+fn washers_for(piece: Piece, bag: Bag) -> Text {
+  fastening = piece.fastening else return ""
+  if fastening.washers.is_empty() { return "" }
+  names = fastening.washers.map(washer => bag[washer.hardware].name).join(", then ")
+  "Washers, in order from its head: {names}. "
 }
 
 fn instruction(piece: Piece, names: Map<Id, Name>) -> Text {

@@ -1,6 +1,6 @@
 import ./design { Design, Hardware, Part, Point }
 import ./geometry { Block }
-import ./samples { bench, with_bolt_heads }
+import ./samples { bench, with_bolt_heads, with_washers }
 
 fn page_for(design: Design) -> Text {
   approved = leaflet.approve(design) else panic("the design wasn't approved")
@@ -101,4 +101,20 @@ test "a head that stands out doesn't move its fastener's place" {
   expect steps_on(page_for(with_bolt_heads(bench(), diameter: 10, height: 4)))[2].ends_with(
     "The middle of its head ends up 200 mm back, 370 mm up. Measure to the underside of the head."
   )
+}
+
+test "washers are packed and not left over, and each step names its own in order" {
+  var design = with_washers(bench())
+  page = page_for(design)
+  expect page.contains("<td>M6 washer</td><td>12 × 2 mm</td><td>2</td><td>0</td>")
+  expect page.count("Washers, in order from its head: M6 washer. Drive it") == 2
+
+  design.bag["spring"] = Hardware { name: "Spring washer", length: 1, diameter: 9, count: 2 }
+  design.fasteners["left-bolt"].washers = ["spring", "spring", "washer"]
+  design.fasteners["left-bolt"].head.x = -4
+  expect steps_on(page_for(design))[2]
+    == "M6 × 70 bolt.</b> "
+      + "Washers, in order from its head: Spring washer, then Spring washer, then M6 washer. "
+      + "Drive it into Left end and Rail from the left, with the 4 mm hex key. "
+      + "The middle of its head ends up 4 mm left, 200 mm back, 370 mm up."
 }

@@ -12,7 +12,7 @@ pub data Piece is Json {
   fastening: Fastening?,  // none for a part
 }
 
-pub data Fastening is Json {
+pub data Fastening {
   hardware: Id,
   joins: List<Id>,
   tool: Name,
@@ -22,6 +22,17 @@ pub data Fastening is Json {
   approach: Direction,
   // Where its head ends up, if that stands out.
   head: Block? = none,
+  washers: List<Washer> = [],
+}
+
+// So a leaflet that was released before a field was added keeps its JSON.
+pub Fastening is Json { omits_defaults = true }
+
+pub data Washer is Json {
+  hardware: Id,
+  block: Block,  // where it ends up
+  // The room that it needs from the end of the tool's space, up to and including that block.
+  path: Block,
 }
 
 pub spec fn has_no_repeats(pieces: [Piece]) -> Bool {
@@ -31,11 +42,13 @@ pub spec fn has_no_repeats(pieces: [Piece]) -> Bool {
 }
 
 // Whether putting this piece in would move anything through one that's already in place. A shaft
-// may go into the parts that it joins. Nothing may go through a head.
+// may go into the parts that it joins. Nothing may go through a head or a washer.
 pub spec fn collides(piece: Piece, placed: Piece) -> Bool {
   may_enter = piece.fastening is some(own) and own.joins.has(placed.id)
   (any obstacle in placed.blocks { hits(piece, obstacle, may_enter) })
-    or (placed.fastening?.head is some(head) and hits(piece, head, false))
+    or (placed.fastening is some(other)
+      and ((other.head is some(head) and hits(piece, head, false))
+        or any washer in other.washers { hits(piece, washer.block, false) }))
 }
 
 // Whether anything that moves in this piece's step meets the obstacle, apart from its shaft if that
@@ -43,6 +56,7 @@ pub spec fn collides(piece: Piece, placed: Piece) -> Bool {
 spec fn hits(piece: Piece, obstacle: Block, may_enter: Bool) -> Bool {
   if piece.fastening is some(fastening) {
     moves_through(fastening.tool_space, fastening.approach, obstacle)
+      or (any washer in fastening.washers { shares_space(washer.path, obstacle) })
       or (not may_enter and any block in piece.blocks { shares_space(block, obstacle) })
   } else {
     any block in piece.blocks { moves_through(block, piece.direction, obstacle) }
@@ -50,7 +64,7 @@ spec fn hits(piece: Piece, obstacle: Block, may_enter: Bool) -> Bool {
 }
 
 // What it is that can't get past.
-pub type Obstruction = part | tool | fastener
+pub type Obstruction = part | tool | fastener | washer
 
 pub fn Piece.obstruction(self, placed: Piece) -> Obstruction? {
   claim (result is not none) == collides(self, placed)
@@ -61,6 +75,7 @@ pub fn Piece.obstruction(self, placed: Piece) -> Obstruction? {
 
   if @is_stopped(:tool, placed) { return :tool }
   if @is_stopped(:fastener, placed) { return :fastener }
+  if @is_stopped(:washer, placed) { return :washer }
   none
 }
 
@@ -70,7 +85,9 @@ inline fn Piece.is_stopped(self, moving: Obstruction, placed: Piece) -> Bool {
     return true
   }
 
-  placed.fastening?.head is some(head) and @meets(moving, head)
+  other = placed.fastening else return false
+  (other.head is some(head) and @meets(moving, head))
+    or other.washers.any(washer => @meets(moving, washer.block))
 }
 
 inline fn Piece.meets(self, moving: Obstruction, obstacle: Block) -> Bool {
@@ -78,13 +95,14 @@ inline fn Piece.meets(self, moving: Obstruction, obstacle: Block) -> Bool {
     :part => @blocks.any(block => block.is_blocked_by(@direction, obstacle))
     :tool => @fastening is some(own) and own.tool_space.is_blocked_by(own.approach, obstacle)
     :fastener => @blocks.any(block => block.overlaps(obstacle))
+    :washer => @fastening is some(own) and own.washers.any(washer => washer.path.overlaps(obstacle))
   }
 }
 
 // Whether it may go through the `blocks` of the piece that's in place.
 fn Piece.may_pass(self, moving: Obstruction, placed: Piece) -> Bool {
   match moving {
-    :part | :tool => false
+    :part | :tool | :washer => false
     :fastener => @joins(placed.id)
   }
 }
@@ -108,4 +126,11 @@ pub fn Piece.enters(self, diameter: Diameter, part: Piece) -> Bool {
 
 pub fn Piece.joins(self, part: Id) -> Bool {
   @fastening is some(fastening) and fastening.joins.has(part)
+}
+
+// How many of one kind of hardware its step takes from the bag.
+pub fn Piece.items_used(self, hardware: Id) -> Int {
+  fastening = @fastening else return 0
+  washers = fastening.washers.count(washer => washer.hardware == hardware)
+  if fastening.hardware == hardware { washers + 1 } else { washers }
 }

@@ -69,6 +69,7 @@ pub fn blocked(piece: Piece, obstruction: Obstruction, placed: Piece) -> Problem
     :part => (:part_blocked, "{piece.id} can't slide {piece.direction.name} past {placed.id}.")
     :tool => (:tool_blocked, "The tool can't reach {piece.id}, as {placed.id} is in the way.")
     :fastener => (:fastener_blocked, "{piece.id} would be driven into {placed.id}.")
+    :washer => (:fastener_blocked, "A washer of {piece.id} would be pushed into {placed.id}.")
   }
 
   Problem { kind, subject: piece.id, other: placed.id, message }
@@ -170,9 +171,14 @@ pub fn left_out(steps: [Id], all: Map<Id, Piece>) -> List<Problem> {
 pub spec fn counts_match(steps: [Piece], bag: Bag) -> Bool {
   every id, hardware in bag {
     steps.count(piece => piece.fastening is some(fastening) and fastening.hardware == id)
+        + steps.sum(piece => washer_count(piece, id))
         + hardware.spares
       == hardware.count
   }
+}
+
+spec fn washer_count(piece: Piece, id: Id) -> Int {
+  if piece.fastening is some(own) { own.washers.count(washer => washer.hardware == id) } else { 0 }
 }
 
 pub fn bag_mismatches(steps: [Piece], bag: Bag) -> List<Problem> {
@@ -181,7 +187,7 @@ pub fn bag_mismatches(steps: [Piece], bag: Bag) -> List<Problem> {
 
   var found = List<Problem>()
   for id, hardware in bag {
-    used = steps.count(piece => piece.fastening is some(fastening) and fastening.hardware == id)
+    used = steps.sum(piece => piece.items_used(id))
     if used + hardware.spares == hardware.count { continue }
     message = "The steps use {used} of {id} and {hardware.spares} are spare, but the bag has {hardware.count}."
     found.push(Problem { kind: :bag_mismatch, subject: id, message })

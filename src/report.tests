@@ -1,4 +1,8 @@
-import ./samples { bench, bench_with_early_seat, bench_with_same_names }
+import ./design { Hardware, Part }
+import ./geometry { Block, Span }
+import ./samples {
+  bench, bench_with_early_seat, bench_with_same_names, with_bolt_heads, with_washers,
+}
 
 expect Report.on(bench()) == Report { can_release: true, problems: [] }
 
@@ -51,4 +55,67 @@ test "a shared name doesn't keep an order from being suggested" {
   report = Report.on(Design { ..bench_with_same_names(), steps: bench_with_early_seat().steps })
   expect report.problems.map(problem => problem.kind) == [:tool_blocked, :same_name, :same_name]
   expect report.suggested_steps == bench().steps
+}
+
+// Each problem's step, kind, subject and other, and then "deadlock" or "reorder" if there's one.
+fn outline(design: Design) -> List<Text> {
+  report = Report.on(design)
+  var lines = report.problems.map(problem => {
+    "{problem.step else 0} {problem.kind.name} {problem.subject} {problem.other else "-"}"
+  })
+
+  if report.deadlock is not none { lines.push("deadlock") }
+  if report.suggested_steps is not none { lines.push("reorder") }
+  lines
+}
+
+fn add_part(edit design: Design, step: Int, id: Id, x: Span, y: Span, z: Span) {
+  design.parts[id] = Part { name: "Part", blocks: [Block { x, y, z }], direction: :down }
+  design.steps.insert(step - 1, id)
+}
+
+test "each washer uses one item from the bag" {
+  var design = with_washers(bench())
+  expect outline(design) == []
+  design.bag["washer"].count = 3
+  expect outline(design) == ["0 bag_mismatch washer -"]
+
+  design.fasteners["left-bolt"].washers = ["washer", "washer"]
+  design.fasteners["left-bolt"].head.x = -4
+  expect outline(design) == []
+}
+
+test "a washer can't end up in a part, even one that its fastener joins" {
+  var design = with_washers(bench())
+  design.fasteners["left-bolt"].head.x = each(0, -1)
+  expect outline(design) == ["3 fastener_blocked left-bolt left-end", "deadlock"]
+  expect Report.on(design).problems[0].message
+    == "A washer of left-bolt would be pushed into left-end."
+}
+
+test "a wide washer can't pass a lip that the one behind it clears" {
+  var design = with_washers(bench())
+  design.bag["wide"] = Hardware { name: "Wide washer", length: 2, diameter: 30, count: 1 }
+  design.fasteners["left-bolt"].washers = ["washer", "wide"]
+  design.fasteners["left-bolt"].head.x = -4
+  add_part(edit design, 3, "lip", (-4, -2), (0, 400), (384, 400))
+  expect outline(design) == ["4 fastener_blocked left-bolt lip", "reorder"]
+
+  design.parts["lip"].blocks[0].z = (385, 400)
+  expect outline(design) == []
+}
+
+test "a washer stays in the way of later steps" {
+  var design = with_washers(bench())
+  add_part(edit design, 4, "strip", (-2, 0), (206, 400), (0, 400))
+  expect outline(design) == []
+
+  design.parts["strip"].blocks[0].y = (205, 400)
+  expect outline(design) == ["4 part_blocked strip left-bolt", "deadlock"]
+}
+
+test "a washer and a head together can leave no room for the seat" {
+  expect outline(with_bolt_heads(with_washers(bench()), diameter: 30, height: 28)) == []
+  expect outline(with_bolt_heads(with_washers(bench()), diameter: 30, height: 29))
+    == ["6 part_blocked seat left-bolt", "6 part_blocked seat right-bolt", "deadlock"]
 }

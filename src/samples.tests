@@ -1,6 +1,6 @@
 // Designs that several tests share.
 import json
-import ./design { Design, Length }
+import ./design { Design, Hardware, Length }
 
 pub const bench_json: Str = embed "../examples/bench.json"
 
@@ -27,5 +27,18 @@ pub fn bench_with_same_names() -> Design {
 pub fn with_bolt_heads(take design: Design, diameter: Length, height: Length) -> Design {
   design.bag["m6x70"].head_diameter = diameter
   design.bag["m6x70"].head_height = height
+  design
+}
+
+pub const washer = Hardware { name: "M6 washer", length: 2, diameter: 12, count: 0 }
+
+// Each bolt gets a washer, and stands out by that much.
+pub fn with_washers(take design: Design) -> Design {
+  design.bag.get_or_insert("washer", washer).count += 2
+  for (id, x) in [("left-bolt", -2), ("right-bolt", 1202)] {
+    design.fasteners[id].washers = ["washer"]
+    design.fasteners[id].head.x = x
+  }
+
   design
 }

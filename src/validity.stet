@@ -23,12 +23,13 @@ fn check_head(id: Id, hardware: Hardware) {
   }
 }
 
-// Whether the fastener has an id of its own, and names only what the design has.
+// Whether the fastener has an id of its own, and names only what the design has and what fits it.
 spec fn Design.is_valid_fastener(self, id: Id, fastener: Fastener) -> Bool {
   not @parts.has(id)
-    and @bag.has(fastener.hardware)
+    and @bag.get(fastener.hardware) is some(hardware)
     and @tools.has(fastener.tool)
     and fastener.joins.all(part => @parts.has(part))
+    and @washers_fit(fastener, hardware)
 }
 
 fn Design.check_fastener(self, id: Id, fastener: Fastener) {
@@ -36,10 +37,30 @@ fn Design.check_fastener(self, id: Id, fastener: Fastener) {
 
   at = "fasteners.{id}"
   if @parts.has(id) { fail invalid(at, "has the same id as a part") }
-  if not @bag.has(fastener.hardware) { fail invalid("{at}.hardware", "isn't in the bag") }
+  hardware = @bag.get(fastener.hardware) else fail invalid("{at}.hardware", "isn't in the bag")
   if not @tools.has(fastener.tool) { fail invalid("{at}.tool", "isn't one of the tools") }
   if not fastener.joins.all(part => @parts.has(part)) {
     fail invalid("{at}.joins", "names something that isn't a part")
+  }
+
+  @check_washers("{at}.washers", fastener, hardware)
+}
+
+spec fn Design.washers_fit(self, fastener: Fastener, shaft: Hardware) -> Bool {
+  every id in fastener.washers else [] {
+    @bag.get(id) is some(washer) and washer.head_height is none and washer.diameter > shaft.diameter
+  }
+}
+
+fn Design.check_washers(self, field: Str, fastener: Fastener, shaft: Hardware) {
+  claim succeeds == @washers_fit(fastener, shaft)
+
+  for id in fastener.washers else [] {
+    washer = @bag.get(id) else fail invalid(field, "names something that isn't in the bag")
+    if washer.head_height is not none { fail invalid(field, "names hardware that has a head") }
+    if washer.diameter <= shaft.diameter {
+      fail invalid(field, "names hardware that's no wider than the shaft it's on")
+    }
   }
 }
 
