@@ -37,6 +37,7 @@ pub data Fastener {
   approach: Direction? = none,
   note: Note = "",
   washers: Washers? = none,
+  barrel_nut: Id? = none,
 }
 
 // Kinds of hardware, in order from the `head` point onward. A washer's `length` is its thickness.
@@ -85,6 +86,7 @@ pub spec fn Design.describes(self, piece: Piece) -> Bool {
       and is_shaft(piece.blocks[0], fastener, 0, hardware.length, hardware.diameter)
       and fastening.hardware == fastener.hardware
       and fastening.joins == fastener.joins
+      and fastening.barrel_nut == fastener.barrel_nut
       and fastening.tool == tool.name
       and fastening.approach == (fastener.approach else fastener.direction)
       and is_head(fastening.head, fastener, hardware)
@@ -267,6 +269,7 @@ fn Design.fastener_piece(self, id: Id, fastener: Fastener) -> Piece {
     approach: fastener.approach else direction,
     head: fastener.head_block(hardware),
     washers: @washers_on(fastener, 0),
+    barrel_nut: fastener.barrel_nut,
   }
 
   shaft = fastener.block(0, hardware.length, hardware.diameter)

@@ -1,4 +1,4 @@
-import ./samples { bench, bench_json, washer, with_bolt_heads, with_washers }
+import ./samples { bench, bench_json, washer, with_barrel_nut, with_bolt_heads, with_washers }
 
 test "a part keeps its blocks and its direction" {
   seat = bench().pieces()["seat"]
@@ -122,4 +122,10 @@ test "a washer has to be in the bag, have no head and be wider than its shaft" {
   design.fasteners["right-bolt"].washers = ["washer", "other"]
   if kind is some(hardware) { design.bag["other"] = hardware }
   expect refused_field(design) == if is_valid { none } else { "fasteners.right-bolt.washers" }
+}
+
+test "a barrel nut is another fastener, and only one bolt's" {
+  var design = with_barrel_nut(bench())
+  design.fasteners["right-bolt"].barrel_nut = each("nothing", "rail", "right-bolt", "left-barrel")
+  expect refused_field(design) == "fasteners.right-bolt.barrel_nut"
 }

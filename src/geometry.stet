@@ -74,6 +74,26 @@ spec fn leads_into(span: Span, from_middle: Int, side: Span) -> Bool {
   2 * side.0 <= span.0 + span.1 + from_middle <= 2 * side.1
 }
 
+// Whether the lines down the middle of two shafts cross at a right angle, strictly between the ends
+// of each.
+pub spec fn axes_cross(a: Block, a_axis: Direction, b: Block, b_axis: Direction) -> Bool {
+  a_axis.x * b_axis.x + a_axis.y * b_axis.y + a_axis.z * b_axis.z == 0
+    and share_a_point(a.x, a_axis.x, b.x, b_axis.x)
+    and share_a_point(a.y, a_axis.y, b.y, b_axis.y)
+    and share_a_point(a.z, a_axis.z, b.z, b_axis.z)
+}
+
+spec fn share_a_point(a: Span, a_heading: Int, b: Span, b_heading: Int) -> Bool {
+  any point: Int {
+    is_on_axis(point, a, a_heading) and is_on_axis(point, b, b_heading)
+  }
+}
+
+// The point is in half millimetres.
+spec fn is_on_axis(point: Int, span: Span, heading: Int) -> Bool {
+  if heading == 0 { point == span.0 + span.1 } else { 2 * span.0 < point < 2 * span.1 }
+}
+
 pub fn Block.overlaps(self, other: Block) -> Bool {
   claim result == shares_space(self, other)
 
@@ -145,4 +165,24 @@ fn nearest_offset(span: Span, side: Span) -> Int {
 
 proof fn squares_grow(near: Int, far: Int) {
   claim if near == 0 or 0 < near <= far or far <= near < 0 { near * near <= far * far }
+}
+
+pub fn Block.crosses_axis(self, axis: Direction, other: Block, other_axis: Direction) -> Bool {
+  claim result == axes_cross(self, axis, other, other_axis)
+
+  axes_meet(@x, axis.x, other.x, other_axis.x)
+    and axes_meet(@y, axis.y, other.y, other_axis.y)
+    and axes_meet(@z, axis.z, other.z, other_axis.z)
+}
+
+fn axes_meet(a: Span, a_heading: Heading, b: Span, b_heading: Heading) -> Bool {
+  claim result == (a_heading * b_heading == 0 and share_a_point(a, a_heading, b, b_heading))
+
+  (a_middle, b_middle) = (a.0 + a.1, b.0 + b.1)
+  match (a_heading, b_heading) {
+    (0, 0) => a_middle == b_middle
+    (0, _) => 2 * b.0 < a_middle < 2 * b.1
+    (_, 0) => 2 * a.0 < b_middle < 2 * a.1
+    else => false  // They're parallel.
+  }
 }

@@ -2,8 +2,9 @@
 // those two, so an order exists unless some pieces wait for each other in a ring.
 part proofs/ordering
 
-import ./pieces { Piece, collides, has_no_repeats }
-import ./problems { Problem, nothing_collides, order_works, parts_come_first }
+import ./names { Id }
+import ./pieces { Piece, collides, depends_on, has_no_repeats }
+import ./problems { Problem, nothing_collides, order_works, needs_come_first }
 
 // A deadlock has, for each piece of a ring, what would go wrong if it went in before the next one.
 pub type Suggestion = order(List<Piece>) | deadlock(List<Problem>)
@@ -15,12 +16,12 @@ pub spec fn is_order_of(steps: [Piece], pieces: [Piece]) -> Bool {
     and every piece in pieces { steps.has(piece) }
 }
 
-// Whether all that each fastener joins is among the other pieces.
-pub spec fn has_joined_parts(pieces: [Piece]) -> Bool {
+// Whether all that each fastener needs is among the other pieces.
+pub spec fn has_needed_pieces(pieces: [Piece]) -> Bool {
   every piece in pieces {
-    if piece.fastening is some(fastening) {
-      every id in fastening.joins {
-        id != piece.id and any part in pieces { part.id == id }
+    every id: Id {
+      if depends_on(piece, id) {
+        id != piece.id and any other in pieces { other.id == id }
       }
     }
   }
@@ -29,7 +30,7 @@ pub spec fn has_joined_parts(pieces: [Piece]) -> Bool {
 // Each step takes the first of `preferred` that needn't wait, so an order that works is kept as it
 // is.
 pub fn suggest(preferred: [Piece]) -> Suggestion {
-  proved require has_no_repeats(preferred) and has_joined_parts(preferred)
+  proved require has_no_repeats(preferred) and has_needed_pieces(preferred)
   claim if result is :order(steps) { is_order_of(steps, preferred) and order_works(steps) }
   claim if result is :deadlock(_) {
     every steps: List<Piece> {
@@ -103,7 +104,7 @@ fn table_of_waits(pieces: [Piece]) -> List<List<Bool>> {
 fn waits_for(piece: Piece, other: Piece) -> Bool {
   claim result == must_follow(piece, other)
 
-  piece.joins(other.id) or other.obstruction(piece) is not none
+  piece.needs(other.id) or other.obstruction(piece) is not none
 }
 
 fn why_it_waits(piece: Piece, other: Piece) -> Problem {

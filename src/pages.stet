@@ -36,10 +36,10 @@ pub fn show_leaflet(carton_code: Str, leaflet: Leaflet) -> Html {
 
   first = leaflet.steps.first() else panic("every design has a part")
   names = Map.of(leaflet.steps, piece => (piece.id, piece.name))
+  numbers = step_numbers(leaflet.steps)
   for piece in leaflet.steps {
     if piece.fastening is some(fastening) { tools.add(fastening.tool) }
-    words =
-      "{washers_for(piece, leaflet.bag)}{instruction(piece, names)} {measurements(piece, first)}"
+    words = "{washers_for(piece, leaflet.bag)}{instruction(piece, names, numbers)} {measurements(piece, first)}"
     steps.push("<li><b>{piece.name}.</b> {words} <i>{piece.note}</i></li>")
   }
 
@@ -58,6 +58,12 @@ pub fn show_leaflet(carton_code: Str, leaflet: Leaflet) -> Html {
     """)
 }
 
+fn step_numbers(steps: [Piece]) -> Map<Id, Int> {
+  var numbers = Map<Id, Int>()
+  for at, piece in steps { numbers[piece.id] = at + 1 }
+  numbers
+}
+
 fn washers_for(piece: Piece, bag: Bag) -> Text {
   fastening = piece.fastening else return ""
   if fastening.washers.is_empty() { return "" }
@@ -65,10 +71,14 @@ fn washers_for(piece: Piece, bag: Bag) -> Text {
   "Washers, in order from its head: {names}. "
 }
 
-fn instruction(piece: Piece, names: Map<Id, Name>) -> Text {
+fn instruction(piece: Piece, names: Map<Id, Name>, numbers: Map<Id, Int>) -> Text {
   fastening = piece.fastening else return "Slide it into place {origin(piece.direction)}."
   parts = fastening.joins.map(part => names[part]).join(" and ")
-  drive = "Drive it into {parts} {origin(piece.direction)}, with the {fastening.tool}."
+  var drive = "Drive it into {parts} {origin(piece.direction)}, with the {fastening.tool}."
+  if fastening.barrel_nut is some(id) {
+    drive += " It screws into the barrel nut of step {numbers[id]}."
+  }
+
   if fastening.approach == piece.direction {
     drive
   } else {

@@ -1,6 +1,6 @@
 import ./design { Design, Hardware, Part, Point }
 import ./geometry { Block }
-import ./samples { bench, with_bolt_heads, with_washers }
+import ./samples { bench, with_barrel_nut, with_bolt_heads, with_washers }
 
 fn page_for(design: Design) -> Text {
   approved = leaflet.approve(design) else panic("the design wasn't approved")
@@ -117,4 +117,12 @@ test "washers are packed and not left over, and each step names its own in order
       + "Washers, in order from its head: Spring washer, then Spring washer, then M6 washer. "
       + "Drive it into Left end and Rail from the left, with the 4 mm hex key. "
       + "The middle of its head ends up 4 mm left, 200 mm back, 370 mm up."
+}
+
+test "a bolt's step points to its barrel nut's" {
+  expect steps_on(page_for(with_barrel_nut(bench())))[3]
+    == "M6 × 70 bolt.</b> "
+      + "Drive it into Left end and Rail from the left, with the 4 mm hex key. "
+      + "It screws into the barrel nut of step 3. "
+      + "The middle of its head ends up 200 mm back, 370 mm up."
 }

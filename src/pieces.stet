@@ -1,6 +1,8 @@
 // A piece is a part or a fastener, with all that's needed to put it in. Each step adds one.
 import json { Json }
-import ./geometry { Block, Diameter, Direction, moves_through, shaft_meets, shares_space }
+import ./geometry {
+  Block, Diameter, Direction, axes_cross, moves_through, shaft_meets, shares_space,
+}
 import ./names { Id, Name, Note }
 
 pub data Piece is Json {
@@ -23,6 +25,7 @@ pub data Fastening {
   // Where its head ends up, if that stands out.
   head: Block? = none,
   washers: List<Washer> = [],
+  barrel_nut: Id? = none,
 }
 
 // So a leaflet that was released before a field was added keeps its JSON.
@@ -41,10 +44,32 @@ pub spec fn has_no_repeats(pieces: [Piece]) -> Bool {
   }
 }
 
+// Whether the piece is fastened to this other one, which has to be in place first.
+pub spec fn depends_on(piece: Piece, id: Id) -> Bool {
+  piece.fastening is some(own) and (own.joins.has(id) or own.barrel_nut == id)
+}
+
+pub fn Piece.needs(self, id: Id) -> Bool {
+  claim result == depends_on(self, id)
+
+  @fastening is some(own) and (own.joins.has(id) or own.barrel_nut == id)
+}
+
+pub fn Piece.all_needed(self) -> List<Id> {
+  claim every id: Id { result.has(id) == depends_on(self, id) }
+
+  fastening = @fastening else return []
+  var ids = copy fastening.joins
+  if fastening.barrel_nut is some(id) { ids.push(id) }
+  ids
+}
+
 // Whether putting this piece in would move anything through one that's already in place. A shaft
-// may go into the parts that it joins. Nothing may go through a head or a washer.
+// may go into the parts that it joins, and into its barrel nut's shaft. Nothing may go through a
+// head or a washer.
 pub spec fn collides(piece: Piece, placed: Piece) -> Bool {
-  may_enter = piece.fastening is some(own) and own.joins.has(placed.id)
+  may_enter =
+    piece.fastening is some(own) and (own.joins.has(placed.id) or own.barrel_nut == placed.id)
   (any obstacle in placed.blocks { hits(piece, obstacle, may_enter) })
     or (placed.fastening is some(other)
       and ((other.head is some(head) and hits(piece, head, false))
@@ -103,7 +128,7 @@ inline fn Piece.meets(self, moving: Obstruction, obstacle: Block) -> Bool {
 fn Piece.may_pass(self, moving: Obstruction, placed: Piece) -> Bool {
   match moving {
     :part | :tool | :washer => false
-    :fastener => @joins(placed.id)
+    :fastener => @needs(placed.id)
   }
 }
 
@@ -116,7 +141,7 @@ pub spec fn goes_into(fastener: Piece, diameter: Int, part: Piece) -> Bool {
   }
 }
 
-pub fn Piece.enters(self, diameter: Diameter, part: Piece) -> Bool {
+fn Piece.enters(self, diameter: Diameter, part: Piece) -> Bool {
   claim result == goes_into(self, diameter, part)
 
   part.blocks.any(obstacle => {
@@ -124,8 +149,40 @@ pub fn Piece.enters(self, diameter: Diameter, part: Piece) -> Bool {
   })
 }
 
-pub fn Piece.joins(self, part: Id) -> Bool {
-  @fastening is some(fastening) and fastening.joins.has(part)
+// Whether the fastener reaches the other piece in the way that it's meant to, if it's meant to.
+pub spec fn reaches(fastener: Piece, diameter: Int, other: Piece) -> Bool {
+  if fastener.fastening is some(own) {
+    (if own.joins.has(other.id) { goes_into(fastener, diameter, other) })
+      and if own.barrel_nut == other.id { shafts_cross(fastener, other) }
+  }
+}
+
+pub spec fn shafts_cross(bolt: Piece, barrel_nut: Piece) -> Bool {
+  any shaft in bolt.blocks {
+    any other in barrel_nut.blocks {
+      axes_cross(shaft, bolt.direction, other, barrel_nut.direction)
+    }
+  }
+}
+
+// What it is that a fastener doesn't reach.
+pub type Miss = part | barrel_nut
+
+pub fn Piece.miss(self, diameter: Diameter, other: Piece) -> Miss? {
+  claim (result is none) == reaches(self, diameter, other)
+
+  fastening = try @fastening
+  if fastening.joins.has(other.id) and not @enters(diameter, other) { return :part }
+  if fastening.barrel_nut == other.id and not @crosses(other) { return :barrel_nut }
+  none
+}
+
+fn Piece.crosses(self, barrel_nut: Piece) -> Bool {
+  claim result == shafts_cross(self, barrel_nut)
+
+  @blocks.any(shaft => {
+    barrel_nut.blocks.any(other => shaft.crosses_axis(@direction, other, barrel_nut.direction))
+  })
 }
 
 // How many of one kind of hardware its step takes from the bag.

@@ -5,7 +5,7 @@ part proofs/problems
 import json { Json }
 import ./design { Bag, Design, one_way_as_written, same_pieces }
 import ./names { Id, match_key, names_match }
-import ./pieces { Obstruction, Piece, collides, goes_into }
+import ./pieces { Miss, Obstruction, Piece, collides, depends_on, reaches }
 
 pub type Kind =
   | part_blocked
@@ -75,85 +75,94 @@ pub fn blocked(piece: Piece, obstruction: Obstruction, placed: Piece) -> Problem
   Problem { kind, subject: piece.id, other: placed.id, message }
 }
 
-pub spec fn parts_come_first(steps: [Piece]) -> Bool {
+pub spec fn needs_come_first(steps: [Piece]) -> Bool {
   every at in 0..steps.size {
-    if steps[at].fastening is some(fastening) {
-      every part in fastening.joins {
-        any placed in steps[..at] { placed.id == part }
+    every id: Id {
+      if depends_on(steps[at], id) {
+        any placed in steps[..at] { placed.id == id }
       }
     }
   }
 }
 
 pub fn early_fasteners(steps: [Piece]) -> List<Problem> {
-  claim result.is_empty() == parts_come_first(steps)
+  claim result.is_empty() == needs_come_first(steps)
   claim every problem in result { is_about_order(problem.kind) }
 
   var found = List<Problem>()
   for at, piece in steps {
-    fastening = piece.fastening else continue
-    absent = fastening.joins.filter(part => not steps[..at].any(placed => placed.id == part))
-    found.append(absent.map(part => Problem { ..too_early(piece, part), step: at + 1 }))
+    absent = piece.all_needed().filter(id => not steps[..at].any(placed => placed.id == id))
+    found.append(absent.map(id => Problem { ..too_early(piece, id), step: at + 1 }))
   }
 
   found
 }
 
-pub fn too_early(fastener: Piece, part: Id) -> Problem {
-  message = "{fastener.id} can't go in until {part} is in place."
-  Problem { kind: :too_early, subject: fastener.id, other: part, message }
+pub fn too_early(fastener: Piece, needed: Id) -> Problem {
+  message = "{fastener.id} can't go in until {needed} is in place."
+  Problem { kind: :too_early, subject: fastener.id, other: needed, message }
 }
 
-// Whether the piece goes into everything that it joins. A part joins nothing.
+// Whether the piece reaches everything that it's meant to. A part needn't reach anything.
 pub spec fn holds(piece: Piece, all: Map<Id, Piece>, bag: Bag) -> Bool {
   if piece.fastening is some(fastening) {
-    every id in fastening.joins {
-      all.get(id) is some(part)
-        and bag.get(fastening.hardware) is some(hardware)
-        and goes_into(piece, hardware.diameter, part)
-    }
+    bag.get(fastening.hardware) is some(hardware)
+      and every _, other in all { reaches(piece, hardware.diameter, other) }
   }
 }
 
-// A fastener that stops short of a part, or passes by it, holds nothing, whatever the order.
+// A fastener that stops short of something, or passes by it, holds nothing, whatever the order.
 pub fn misses(all: Map<Id, Piece>, bag: Bag) -> List<Problem> {
-  proved require every _, piece in all {
-    if piece.fastening is some(fastening) {
-      bag.has(fastening.hardware) and every id in fastening.joins { all.has(id) }
-    }
-  }
-
+  proved require every id, piece in all { piece.id == id and names_are_known(piece, all, bag) }
   claim result.is_empty() == every _, piece in all { holds(piece, all, bag) }
   claim every problem in result { not is_about_order(problem.kind) }
 
   var found = List<Problem>()
-  for id, piece in all {
-    fastening = piece.fastening else continue
-    diameter = bag[fastening.hardware].diameter
-    spec was_empty = found.is_empty()
-    for at, part in fastening.joins {
-      invariant found.is_empty()
-        == (was_empty and every joined in fastening.joins[..at] {
-          all.get(joined) is some(other) and goes_into(piece, diameter, other)
-        })
+  for _, piece in all { found.append(misses_of(piece, all, bag)) }
+  found
+}
 
-      if piece.enters(diameter, all[part]) { continue }
-      message = "{id} doesn't go into {part}."
-      found.push(Problem { kind: :misses, subject: id, other: part, message })
+spec fn names_are_known(piece: Piece, all: Map<Id, Piece>, bag: Bag) -> Bool {
+  if piece.fastening is some(fastening) {
+    bag.has(fastening.hardware) and every id: Id {
+      if depends_on(piece, id) { all.has(id) }
     }
+  }
+}
+
+fn misses_of(piece: Piece, all: Map<Id, Piece>, bag: Bag) -> List<Problem> {
+  proved require names_are_known(piece, all, bag) and every id, other in all { other.id == id }
+  claim result.is_empty() == holds(piece, all, bag)
+  claim every problem in result { problem.kind == :misses }
+
+  fastening = piece.fastening else return []
+  diameter = bag[fastening.hardware].diameter
+  var found = List<Problem>()
+  for id in piece.all_needed() {
+    miss = piece.miss(diameter, all[id]) else continue
+    found.push(missed(piece, miss, id))
   }
 
   found
+}
+
+fn missed(piece: Piece, miss: Miss, other: Id) -> Problem {
+  message = match miss {
+    :part => "{piece.id} doesn't go into {other}."
+    :barrel_nut => "{piece.id} doesn't cross the axis of {other} squarely, within both shafts."
+  }
+
+  Problem { kind: :misses, subject: piece.id, other, message }
 }
 
 // The same rule, for a leaflet's steps. What a fastener joins is always a part.
 pub spec fn fasteners_hold(steps: [Piece], bag: Bag) -> Bool {
   every piece in steps {
-    every part in steps {
-      if piece.fastening is some(fastening) and fastening.joins.has(part.id) {
-        part.fastening is none
+    every other in steps {
+      if piece.fastening is some(fastening) {
+        (if fastening.joins.has(other.id) { other.fastening is none })
           and bag.get(fastening.hardware) is some(hardware)
-          and goes_into(piece, hardware.diameter, part)
+          and reaches(piece, hardware.diameter, other)
       }
     }
   }
@@ -246,7 +255,7 @@ fn same_names_among(noun: Str, keys: [(Id, Text)]) -> List<Problem> {
 }
 
 pub spec fn order_works(steps: [Piece]) -> Bool {
-  nothing_collides(steps) and parts_come_first(steps)
+  nothing_collides(steps) and needs_come_first(steps)
 }
 
 // Whether the writer's steps add every piece, in an order that works.

@@ -4,7 +4,7 @@ part proofs/report
 import json { Json }
 import ./design { Design }
 import ./names { Id }
-import ./ordering { has_joined_parts, is_order_of }
+import ./ordering { has_needed_pieces, is_order_of }
 import ./pieces { Piece, has_no_repeats }
 import ./problems { Problem, is_about_order, is_faultless, order_works, works_as_written }
 
@@ -69,7 +69,7 @@ pub fn Report.on(design: Design) -> Report {
 // first, so that it goes in as soon as it can, and parts aren't left loose.
 fn preferred_order(design: Design) -> List<Piece> {
   claim succeeds == (design.has_valid_fasteners() and design.has_valid_steps())
-  claim if succeeds { design.is_built_by(result) and has_joined_parts(result) }
+  claim if succeeds { design.is_built_by(result) and has_needed_pieces(result) }
 
   all = design.pieces()
   left_out = all.values().filter(piece => not design.steps.has(piece.id))

@@ -1,6 +1,7 @@
 // Designs that several tests share.
 import json
-import ./design { Design, Hardware, Length }
+import ./design { Design, Fastener, Hardware, Length, Point }
+import ./names { Id }
 
 pub const bench_json: Str = embed "../examples/bench.json"
 
@@ -39,6 +40,27 @@ pub fn with_washers(take design: Design) -> Design {
     design.fasteners[id].washers = ["washer"]
     design.fasteners[id].head.x = x
   }
+
+  design
+}
+
+fn add_before(edit design: Design, next: Id, id: Id, take fastener: Fastener) {
+  design.bag[fastener.hardware].count += 1
+  design.fasteners[id] = fastener
+  design.steps.insert(design.steps.find(next) else panic("there's no such step"), id)
+}
+
+// The left bolt goes into a barrel nut, which is set in the rail from the front.
+pub fn with_barrel_nut(take design: Design) -> Design {
+  design.bag["barrel"] = Hardware { name: "Barrel nut", length: 25, diameter: 10, count: 0 }
+  design.fasteners["left-bolt"].barrel_nut = "left-barrel"
+  add_before(edit design, "left-bolt", "left-barrel", Fastener {
+    hardware: "barrel",
+    tool: "screwdriver",
+    joins: ["rail"],
+    head: Point { x: 60, y: 180, z: 370 },
+    direction: :backward,
+  })
 
   design
 }

@@ -5,7 +5,9 @@ part of design
 pub spec fn Design.has_valid_fasteners(self) -> Bool {
   (every _, hardware in @bag {
     (hardware.head_height is none) == (hardware.head_diameter is none)
-  }) and every id, fastener in @fasteners { @is_valid_fastener(id, fastener) }
+  })
+    and (every id, fastener in @fasteners { @is_valid_fastener(id, fastener) })
+    and @shares_no_barrel_nut()
 }
 
 fn Design.check_fasteners(self) {
@@ -13,6 +15,7 @@ fn Design.check_fasteners(self) {
 
   for id, hardware in @bag { check_head(id, hardware) }
   for id, fastener in @fasteners { @check_fastener(id, fastener) }
+  @check_barrel_nuts()
 }
 
 fn check_head(id: Id, hardware: Hardware) {
@@ -30,6 +33,7 @@ spec fn Design.is_valid_fastener(self, id: Id, fastener: Fastener) -> Bool {
     and @tools.has(fastener.tool)
     and fastener.joins.all(part => @parts.has(part))
     and @washers_fit(fastener, hardware)
+    and if fastener.barrel_nut is some(other) { other != id and @fasteners.has(other) }
 }
 
 fn Design.check_fastener(self, id: Id, fastener: Fastener) {
@@ -44,6 +48,9 @@ fn Design.check_fastener(self, id: Id, fastener: Fastener) {
   }
 
   @check_washers("{at}.washers", fastener, hardware)
+  if fastener.barrel_nut is some(other) and (other == id or not @fasteners.has(other)) {
+    fail invalid("{at}.barrel_nut", "must name another fastener")
+  }
 }
 
 spec fn Design.washers_fit(self, fastener: Fastener, shaft: Hardware) -> Bool {
@@ -61,6 +68,28 @@ fn Design.check_washers(self, field: Str, fastener: Fastener, shaft: Hardware) {
     if washer.diameter <= shaft.diameter {
       fail invalid(field, "names hardware that's no wider than the shaft it's on")
     }
+  }
+}
+
+spec fn Design.shares_no_barrel_nut(self) -> Bool {
+  every id, bolt in @fasteners {
+    every other_id, other in @fasteners {
+      if bolt.barrel_nut is not none and bolt.barrel_nut == other.barrel_nut { id == other_id }
+    }
+  }
+}
+
+fn Design.check_barrel_nuts(self) {
+  claim succeeds == @shares_no_barrel_nut()
+
+  var bolts = Map<Id, Id>()  // by barrel nut
+  for id, bolt in @fasteners {
+    barrel_nut = bolt.barrel_nut else continue
+    if bolts.has(barrel_nut) {
+      fail invalid("fasteners.{id}.barrel_nut", "is another bolt's too")
+    }
+
+    bolts[barrel_nut] = id
   }
 }
 

@@ -5,7 +5,7 @@ part of ordering
 spec fn must_follow(piece: Piece, other: Piece) -> Bool {
   opaque
 
-  (piece.fastening is some(fastening) and fastening.joins.has(other.id)) or collides(other, piece)
+  depends_on(piece, other.id) or collides(other, piece)
 }
 
 spec fn is_square(waits: [List<Bool>]) -> Bool {
@@ -72,7 +72,7 @@ proof fn one_more_step(
   ready: Int,
   waits: [List<Bool>],
 ) {
-  require has_no_repeats(pieces) and has_joined_parts(pieces) and is_table_of_waits(waits, pieces)
+  require has_no_repeats(pieces) and has_needed_pieces(pieces) and is_table_of_waits(waits, pieces)
   require is_under_way(pieces, steps, left) and 0 <= ready < left.size
   require every other in left { not waits[left[ready]][other] }
   claim is_under_way(pieces, steps + [pieces[left[ready]]], left.without(ready))

@@ -24,7 +24,7 @@ proof fn three_groups(
   }
 
   claim design.is_built_by(fasteners + written + parts)
-    and has_joined_parts(fasteners + written + parts)
+    and has_needed_pieces(fasteners + written + parts)
 
   prove design.is_built_by(fasteners + written + parts)
 }
