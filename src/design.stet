@@ -27,20 +27,23 @@ pub data Part { name: Name, blocks: Blocks, direction: Direction, note: Note = "
 pub type Blocks = List<Block> where 1 <= it.size <= 16, "must have 1 to 16 blocks"
 
 // `head` is where the middle of its head ends up, and `direction` is the way that it's driven. The
-// tool comes in the same way, unless there's an `approach`.
+// tool comes in the same way, unless there's an `approach`. A nut has `onto` in place of `joins`,
+// and its `head` is its outer face.
 pub data Fastener {
   hardware: Id,
   tool: Id,
-  joins: Joins,
+  joins: Joins? = none,
   head: Point,
   direction: Direction,
   approach: Direction? = none,
   note: Note = "",
   washers: Washers? = none,
   barrel_nut: Id? = none,
+  onto: Id? = none,
 }
 
-// Kinds of hardware, in order from the `head` point onward. A washer's `length` is its thickness.
+// Kinds of hardware, in order from the `head` point onward, or from a nut's inner face. A washer's
+// `length` is its thickness.
 pub type Washers = List<Id> where it.size <= 4, "must name at most 4 washers"
 
 pub type Joins = List<Id>
@@ -76,7 +79,7 @@ pub spec fn Design.describes(self, piece: Piece) -> Bool {
   if piece.fastening is some(fastening) {
     @fasteners.get(piece.id) is some(fastener)
       and not @parts.has(piece.id)
-      and fastener.joins.all(part => @parts.has(part))
+      and (fastener.joins else []).all(part => @parts.has(part))
       and @bag.get(fastener.hardware) is some(hardware)
       and @tools.get(fastener.tool) is some(tool)
       and piece.name == hardware.name
@@ -85,16 +88,21 @@ pub spec fn Design.describes(self, piece: Piece) -> Bool {
       and piece.blocks.size == 1
       and is_shaft(piece.blocks[0], fastener, 0, hardware.length, hardware.diameter)
       and fastening.hardware == fastener.hardware
-      and fastening.joins == fastener.joins
+      and fastening.joins == (fastener.joins else [])
+      and fastening.onto == fastener.onto
       and fastening.barrel_nut == fastener.barrel_nut
       and fastening.tool == tool.name
       and fastening.approach == (fastener.approach else fastener.direction)
       and is_head(fastening.head, fastener, hardware)
-      and @are_washers(fastening.washers, fastener, 0)
+      and @are_washers(
+        fastening.washers,
+        fastener,
+        if fastener.onto is none { 0 } else { hardware.length },
+      )
       and is_shaft(
         fastening.tool_space,
         fastener,
-        -(hardware.length + (hardware.head_height else 0) + tool.length),
+        -(hardware.length + (hardware.head_height else 0) + tool.length + @room_for_tip(fastener)),
         0,
         max(
           max(tool.width, hardware.diameter),
@@ -141,9 +149,34 @@ spec fn Design.widest(self, washers: [Id]) -> Int {
   washers.map(id => @bag.get(id)?.diameter else 0).max() else 0
 }
 
+// How much longer a nut's tool's space is, so that it gets over the tip of its bolt.
+pub spec fn Design.room_for_tip(self, nut: Fastener) -> Int {
+  if nut.onto is some(id)
+      and @fasteners.get(id) is some(bolt)
+      and @bag.get(bolt.hardware) is some(shaft) {
+    @thickness(nut.washers else []) + max(shaft.length - depth_of(nut.head, bolt), 0)
+  } else {
+    0
+  }
+}
+
+// How far the point is past the fastener's `head` point, in the way that it's driven.
+pub spec fn depth_of(point: Point, fastener: Fastener) -> Int {
+  Point { x, y, z } = fastener.head
+  match fastener.direction {
+    :right => point.x - x
+    :left => x - point.x
+    :backward => point.y - y
+    :forward => y - point.y
+    :up => point.z - z
+    :down => z - point.z
+  }
+}
+
 // Whether the block is the square space around something round that lies on the fastener's axis.
 // `from` and `to` are depths, measured from where its head ends up in the way that it's driven.
-// This doesn't use Direction's columns or `shaft`, so that a slip in those can't change it.
+// This doesn't use Direction's columns or `Fastener.block`, so that a slip in those can't change
+// it.
 pub spec fn is_shaft(block: Block, fastener: Fastener, from: Int, to: Int, width: Int) -> Bool {
   Point { x, y, z } = fastener.head
   is_along_x = is_centered(block.y, y, width) and is_centered(block.z, z, width)
@@ -253,27 +286,40 @@ fn Design.fastener_piece(self, id: Id, fastener: Fastener) -> Piece {
   proved require @fasteners.get(id) == fastener and @has_valid_fasteners()
   claim result.id == id and @describes(result)
 
-  Fastener { joins, direction, note, .. } = fastener
+  Fastener { direction, note, onto, .. } = fastener
   (hardware, tool) = (@bag[fastener.hardware], @tools[fastener.tool])
 
   // At the start the whole fastener stands outside its hole, with the tool behind it.
-  reach = hardware.length + (hardware.head_height else 0) + tool.length
+  reach = hardware.length + (hardware.head_height else 0) + tool.length + @run_up(fastener)
   var width = max(max(tool.width, hardware.diameter), hardware.head_diameter else 0)
   for washer in fastener.washers else [] { width = max(width, @bag[washer].diameter) }
 
   fastening = Fastening {
     hardware: fastener.hardware,
-    joins,
+    joins: fastener.joins else [],
     tool: tool.name,
     tool_space: fastener.block(-reach, 0, width),
     approach: fastener.approach else direction,
     head: fastener.head_block(hardware),
-    washers: @washers_on(fastener, 0),
+    washers: @washers_on(fastener, if onto is none { 0 } else { hardware.length }),
     barrel_nut: fastener.barrel_nut,
+    onto,
   }
 
   shaft = fastener.block(0, hardware.length, hardware.diameter)
   Piece { id, name: hardware.name, note, blocks: [shaft], direction, fastening }
+}
+
+// A nut starts further back than other fasteners, with its washers clear of its bolt's tip.
+fn Design.run_up(self, nut: Fastener) -> Int {
+  claim result == @room_for_tip(nut)
+
+  bolt = @fasteners[nut.onto else return 0]
+  depth = bolt.direction.x * (nut.head.x - bolt.head.x)
+    + bolt.direction.y * (nut.head.y - bolt.head.y)
+    + bolt.direction.z * (nut.head.z - bolt.head.z)
+  sticks_out = max(@bag[bolt.hardware].length - depth, 0)
+  sticks_out + (nut.washers else []).sum(id => @bag[id].length)
 }
 
 fn Fastener.head_block(self, hardware: Hardware) -> Block? {

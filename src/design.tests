@@ -1,4 +1,6 @@
-import ./samples { bench, bench_json, washer, with_barrel_nut, with_bolt_heads, with_washers }
+import ./samples {
+  bench, bench_json, washer, with_barrel_nut, with_bolt_heads, with_nut, with_washers,
+}
 
 test "a part keeps its blocks and its direction" {
   seat = bench().pieces()["seat"]
@@ -128,4 +130,55 @@ test "a barrel nut is another fastener, and only one bolt's" {
   var design = with_barrel_nut(bench())
   design.fasteners["right-bolt"].barrel_nut = each("nothing", "rail", "right-bolt", "left-barrel")
   expect refused_field(design) == "fasteners.right-bolt.barrel_nut"
+}
+
+test "a nut's washers lie ahead of it, and its tool's space gets them all over the tip" {
+  nut = with_nut(bench()).pieces()["nut"]
+  fastening = nut.fastening else panic("it's a fastener")
+  expect nut.blocks == [block((544, 556), (242, 247), (364, 376))]
+  expect fastening.washers.map(it => (it.block.y, it.path.y)) == [((240, 242), (240, 247))]
+  expect fastening.tool_space == block((520, 580), (247, 267), (340, 400))
+}
+
+test "the largest nut fits at one end of the space, with its bolt at the other" {
+  var design = with_nut(bench())
+  at = each(-900_000, 900_000)
+  largest = Hardware { ..washer, length: 10_000, diameter: 10_000 }
+  design.bag["m6x70"].length = 10_000
+  design.bag["washer"] = largest
+  design.bag["m6-nut"] = Hardware { ..largest, head_height: 10_000, head_diameter: 10_000 }
+  design.tools["spanner"].length = 10_000
+  design.fasteners["nut"].washers = ["washer", "washer", "washer", "washer"]
+  design.fasteners["nut"].head.y = at
+  design.fasteners["brace-bolt"].head.y = -at
+  expect design.pieces().size == 11
+}
+
+test "a nut goes onto another fastener that isn't a nut, against it, and does nothing else" {
+  var design = with_nut(bench())
+  nut = design.fasteners["nut"]
+  (changed, field) = each<(Fastener, Str)>(
+    (Fastener { ..nut, onto: "nothing" }, "onto"),
+    (Fastener { ..nut, onto: "brace" }, "onto"),
+    (Fastener { ..nut, onto: "second" }, "onto"),
+    (Fastener { ..nut, onto: "nut" }, "onto"),
+    (Fastener { ..nut, onto: none }, "joins"),
+    (Fastener { ..nut, joins: ["brace"] }, "joins"),
+    (Fastener { ..nut, barrel_nut: "left-bolt" }, "barrel_nut"),
+    (Fastener { ..nut, direction: :backward }, "direction"),
+    (Fastener { ..nut, direction: :up }, "direction"),
+    (Fastener { ..design.fasteners["left-bolt"], barrel_nut: "nut" }, "barrel_nut"),
+  )
+
+  design.fasteners["second"] = changed
+  expect refused_field(design) == "fasteners.second.{field}"
+}
+
+test "a nut and its washer are wider than the bolt, though the washer may be narrower than the nut" {
+  (kind, field) = each<(Id, Str)>(("m6-nut", "hardware"), ("washer", "washers"))
+  var design = with_nut(bench())
+  design.bag[kind].diameter = 7
+  expect refused_field(design) is none
+  design.bag[kind].diameter = 6
+  expect refused_field(design) == "fasteners.nut.{field}"
 }

@@ -26,6 +26,10 @@ pub table Direction | x: Heading | y: Heading | z: Heading {
 
 pub Direction is Json
 
+pub fn Direction.is_opposite(self, other: Direction) -> Bool {
+  @x == -other.x and @y == -other.y and @z == -other.z
+}
+
 // Whether the block, moved back by `distance` against `direction`, shares space with the obstacle.
 pub spec fn clashes_at(block: Block, direction: Direction, distance: Int, obstacle: Block) -> Bool {
   clashes_along(block.x, direction.x * distance, obstacle.x)
@@ -93,6 +97,24 @@ spec fn share_a_point(a: Span, a_heading: Int, b: Span, b_heading: Int) -> Bool 
 spec fn is_on_axis(point: Int, span: Span, heading: Int) -> Bool {
   if heading == 0 { point == span.0 + span.1 } else { 2 * span.0 < point < 2 * span.1 }
 }
+
+// Whether the block has the shaft's axis down its middle, and goes past neither of its ends.
+pub spec fn is_on_shaft(block: Block, shaft: Block, axis: Direction) -> Bool {
+  (is_on_x, is_on_y, is_on_z) = (
+    has_same_middle(block.x, shaft.x),
+    has_same_middle(block.y, shaft.y),
+    has_same_middle(block.z, shaft.z),
+  )
+  match axis {
+    :right | :left => is_within(block.x, shaft.x) and is_on_y and is_on_z
+    :backward | :forward => is_within(block.y, shaft.y) and is_on_x and is_on_z
+    :up | :down => is_within(block.z, shaft.z) and is_on_x and is_on_y
+  }
+}
+
+spec fn has_same_middle(a: Span, b: Span) -> Bool { a.0 + a.1 == b.0 + b.1 }
+
+pub spec fn is_within(span: Span, outer: Span) -> Bool { outer.0 <= span.0 and span.1 <= outer.1 }
 
 pub fn Block.overlaps(self, other: Block) -> Bool {
   claim result == shares_space(self, other)
@@ -185,4 +207,17 @@ fn axes_meet(a: Span, a_heading: Heading, b: Span, b_heading: Heading) -> Bool {
     (_, 0) => 2 * a.0 < b_middle < 2 * a.1
     else => false  // They're parallel.
   }
+}
+
+pub fn Block.lies_on(self, shaft: Block, axis: Direction) -> Bool {
+  claim result == is_on_shaft(self, shaft, axis)
+
+  lies_along(@x, shaft.x, axis.x)
+    and lies_along(@y, shaft.y, axis.y)
+    and lies_along(@z, shaft.z, axis.z)
+}
+
+fn lies_along(span: Span, shaft: Span, heading: Heading) -> Bool {
+  if heading == 0 { return span.0 + span.1 == shaft.0 + shaft.1 }
+  shaft.0 <= span.0 and span.1 <= shaft.1
 }

@@ -95,7 +95,7 @@ pub proof fn driving_meets_nothing(
     every obstacle in placed.blocks {
       not moves_through(tool_now, approach, obstacle)
         and (sticks_out < hardware.length or not moves_through(fastener_now, approach, obstacle))
-        and (fastener.joins.has(placed.id) or not shares_space(fastener_now, obstacle))
+        and ((fastener.joins else []).has(placed.id) or not shares_space(fastener_now, obstacle))
     }
   }
 }

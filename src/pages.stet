@@ -68,13 +68,19 @@ fn washers_for(piece: Piece, bag: Bag) -> Text {
   fastening = piece.fastening else return ""
   if fastening.washers.is_empty() { return "" }
   names = fastening.washers.map(washer => bag[washer.hardware].name).join(", then ")
-  "Washers, in order from its head: {names}. "
+  start = if fastening.onto is none { "its head" } else { "the nut inward" }
+  "Washers, in order from {start}: {names}. "
 }
 
 fn instruction(piece: Piece, names: Map<Id, Name>, numbers: Map<Id, Int>) -> Text {
   fastening = piece.fastening else return "Slide it into place {origin(piece.direction)}."
-  parts = fastening.joins.map(part => names[part]).join(" and ")
-  var drive = "Drive it into {parts} {origin(piece.direction)}, with the {fastening.tool}."
+  target = if fastening.onto is some(id) {
+    "onto the bolt of step {numbers[id]}"
+  } else {
+    "into " + fastening.joins.map(part => names[part]).join(" and ")
+  }
+
+  var drive = "Drive it {target} {origin(piece.direction)}, with the {fastening.tool}."
   if fastening.barrel_nut is some(id) {
     drive += " It screws into the barrel nut of step {numbers[id]}."
   }
@@ -89,6 +95,7 @@ fn instruction(piece: Piece, names: Map<Id, Name>, numbers: Map<Id, Int>) -> Tex
 fn measurements(piece: Piece, first: Piece) -> Text {
   place = in_words(places.place_of(piece, first))
   if piece.fastening is some(fastening) {
+    if fastening.onto is not none { return "The middle of its outer face ends up {place}." }
     hint = if fastening.head is none { "" } else { " Measure to the underside of the head." }
     return "The middle of its head ends up {place}.{hint}"
   }

@@ -1,6 +1,6 @@
 import ./design { Design, Hardware, Part, Point }
 import ./geometry { Block }
-import ./samples { bench, with_barrel_nut, with_bolt_heads, with_washers }
+import ./samples { bench, with_barrel_nut, with_bolt_heads, with_nut, with_washers }
 
 fn page_for(design: Design) -> Text {
   approved = leaflet.approve(design) else panic("the design wasn't approved")
@@ -78,7 +78,7 @@ test "the page names all that a fastener joins, and hardware that's only spare" 
   pad = Block { x: (0, 40), y: (0, 400), z: (450, 455) }
   design.parts["pad"] = Part { name: "Pad", blocks: [pad], direction: :down }
   design.steps.insert(6, "pad")
-  design.fasteners["left-screw"].joins.insert(0, "pad")
+  design.fasteners["left-screw"].joins = ["pad", "seat", "left-end"]
   design.fasteners["left-screw"].head.z = 455
   design.bag["nail"] = Hardware { name: "Nail", length: 20, diameter: 1, count: 2, spares: 2 }
 
@@ -125,4 +125,12 @@ test "a bolt's step points to its barrel nut's" {
       + "Drive it into Left end and Rail from the left, with the 4 mm hex key. "
       + "It screws into the barrel nut of step 3. "
       + "The middle of its head ends up 200 mm back, 370 mm up."
+}
+
+test "a nut's step names its washer, and points to its bolt's" {
+  expect steps_on(page_for(with_nut(bench())))[7]
+    == "M6 nut.</b> "
+      + "Washers, in order from the nut inward: M6 washer. "
+      + "Drive it onto the bolt of step 7 from the back, with the 10 mm spanner. "
+      + "The middle of its outer face ends up 550 mm right, 247 mm back, 370 mm up."
 }

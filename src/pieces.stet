@@ -1,7 +1,7 @@
 // A piece is a part or a fastener, with all that's needed to put it in. Each step adds one.
 import json { Json }
 import ./geometry {
-  Block, Diameter, Direction, axes_cross, moves_through, shaft_meets, shares_space,
+  Block, Diameter, Direction, axes_cross, is_on_shaft, moves_through, shaft_meets, shares_space,
 }
 import ./names { Id, Name, Note }
 
@@ -26,6 +26,8 @@ pub data Fastening {
   head: Block? = none,
   washers: List<Washer> = [],
   barrel_nut: Id? = none,
+  // The bolt, if this is a nut.
+  onto: Id? = none,
 }
 
 // So a leaflet that was released before a field was added keeps its JSON.
@@ -46,13 +48,13 @@ pub spec fn has_no_repeats(pieces: [Piece]) -> Bool {
 
 // Whether the piece is fastened to this other one, which has to be in place first.
 pub spec fn depends_on(piece: Piece, id: Id) -> Bool {
-  piece.fastening is some(own) and (own.joins.has(id) or own.barrel_nut == id)
+  piece.fastening is some(own) and (own.joins.has(id) or own.barrel_nut == id or own.onto == id)
 }
 
 pub fn Piece.needs(self, id: Id) -> Bool {
   claim result == depends_on(self, id)
 
-  @fastening is some(own) and (own.joins.has(id) or own.barrel_nut == id)
+  @fastening is some(own) and (own.joins.has(id) or own.barrel_nut == id or own.onto == id)
 }
 
 pub fn Piece.all_needed(self) -> List<Id> {
@@ -61,16 +63,18 @@ pub fn Piece.all_needed(self) -> List<Id> {
   fastening = @fastening else return []
   var ids = copy fastening.joins
   if fastening.barrel_nut is some(id) { ids.push(id) }
+  if fastening.onto is some(id) { ids.push(id) }
   ids
 }
 
 // Whether putting this piece in would move anything through one that's already in place. A shaft
-// may go into the parts that it joins, and into its barrel nut's shaft. Nothing may go through a
-// head or a washer.
+// may go into the parts that it joins, and into its barrel nut's shaft. A bolt's shaft is no
+// obstacle in its nut's step. Nothing may go through a head or a washer.
 pub spec fn collides(piece: Piece, placed: Piece) -> Bool {
   may_enter =
     piece.fastening is some(own) and (own.joins.has(placed.id) or own.barrel_nut == placed.id)
-  (any obstacle in placed.blocks { hits(piece, obstacle, may_enter) })
+  is_no_obstacle = piece.fastening?.onto == placed.id
+  (not is_no_obstacle and any obstacle in placed.blocks { hits(piece, obstacle, may_enter) })
     or (placed.fastening is some(other)
       and ((other.head is some(head) and hits(piece, head, false))
         or any washer in other.washers { hits(piece, washer.block, false) }))
@@ -127,7 +131,8 @@ inline fn Piece.meets(self, moving: Obstruction, obstacle: Block) -> Bool {
 // Whether it may go through the `blocks` of the piece that's in place.
 fn Piece.may_pass(self, moving: Obstruction, placed: Piece) -> Bool {
   match moving {
-    :part | :tool | :washer => false
+    :part => false
+    :tool | :washer => @fastening?.onto == placed.id
     :fastener => @needs(placed.id)
   }
 }
@@ -153,7 +158,8 @@ fn Piece.enters(self, diameter: Diameter, part: Piece) -> Bool {
 pub spec fn reaches(fastener: Piece, diameter: Int, other: Piece) -> Bool {
   if fastener.fastening is some(own) {
     (if own.joins.has(other.id) { goes_into(fastener, diameter, other) })
-      and if own.barrel_nut == other.id { shafts_cross(fastener, other) }
+      and (if own.barrel_nut == other.id { shafts_cross(fastener, other) })
+      and if own.onto == other.id { is_on_bolt(fastener, own.washers, other) }
   }
 }
 
@@ -165,8 +171,15 @@ pub spec fn shafts_cross(bolt: Piece, barrel_nut: Piece) -> Bool {
   }
 }
 
+pub spec fn is_on_bolt(nut: Piece, washers: [Washer], bolt: Piece) -> Bool {
+  any shaft in bolt.blocks {
+    (every block in nut.blocks { is_on_shaft(block, shaft, bolt.direction) })
+      and every washer in washers { is_on_shaft(washer.block, shaft, bolt.direction) }
+  }
+}
+
 // What it is that a fastener doesn't reach.
-pub type Miss = part | barrel_nut
+pub type Miss = part | barrel_nut | bolt
 
 pub fn Piece.miss(self, diameter: Diameter, other: Piece) -> Miss? {
   claim (result is none) == reaches(self, diameter, other)
@@ -174,6 +187,7 @@ pub fn Piece.miss(self, diameter: Diameter, other: Piece) -> Miss? {
   fastening = try @fastening
   if fastening.joins.has(other.id) and not @enters(diameter, other) { return :part }
   if fastening.barrel_nut == other.id and not @crosses(other) { return :barrel_nut }
+  if fastening.onto == other.id and not @sits_on(fastening.washers, other) { return :bolt }
   none
 }
 
@@ -182,6 +196,15 @@ fn Piece.crosses(self, barrel_nut: Piece) -> Bool {
 
   @blocks.any(shaft => {
     barrel_nut.blocks.any(other => shaft.crosses_axis(@direction, other, barrel_nut.direction))
+  })
+}
+
+fn Piece.sits_on(self, washers: [Washer], bolt: Piece) -> Bool {
+  claim result == is_on_bolt(self, washers, bolt)
+
+  bolt.blocks.any(shaft => {
+    @blocks.all(block => block.lies_on(shaft, bolt.direction))
+      and washers.all(washer => washer.block.lies_on(shaft, bolt.direction))
   })
 }
 

@@ -1,7 +1,7 @@
 // Where a leaflet's pieces end up, as a shopper measures it. This works from the blocks that were
 // checked, and not from the design, so it needs nothing that an earlier build didn't save.
 import ./design { Design }
-import ./geometry { Block, Coordinate, Span }
+import ./geometry { Block, Coordinate, Span, is_within }
 import ./leaflet { Leaflet, is_leaflet_of, is_sound }
 import ./pieces { Piece }
 
@@ -20,8 +20,6 @@ spec fn is_box_around(box: Block, blocks: [Block]) -> Bool {
     and blocks.any(block => block.z.0 == box.z.0)
     and blocks.any(block => block.z.1 == box.z.1)
 }
-
-spec fn is_within(span: Span, outer: Span) -> Bool { outer.0 <= span.0 and span.1 <= outer.1 }
 
 fn box_around(blocks: [Block]) -> Block {
   require not blocks.is_empty()

@@ -150,6 +150,7 @@ fn missed(piece: Piece, miss: Miss, other: Id) -> Problem {
   message = match miss {
     :part => "{piece.id} doesn't go into {other}."
     :barrel_nut => "{piece.id} doesn't cross the axis of {other} squarely, within both shafts."
+    :bolt => "{piece.id} and any washers don't lie wholly on the shaft of {other}."
   }
 
   Problem { kind: :misses, subject: piece.id, other, message }

@@ -1,7 +1,7 @@
-import ./design { Hardware, Part, Point }
+import ./design { Fastener, Hardware, Part, Point }
 import ./geometry { Block, Span }
 import ./samples {
-  bench, bench_with_early_seat, bench_with_same_names, with_barrel_nut, with_bolt_heads,
+  bench, bench_with_early_seat, bench_with_same_names, with_barrel_nut, with_bolt_heads, with_nut,
   with_washers,
 }
 
@@ -162,4 +162,77 @@ test "a bolt may go into its barrel nut's shaft, but not its head" {
 
   design.fasteners["left-bolt"].head.y = 182
   expect outline(design) == ["4 fastener_blocked left-bolt left-barrel", "deadlock"]
+}
+
+test "a nut has to be on its bolt's axis, and no further out than flush with the tip" {
+  (x, y, lines) = each<(Int, Int, List<Text>)>(
+    (550, 247, []),
+    (550, 250, []),
+    (550, 251, ["0 misses nut brace-bolt"]),
+    (551, 247, ["0 misses nut brace-bolt"]),
+    (550, 246, ["8 fastener_blocked nut brace", "deadlock"]),
+  )
+
+  var design = with_nut(bench())
+  design.fasteners["nut"].head = Point { x, y, z: 370 }
+  expect outline(design) == lines
+}
+
+test "a nut's washer can't go past the other end of the shaft" {
+  var design = with_nut(bench())
+  design.bag["m6x70"].length = 100
+  design.bag["washer"].length = each(10, 11)
+  design.fasteners["brace-bolt"].head.y = 150
+  design.fasteners["nut"].head.y = 165
+  expect outline(design).has("0 misses nut brace-bolt") == (design.bag["washer"].length == 11)
+}
+
+test "a nut waits for its bolt" {
+  var design = with_nut(bench())
+  design.steps.swap(6, 7)
+  expect outline(design)
+    == ["8 fastener_blocked brace-bolt nut", "7 too_early nut brace-bolt", "reorder"]
+  expect Report.on(design).suggested_steps == with_nut(bench()).steps
+}
+
+test "a nut that's brought in from the side needs room to get over the tip" {
+  var design = with_nut(bench())
+  design.fasteners["nut"].approach = :down
+  add_part(edit design, 8, "shelf", (500, 600), (267, 300), (340, 400))
+  expect outline(design) == []
+
+  design.parts["shelf"].blocks[0].y = (266, 300)
+  expect outline(design) == ["9 tool_blocked nut shelf", "reorder"]
+  design.steps.swap(7, 8)
+  expect outline(design) == []
+
+  suggested = copy design.steps
+  design.steps.swap(7, 8)
+  expect Report.on(design).suggested_steps == suggested
+}
+
+test "a bolt's own washer is in its nut's way" {
+  var design = with_nut(bench())
+  design.bag["sleeve"] = Hardware { name: "Sleeve", length: 61, diameter: 8, count: 1 }
+  design.fasteners["brace-bolt"].washers = ["sleeve"]
+  expect outline(design).has("8 fastener_blocked nut brace-bolt")
+  design.bag["sleeve"].length = 60
+  expect not outline(design).has("8 fastener_blocked nut brace-bolt")
+}
+
+test "a second nut goes on after the first" {
+  var design = with_nut(bench())
+  design.bag["thin-nut"] = Hardware { name: "Lock nut", length: 3, diameter: 11, count: 1 }
+  design.fasteners["lock"] = Fastener {
+    ..design.fasteners["nut"],
+    hardware: "thin-nut",
+    washers: none,
+  }
+
+  design.fasteners["lock"].head.y = 250
+  design.steps.insert(8, "lock")
+  expect outline(design) == []
+
+  design.steps.swap(7, 8)
+  expect outline(design) == ["9 tool_blocked nut lock", "reorder"]
 }

@@ -1,6 +1,7 @@
 // Designs that several tests share.
 import json
-import ./design { Design, Fastener, Hardware, Length, Point }
+import ./design { Design, Fastener, Hardware, Length, Part, Point, Tool }
+import ./geometry { Block }
 import ./names { Id }
 
 pub const bench_json: Str = embed "../examples/bench.json"
@@ -60,6 +61,34 @@ pub fn with_barrel_nut(take design: Design) -> Design {
     joins: ["rail"],
     head: Point { x: 60, y: 180, z: 370 },
     direction: :backward,
+  })
+
+  design
+}
+
+// A brace behind the rail is held by a bolt through both, with a washer and a nut.
+pub fn with_nut(take design: Design) -> Design {
+  block = Block { x: (500, 600), y: (220, 240), z: (340, 400) }
+  design.parts["brace"] = Part { name: "Brace", blocks: [block], direction: :down }
+  design.steps.insert(design.steps.find("seat") else panic("there's no seat"), "brace")
+  add_before(edit design, "seat", "brace-bolt", Fastener {
+    hardware: "m6x70",
+    tool: "hex-key",
+    joins: ["rail", "brace"],
+    head: Point { x: 550, y: 180, z: 370 },
+    direction: :backward,
+  })
+
+  design.tools["spanner"] = Tool { name: "10 mm spanner", length: 10, width: 60 }
+  design.bag["m6-nut"] = Hardware { name: "M6 nut", length: 5, diameter: 11, count: 0 }
+  design.bag.get_or_insert("washer", washer).count += 1
+  add_before(edit design, "seat", "nut", Fastener {
+    hardware: "m6-nut",
+    tool: "spanner",
+    onto: "brace-bolt",
+    washers: ["washer"],
+    head: Point { x: 550, y: 247, z: 370 },
+    direction: :forward,
   })
 
   design

@@ -31,26 +31,95 @@ spec fn Design.is_valid_fastener(self, id: Id, fastener: Fastener) -> Bool {
   not @parts.has(id)
     and @bag.get(fastener.hardware) is some(hardware)
     and @tools.has(fastener.tool)
-    and fastener.joins.all(part => @parts.has(part))
-    and @washers_fit(fastener, hardware)
-    and if fastener.barrel_nut is some(other) { other != id and @fasteners.has(other) }
+    and if fastener.onto is none {
+      @is_valid_ordinary(id, fastener, hardware)
+    } else {
+      @is_valid_nut(fastener, hardware)
+    }
 }
 
 fn Design.check_fastener(self, id: Id, fastener: Fastener) {
+  proved require @fasteners.get(id) == fastener
   claim succeeds == @is_valid_fastener(id, fastener)
 
+  if @parts.has(id) { fail invalid("fasteners.{id}", "has the same id as a part") }
+  hardware = @hardware_of(id, fastener)
+  if not @tools.has(fastener.tool) {
+    fail invalid("fasteners.{id}.tool", "isn't one of the tools")
+  }
+
+  if fastener.onto is some(bolt) {
+    @check_nut(id, fastener, hardware, bolt)
+  } else {
+    @check_ordinary(id, fastener, hardware)
+  }
+}
+
+fn Design.hardware_of(self, id: Id, fastener: Fastener) -> read Hardware {
+  @bag.get(fastener.hardware) else fail invalid("fasteners.{id}.hardware", "isn't in the bag")
+}
+
+spec fn Design.is_valid_ordinary(self, id: Id, fastener: Fastener, hardware: Hardware) -> Bool {
+  fastener.joins is some(joins)
+    and joins.all(part => @parts.has(part))
+    and @washers_fit(fastener, hardware)
+    and if fastener.barrel_nut is some(other_id) {
+      other_id != id and @fasteners.get(other_id) is some(other) and other.onto is none
+    }
+}
+
+fn Design.check_ordinary(self, id: Id, fastener: Fastener, hardware: Hardware) {
+  claim succeeds == @is_valid_ordinary(id, fastener, hardware)
+
   at = "fasteners.{id}"
-  if @parts.has(id) { fail invalid(at, "has the same id as a part") }
-  hardware = @bag.get(fastener.hardware) else fail invalid("{at}.hardware", "isn't in the bag")
-  if not @tools.has(fastener.tool) { fail invalid("{at}.tool", "isn't one of the tools") }
-  if not fastener.joins.all(part => @parts.has(part)) {
+  joins = fastener.joins else fail error.with_field(error.bad_request("is needed"), "{at}.joins")
+  if not joins.all(part => @parts.has(part)) {
     fail invalid("{at}.joins", "names something that isn't a part")
   }
 
   @check_washers("{at}.washers", fastener, hardware)
-  if fastener.barrel_nut is some(other) and (other == id or not @fasteners.has(other)) {
-    fail invalid("{at}.barrel_nut", "must name another fastener")
+  if fastener.barrel_nut is some(other) { _ = @other_fastener("{at}.barrel_nut", id, other) }
+}
+
+spec fn Design.is_valid_nut(self, nut: Fastener, hardware: Hardware) -> Bool {
+  nut.joins is none
+    and nut.barrel_nut is none
+    and nut.onto is some(id)
+    and @fasteners.get(id) is some(bolt)
+    and bolt.onto is none
+    and nut.direction.is_opposite(bolt.direction)
+    and @bag.get(bolt.hardware) is some(shaft)
+    and hardware.diameter > shaft.diameter
+    and @washers_fit(nut, shaft)
+}
+
+fn Design.check_nut(self, id: Id, nut: Fastener, hardware: Hardware, bolt_id: Id) {
+  proved require @fasteners.get(id) == nut and nut.onto == bolt_id
+  claim succeeds == @is_valid_nut(nut, hardware)
+
+  at = "fasteners.{id}"
+  if nut.joins is not none { fail invalid("{at}.joins", "can't be given with onto") }
+  if nut.barrel_nut is not none { fail invalid("{at}.barrel_nut", "can't be given with onto") }
+
+  bolt = @other_fastener("{at}.onto", id, bolt_id)
+  if not nut.direction.is_opposite(bolt.direction) {
+    fail invalid("{at}.direction", "must be opposite to its bolt's")
   }
+
+  shaft = @hardware_of(bolt_id, bolt)
+  if hardware.diameter <= shaft.diameter {
+    fail invalid("{at}.hardware", "is no wider than the shaft it's on")
+  }
+
+  @check_washers("{at}.washers", nut, shaft)
+}
+
+fn Design.other_fastener(self, field: Str, id: Id, other_id: Id) -> read Fastener {
+  if other_id != id and @fasteners.get(other_id) is some(other) and other.onto is none {
+    return other
+  }
+
+  fail invalid(field, "must name another fastener that isn't a nut")
 }
 
 spec fn Design.washers_fit(self, fastener: Fastener, shaft: Hardware) -> Bool {
