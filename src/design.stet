@@ -40,7 +40,12 @@ pub data Fastener {
   washers: Washers? = none,
   barrel_nut: Id? = none,
   onto: Id? = none,
+  receives: Receives? = none,
 }
+
+// The parts that slide onto a fastener later, as they do onto a dowel.
+pub type Receives = List<Id>
+  where it.size <= 8 and Set.of(it).size == it.size, "must name at most 8 different parts"
 
 // Kinds of hardware, in order from the `head` point onward, or from a nut's inner face. A washer's
 // `length` is its thickness.
@@ -90,6 +95,7 @@ pub spec fn Design.describes(self, piece: Piece) -> Bool {
       and fastening.hardware == fastener.hardware
       and fastening.joins == (fastener.joins else [])
       and fastening.onto == fastener.onto
+      and fastening.receives == (fastener.receives else [])
       and fastening.barrel_nut == fastener.barrel_nut
       and fastening.tool == tool.name
       and fastening.approach == (fastener.approach else fastener.direction)
@@ -304,6 +310,7 @@ fn Design.fastener_piece(self, id: Id, fastener: Fastener) -> Piece {
     washers: @washers_on(fastener, if onto is none { 0 } else { hardware.length }),
     barrel_nut: fastener.barrel_nut,
     onto,
+    receives: fastener.receives else [],
   }
 
   shaft = fastener.block(0, hardware.length, hardware.diameter)

@@ -1,5 +1,5 @@
 import ./samples {
-  bench, bench_json, washer, with_barrel_nut, with_bolt_heads, with_nut, with_washers,
+  bench, bench_json, washer, with_barrel_nut, with_bolt_heads, with_dowel, with_nut, with_washers,
 }
 
 test "a part keeps its blocks and its direction" {
@@ -164,6 +164,7 @@ test "a nut goes onto another fastener that isn't a nut, against it, and does no
     (Fastener { ..nut, onto: "nut" }, "onto"),
     (Fastener { ..nut, onto: none }, "joins"),
     (Fastener { ..nut, joins: ["brace"] }, "joins"),
+    (Fastener { ..nut, receives: ["seat"] }, "receives"),
     (Fastener { ..nut, barrel_nut: "left-bolt" }, "barrel_nut"),
     (Fastener { ..nut, direction: :backward }, "direction"),
     (Fastener { ..nut, direction: :up }, "direction"),
@@ -181,4 +182,10 @@ test "a nut and its washer are wider than the bolt, though the washer may be nar
   expect refused_field(design) is none
   design.bag[kind].diameter = 6
   expect refused_field(design) == "fasteners.nut.{field}"
+}
+
+test "a fastener receives only parts, and none that it joins" {
+  var design = with_dowel(bench())
+  design.fasteners["dowel"].receives = ["right-end", each<Id>("nothing", "right-bolt", "rail")]
+  expect refused_field(design) == "fasteners.dowel.receives"
 }

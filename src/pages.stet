@@ -4,7 +4,7 @@ import ./design { Bag, Hardware }
 import ./geometry { Direction }
 import ./leaflet { Leaflet }
 import ./names { Id, Name }
-import ./pieces { Piece }
+import ./pieces { Fastening, Piece }
 import ./places { Offset }
 
 pub fn ask_for_code(was_not_found: Bool) -> Html {
@@ -36,10 +36,16 @@ pub fn show_leaflet(carton_code: Str, leaflet: Leaflet) -> Html {
 
   first = leaflet.steps.first() else panic("every design has a part")
   names = Map.of(leaflet.steps, piece => (piece.id, piece.name))
-  numbers = step_numbers(leaflet.steps)
+  (numbers, dowels) = (step_numbers(leaflet.steps), dowel_steps(leaflet.steps))
   for piece in leaflet.steps {
     if piece.fastening is some(fastening) { tools.add(fastening.tool) }
-    words = "{washers_for(piece, leaflet.bag)}{instruction(piece, names, numbers)} {measurements(piece, first)}"
+    action = if piece.fastening is some(fastening) {
+      washers_for(fastening, leaflet.bag) + driving(piece.direction, fastening, names, numbers)
+    } else {
+      sliding(piece.direction, dowels.get(piece.id) else [])
+    }
+
+    words = "{action} {measurements(piece, first)}"
     steps.push("<li><b>{piece.name}.</b> {words} <i>{piece.note}</i></li>")
   }
 
@@ -64,28 +70,50 @@ fn step_numbers(steps: [Piece]) -> Map<Id, Int> {
   numbers
 }
 
-fn washers_for(piece: Piece, bag: Bag) -> Text {
-  fastening = piece.fastening else return ""
+// For each part that slides onto dowels, the numbers of their steps.
+fn dowel_steps(steps: [Piece]) -> Map<Id, List<Int>> {
+  var numbers = Map<Id, List<Int>>()
+  for at, piece in steps {
+    fastening = piece.fastening else continue
+    for part in fastening.receives { numbers.get_or_insert(part, []).push(at + 1) }
+  }
+
+  numbers
+}
+
+fn sliding(direction: Direction, dowels: [Int]) -> Text {
+  slide = "Slide it into place {origin(direction)}."
+  if dowels.is_empty() { return slide }
+  noun = if dowels.size == 1 { "dowel" } else { "dowels" }
+  numbers = dowels.map(number => "step {number}").join(" and ")
+  "{slide} It goes onto the {noun} of {numbers}."
+}
+
+fn washers_for(fastening: Fastening, bag: Bag) -> Text {
   if fastening.washers.is_empty() { return "" }
   names = fastening.washers.map(washer => bag[washer.hardware].name).join(", then ")
   start = if fastening.onto is none { "its head" } else { "the nut inward" }
   "Washers, in order from {start}: {names}. "
 }
 
-fn instruction(piece: Piece, names: Map<Id, Name>, numbers: Map<Id, Int>) -> Text {
-  fastening = piece.fastening else return "Slide it into place {origin(piece.direction)}."
+fn driving(
+  direction: Direction,
+  fastening: Fastening,
+  names: Map<Id, Name>,
+  numbers: Map<Id, Int>,
+) -> Text {
   target = if fastening.onto is some(id) {
     "onto the bolt of step {numbers[id]}"
   } else {
     "into " + fastening.joins.map(part => names[part]).join(" and ")
   }
 
-  var drive = "Drive it {target} {origin(piece.direction)}, with the {fastening.tool}."
+  var drive = "Drive it {target} {origin(direction)}, with the {fastening.tool}."
   if fastening.barrel_nut is some(id) {
     drive += " It screws into the barrel nut of step {numbers[id]}."
   }
 
-  if fastening.approach == piece.direction {
+  if fastening.approach == direction {
     drive
   } else {
     "Reach in {origin(fastening.approach)}. {drive}"

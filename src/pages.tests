@@ -1,6 +1,6 @@
 import ./design { Design, Hardware, Part, Point }
 import ./geometry { Block }
-import ./samples { bench, with_barrel_nut, with_bolt_heads, with_nut, with_washers }
+import ./samples { bench, with_barrel_nut, with_bolt_heads, with_dowel, with_nut, with_washers }
 
 fn page_for(design: Design) -> Text {
   approved = leaflet.approve(design) else panic("the design wasn't approved")
@@ -133,4 +133,19 @@ test "a nut's step names its washer, and points to its bolt's" {
       + "Washers, in order from the nut inward: M6 washer. "
       + "Drive it onto the bolt of step 7 from the back, with the 10 mm spanner. "
       + "The middle of its outer face ends up 550 mm right, 247 mm back, 370 mm up."
+}
+
+test "a part's step points to those of its dowels" {
+  var design = with_dowel(bench())
+  expect steps_on(page_for(design))[4]
+    == "Right end.</b> "
+      + "Slide it into place from the right. It goes onto the dowel of step 4. "
+      + "It measures 40 × 400 × 420 mm, and its corner ends up 1160 mm right."
+
+  design.fasteners["top-dowel"] = design.fasteners["dowel"]
+  design.fasteners["top-dowel"].head.z = 390
+  design.bag["8x30"].count = 2
+  design.steps.insert(2, "top-dowel")
+  expect steps_on(page_for(design))[5].contains("It goes onto the dowels of step 3 and step 5.")
+  expect page_for(design).count("It goes onto") == 1
 }

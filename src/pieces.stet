@@ -28,6 +28,8 @@ pub data Fastening {
   barrel_nut: Id? = none,
   // The bolt, if this is a nut.
   onto: Id? = none,
+  // The parts that slide onto it later.
+  receives: List<Id> = [],
 }
 
 // So a leaflet that was released before a field was added keeps its JSON.
@@ -69,11 +71,19 @@ pub fn Piece.all_needed(self) -> List<Id> {
 
 // Whether putting this piece in would move anything through one that's already in place. A shaft
 // may go into the parts that it joins, and into its barrel nut's shaft. A bolt's shaft is no
-// obstacle in its nut's step. Nothing may go through a head or a washer.
+// obstacle in its nut's step, nor a dowel's to a part that slides onto it the way that it was
+// driven. Nothing may go through a head or a washer.
 pub spec fn collides(piece: Piece, placed: Piece) -> Bool {
   may_enter =
     piece.fastening is some(own) and (own.joins.has(placed.id) or own.barrel_nut == placed.id)
-  is_no_obstacle = piece.fastening?.onto == placed.id
+  is_no_obstacle = if piece.fastening is some(own) {
+    own.onto == placed.id
+  } else {
+    placed.fastening is some(dowel)
+      and dowel.receives.has(piece.id)
+      and piece.direction == placed.direction
+  }
+
   (not is_no_obstacle and any obstacle in placed.blocks { hits(piece, obstacle, may_enter) })
     or (placed.fastening is some(other)
       and ((other.head is some(head) and hits(piece, head, false))
@@ -131,11 +141,13 @@ inline fn Piece.meets(self, moving: Obstruction, obstacle: Block) -> Bool {
 // Whether it may go through the `blocks` of the piece that's in place.
 fn Piece.may_pass(self, moving: Obstruction, placed: Piece) -> Bool {
   match moving {
-    :part => false
+    :part => @direction == placed.direction and placed.receives(@id)
     :tool | :washer => @fastening?.onto == placed.id
     :fastener => @needs(placed.id)
   }
 }
+
+fn Piece.receives(self, part: Id) -> Bool { @fastening is some(own) and own.receives.has(part) }
 
 // Whether some of the fastener itself is in the part, and not just a corner of the block around it.
 pub spec fn goes_into(fastener: Piece, diameter: Int, part: Piece) -> Bool {
@@ -157,7 +169,9 @@ fn Piece.enters(self, diameter: Diameter, part: Piece) -> Bool {
 // Whether the fastener reaches the other piece in the way that it's meant to, if it's meant to.
 pub spec fn reaches(fastener: Piece, diameter: Int, other: Piece) -> Bool {
   if fastener.fastening is some(own) {
-    (if own.joins.has(other.id) { goes_into(fastener, diameter, other) })
+    (if own.joins.has(other.id) or own.receives.has(other.id) {
+      goes_into(fastener, diameter, other)
+    })
       and (if own.barrel_nut == other.id { shafts_cross(fastener, other) })
       and if own.onto == other.id { is_on_bolt(fastener, own.washers, other) }
   }
@@ -185,7 +199,8 @@ pub fn Piece.miss(self, diameter: Diameter, other: Piece) -> Miss? {
   claim (result is none) == reaches(self, diameter, other)
 
   fastening = try @fastening
-  if fastening.joins.has(other.id) and not @enters(diameter, other) { return :part }
+  is_meant_to_enter = fastening.joins.has(other.id) or fastening.receives.has(other.id)
+  if is_meant_to_enter and not @enters(diameter, other) { return :part }
   if fastening.barrel_nut == other.id and not @crosses(other) { return :barrel_nut }
   if fastening.onto == other.id and not @sits_on(fastening.washers, other) { return :bolt }
   none

@@ -125,7 +125,7 @@ pub fn misses(all: Map<Id, Piece>, bag: Bag) -> List<Problem> {
 spec fn names_are_known(piece: Piece, all: Map<Id, Piece>, bag: Bag) -> Bool {
   if piece.fastening is some(fastening) {
     bag.has(fastening.hardware) and every id: Id {
-      if depends_on(piece, id) { all.has(id) }
+      if depends_on(piece, id) or fastening.receives.has(id) { all.has(id) }
     }
   }
 }
@@ -138,7 +138,7 @@ fn misses_of(piece: Piece, all: Map<Id, Piece>, bag: Bag) -> List<Problem> {
   fastening = piece.fastening else return []
   diameter = bag[fastening.hardware].diameter
   var found = List<Problem>()
-  for id in piece.all_needed() {
+  for id in piece.all_needed() + fastening.receives {
     miss = piece.miss(diameter, all[id]) else continue
     found.push(missed(piece, miss, id))
   }
@@ -156,12 +156,14 @@ fn missed(piece: Piece, miss: Miss, other: Id) -> Problem {
   Problem { kind: :misses, subject: piece.id, other, message }
 }
 
-// The same rule, for a leaflet's steps. What a fastener joins is always a part.
+// The same rule, for a leaflet's steps. What a fastener joins or receives is always a part.
 pub spec fn fasteners_hold(steps: [Piece], bag: Bag) -> Bool {
   every piece in steps {
     every other in steps {
       if piece.fastening is some(fastening) {
-        (if fastening.joins.has(other.id) { other.fastening is none })
+        (if fastening.joins.has(other.id) or fastening.receives.has(other.id) {
+          other.fastening is none
+        })
           and bag.get(fastening.hardware) is some(hardware)
           and reaches(piece, hardware.diameter, other)
       }

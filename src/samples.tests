@@ -93,3 +93,19 @@ pub fn with_nut(take design: Design) -> Design {
 
   design
 }
+
+// The right end slides onto a dowel that's hidden in the end of the rail.
+pub fn with_dowel(take design: Design) -> Design {
+  design.tools["mallet"] = Tool { name: "Mallet", length: 100, width: 50 }
+  design.bag["8x30"] = Hardware { name: "Dowel", length: 30, diameter: 8, count: 0 }
+  add_before(edit design, "right-end", "dowel", Fastener {
+    hardware: "8x30",
+    tool: "mallet",
+    joins: ["rail"],
+    receives: ["right-end"],
+    head: Point { x: 1175, y: 200, z: 350 },
+    direction: :left,
+  })
+
+  design
+}

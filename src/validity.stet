@@ -62,6 +62,7 @@ fn Design.hardware_of(self, id: Id, fastener: Fastener) -> read Hardware {
 spec fn Design.is_valid_ordinary(self, id: Id, fastener: Fastener, hardware: Hardware) -> Bool {
   fastener.joins is some(joins)
     and joins.all(part => @parts.has(part))
+    and (every part in fastener.receives else [] { @parts.has(part) and not joins.has(part) })
     and @washers_fit(fastener, hardware)
     and if fastener.barrel_nut is some(other_id) {
       other_id != id and @fasteners.get(other_id) is some(other) and other.onto is none
@@ -77,12 +78,21 @@ fn Design.check_ordinary(self, id: Id, fastener: Fastener, hardware: Hardware) {
     fail invalid("{at}.joins", "names something that isn't a part")
   }
 
+  for part in fastener.receives else [] {
+    if not @parts.has(part) {
+      fail invalid("{at}.receives", "names something that isn't a part")
+    }
+
+    if joins.has(part) { fail invalid("{at}.receives", "names a part that it joins") }
+  }
+
   @check_washers("{at}.washers", fastener, hardware)
   if fastener.barrel_nut is some(other) { _ = @other_fastener("{at}.barrel_nut", id, other) }
 }
 
 spec fn Design.is_valid_nut(self, nut: Fastener, hardware: Hardware) -> Bool {
   nut.joins is none
+    and nut.receives is none
     and nut.barrel_nut is none
     and nut.onto is some(id)
     and @fasteners.get(id) is some(bolt)
@@ -99,6 +109,7 @@ fn Design.check_nut(self, id: Id, nut: Fastener, hardware: Hardware, bolt_id: Id
 
   at = "fasteners.{id}"
   if nut.joins is not none { fail invalid("{at}.joins", "can't be given with onto") }
+  if nut.receives is not none { fail invalid("{at}.receives", "can't be given with onto") }
   if nut.barrel_nut is not none { fail invalid("{at}.barrel_nut", "can't be given with onto") }
 
   bolt = @other_fastener("{at}.onto", id, bolt_id)
