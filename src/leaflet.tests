@@ -1,5 +1,5 @@
 import ./report { Report }
-import ./samples { bench, bench_with_early_seat, bench_with_same_names }
+import ./samples { bench, bench_with_all_hardware, bench_with_early_seat, bench_with_same_names }
 
 test "a design with no problem is approved, with its steps in the writer's order" {
   leaflet = approve(bench())?.leaflet else panic("the bench wasn't approved")
@@ -27,8 +27,9 @@ test "a design isn't approved with any kind of problem" {
 test "whatever order a writer chooses, it's approved or the suggested one is" (
   swaps: List<(u8, u8)>,
 ) {
-  var design = bench()
-  for (a, b) in swaps { design.steps.swap(a % 8, b % 8) }
+  var design = each(bench(), bench_with_all_hardware())
+  count = design.steps.size
+  for (a, b) in swaps { design.steps.swap(Int(a) % count, Int(b) % count) }
   report = Report.on(design)
   expect report.can_release == (approve(design) is not none)
   expect approve(Design { ..design, steps: report.suggested_steps else design.steps }) is not none

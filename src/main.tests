@@ -5,8 +5,11 @@ import server/access_test { Customer }
 import server/request_search
 import server/scenarios { Reply, TestClient, anonymous, as_user, kill, power_loss, start, wait }
 import server/two_worlds
-import ./design { Design }
-import ./samples { bench, bench_json, bench_with_early_seat, bench_with_same_names }
+import ./design { Design, Fastener }
+import ./samples {
+  bench, bench_json, bench_with_all_hardware, bench_with_early_seat, bench_with_same_names,
+  with_bolt_heads,
+}
 import ./names
 
 fn with_server(scene: fn()) {
@@ -219,6 +222,72 @@ test "a leaflet's JSON has all of each step, as the writer sent it" with scenari
         + `"blocks":[{"x":[0,70],"y":[197,203],"z":[367,373]}],"direction":"right",`
         + `"fastening":{"hardware":"m6x70","joins":["left-end","rail"],"tool":"4 mm hex key",`
         + `"tool_space":{"x":[-100,0],"y":[130,270],"z":[300,440]},"approach":"up"}}`
+  })
+}
+
+test "a bench with washers, nuts and a dowel is released in the suggested order, and outlasts a restart"
+    with scenarios {
+  with_server(() => {
+    lan = set_up_bench()
+    draft = save(lan, Design { ..bench_with_all_hardware(), steps: [] })
+    expect release(lan, "lot-1", 3).status() == 409
+    steps = json.decode<List<names.Id>>(draft.json_at("report.suggested_steps"))
+    expect steps.size == 13 and bench_with_all_hardware().bag["washer"].count == 3
+    expect save(lan, Design { ..bench_with_all_hardware(), steps }).int_at("revision") == 4
+
+    released = release(lan, "lot-1", 4)
+    path = "/?code={released.text_at("carton_code")}"
+    (page, shown) = (anonymous().get(path), leaflet_for(released))
+    expect page.body.count("<li>") == 13 and shown.int_at("leaflet.steps.size") == 13
+
+    power_loss()
+    start([])
+    expect anonymous().get(path).body == page.body and leaflet_for(released).body == shown.body
+  })
+}
+
+test "a leaflet's JSON has each head, washer, nut and dowel that was checked" with scenarios {
+  with_server(() => {
+    lan = set_up_bench()
+    _ = save(lan, with_bolt_heads(bench_with_all_hardware(), diameter: 10, height: 4))
+    shown = leaflet_for(release(lan, "lot-1", 3))
+    expect shown.int_at("leaflet.bag.m6x70.head_height") == 4
+    expect shown.int_at("leaflet.bag.m6x70.head_diameter") == 10
+    expect shown.json_at("leaflet.steps.3.fastening")
+      == `{"hardware":"m6x70","joins":["left-end","rail"],"tool":"4 mm hex key",`
+        + `"tool_space":{"x":[-106,-2],"y":[130,270],"z":[300,440]},"approach":"right",`
+        + `"head":{"x":[-6,-2],"y":[195,205],"z":[365,375]},`
+        + `"washers":[{"hardware":"washer","block":{"x":[-2,0],"y":[194,206],"z":[364,376]},`
+        + `"path":{"x":[-2,0],"y":[194,206],"z":[364,376]}}],"barrel_nut":"left-barrel"}`
+    expect shown.json_at("leaflet.steps.4.fastening.receives") == `["right-end"]`
+    expect shown.text_at("leaflet.steps.9.fastening.onto") == "brace-bolt"
+  })
+}
+
+test "a fastener's lists are refused by their field, if they're too long, repeat or are missing"
+    with scenarios {
+  with_server(() => {
+    mai = hire("mai", :writer)
+    _ = add_product(mai, "bench")
+    for (from, to, field) in [
+      (`["washer"]`, `["washer","washer","washer","washer","washer"]`, "left-bolt.washers"),
+      (`"receives":["right-end"]`, `"receives":["right-end","right-end"]`, "dowel.receives"),
+      (
+        `"receives":["right-end"]`,
+        `"receives":["a","b","c","d","e","f","g","h","i"]`,
+        "dowel.receives",
+      ),
+      (`"joins":["left-end","rail"],`, "", "left-bolt.joins"),
+      (`"joins":["left-end","rail"]`, `"joins":[]`, "left-bolt.joins"),
+      (`"onto"`, `"joins":[],"onto"`, "nut.joins"),
+      (`"direction":"forward"`, `"direction":"backward"`, "nut.direction"),
+    ] {
+      sent = json.encode(bench_with_all_hardware()).replace(from, to)
+      refusal = mai.post("/products/bench/revisions", sent)
+      expect refusal.status() == 400 and refusal.text_at("field") == "fasteners.{field}"
+    }
+
+    expect mai.get("/products/bench/revisions").int_at("items.size") == 0
   })
 }
 
@@ -615,6 +684,17 @@ fn set_up_team(name: Str) -> Customer {
     ..bench(),
     title: "Draft by {name}",
   }))
+
+  // The search only notices the fields of a design's first fastener.
+  fitted = with_bolt_heads(bench_with_all_hardware(), diameter: 10, height: 4)
+  for first in ["left-bolt", "brace-bolt", "nut", "dowel"] {
+    var design = Design { ..fitted, fasteners: Map() }
+    design.fasteners[first] = Fastener { ..fitted.fasteners[first], approach: :up }
+    for id, fastener in fitted.fasteners { _ = design.fasteners.get_or_insert(id, fastener) }
+    for path in ["/checks", "/products/{product}/revisions"] {
+      _ = writer.post(path, json.encode(design))
+    }
+  }
 
   _ = leaflet_for(engineer.put("/products/{product}/batches/lot-1", `{"revision":1}`))
 

@@ -1,7 +1,7 @@
 // Compares the search with trying every order, on pieces that are crowded into a small grid.
 import random
 import ./geometry { Block, Direction }
-import ./pieces { Fastening }
+import ./pieces { Fastening, Washer }
 
 fn cell(number: Int) -> Block {
   (x, y, z) = (number % 3, number / 3 % 3, number / 9)
@@ -42,6 +42,38 @@ fn crowded_pieces(seed: Int) -> List<Piece> {
   all
 }
 
+// Each fastener also gets a head or a washer, and is made a dowel, a nut or a barrel nut's bolt.
+// The pieces that it now goes through are in its own cell, so the outcome hangs on those rules.
+fn with_more_hardware(take all: List<Piece>, seed: Int) -> List<Piece> {
+  var rng = random.new(u64(seed))
+  for at in 0..all.size {
+    var fastening = all[at].fastening else continue
+    room = cell(rng.below(18))
+    if rng.below(2) == 0 {
+      fastening.head = room
+    } else {
+      fastening.washers = [Washer { hardware: "washer", block: room, path: room }]
+    }
+
+    other = copy all[(at + 1 + rng.below(all.size - 1)) % all.size]
+    if fastening.joins.has(other.id) { continue }
+    all[at].blocks = [other.blocks[0]]
+    if other.fastening is none {
+      fastening.receives = [other.id]
+      all[at].direction = other.direction
+    } else if rng.below(2) == 0 {
+      fastening.barrel_nut = other.id
+    } else {
+      fastening.onto = other.id
+      fastening.joins = []
+    }
+
+    all[at].fastening = fastening
+  }
+
+  all
+}
+
 fn works(steps: [Piece]) -> Bool {
   problems.obstructions(steps).is_empty() and problems.early_fasteners(steps).is_empty()
 }
@@ -56,9 +88,11 @@ fn can_finish(done: [Piece], left: [Piece]) -> Bool {
 }
 
 test "an order is found whenever there is one, with every piece in it once" {
+  has_more_hardware = each(false, true)
   var kept = 0, reordered = 0, deadlocks = 0
   for seed in 0..600 {
-    all = crowded_pieces(seed)
+    plain = crowded_pieces(seed)
+    all = if has_more_hardware { with_more_hardware(plain, seed) } else { plain }
     match suggest(all) {
       :order(steps) => {
         expect works(steps)

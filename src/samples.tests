@@ -109,3 +109,7 @@ pub fn with_dowel(take design: Design) -> Design {
 
   design
 }
+
+pub fn bench_with_all_hardware() -> Design {
+  with_dowel(with_nut(with_barrel_nut(with_washers(bench()))))
+}
