@@ -108,13 +108,13 @@ pub type Obstruction = part | tool | fastener | washer
 pub fn Piece.obstruction(self, placed: Piece) -> Obstruction? {
   claim (result is not none) == collides(self, placed)
 
-  if @fastening is none {
+  fastening = @fastening else {
     return if @is_stopped(:part, placed) { :part } else { none }
   }
 
   if @is_stopped(:tool, placed) { return :tool }
   if @is_stopped(:fastener, placed) { return :fastener }
-  if @is_stopped(:washer, placed) { return :washer }
+  if not fastening.washers.is_empty() and @is_stopped(:washer, placed) { return :washer }
   none
 }
 
