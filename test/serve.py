@@ -96,6 +96,67 @@ def largest_design():
     }
 
 
+def use_hardware(design, kinds):
+    """Gives the first kinds in the bag these sizes, and packs what the fasteners use."""
+    for number, sizes in enumerate(kinds):
+        design["bag"][long_id("kind", number)] |= sizes
+    for hardware in design["bag"].values():
+        hardware["count"] = hardware["spares"]
+    for fastener in design["fasteners"].values():
+        for kind in [fastener["hardware"], *fastener.get("washers", [])]:
+            design["bag"][kind]["count"] += 1
+    return design | {"steps": []}
+
+
+WASHER = {"length": 1, "diameter": 9}
+HEAD = {"head_height": 4, "head_diameter": 8}
+
+
+def largest_with_washers():
+    """Every screw has a head and four washers, so there are the most blocks to compare."""
+    design = largest_design()
+    for number, screw in enumerate(design["fasteners"].values()):
+        screw["hardware"] = long_id("kind", 4 + number % 196)
+        screw["washers"] = [long_id("kind", kind) for kind in range(4)]
+        screw["head"]["z"] += 4
+    return use_hardware(design, [WASHER] * 4 + [HEAD | {"length": 79}] * 196)
+
+
+def largest_with_nuts_and_dowels():
+    """Each four screws become a dowel, a barrel nut, a bolt across the top board and its nut."""
+    design = largest_design()
+    washers = [long_id("kind", 0)] * 4
+    for number in range(0, 2000, 4):
+        ids = [long_id("screw", number + offset) for offset in range(4)]
+        dowel, barrel, bolt, nut = (design["fasteners"][id] for id in ids)
+        for kind, fastener in enumerate([dowel, barrel, bolt, nut], 1):
+            fastener["hardware"] = long_id("kind", kind)
+        lowest = [long_id("board", number // 40 * 10 + layer) for layer in range(2)]
+        dowel |= {"receives": dowel["joins"], "joins": lowest}
+        x = barrel["head"]["x"]
+        bolt |= {"washers": washers, "barrel_nut": ids[1], "joins": bolt["joins"][-1:]}
+        bolt |= {"head": {"x": x, "y": -4, "z": 95}, "direction": "backward"}
+        nut |= {"washers": washers, "onto": ids[2]}
+        nut |= {"head": {"x": x, "y": 169, "z": 95}, "direction": "forward"}
+        del nut["joins"]
+    kinds = [WASHER, {"length": 95}, {}, HEAD | {"length": 180}, {"length": 5, "diameter": 8}]
+    return use_hardware(design, kinds)
+
+
+def check_largest_hardware(token):
+    call("/products", {"id": "fitted", "name": "Fitted bench"}, token, 201)
+    for design in [largest_with_washers(), largest_with_nuts_and_dowels()]:
+        design["steps"] = json.loads(call("/checks", design, token))["suggested_steps"]
+        revision = json.loads(call("/products/fitted/revisions", design, token, 201))["revision"]
+        path = f"/products/fitted/revisions/{revision}"
+        assert json.loads(call(path, token=token))["design"] == design
+        assert json.loads(call(f"{path}/report", token=token))["can_release"]
+        path = f"/products/fitted/batches/lot-{revision}"
+        code = json.loads(call(path, {"revision": revision}, token, 201, "PUT"))["carton_code"]
+        assert len(json.loads(call(f"/leaflets/{code}"))["leaflet"]["steps"]) == 2500
+        assert call(f"/?code={code}").count("<li>") == 2500
+
+
 def check_worst_cases(token):
     design = largest_design()
     design["steps"].reverse()
@@ -167,6 +228,7 @@ try:
     leaflet = call(f"/leaflets/{code}")
     assert len(json.loads(leaflet)["leaflet"]["steps"]) == 2500
     check_worst_cases(token)
+    check_largest_hardware(token)
 
     # The leaflet is really on the disk.
     server.kill()
