@@ -100,21 +100,8 @@ pub spec fn Design.describes(self, piece: Piece) -> Bool {
       and fastening.tool == tool.name
       and fastening.approach == (fastener.approach else fastener.direction)
       and is_head(fastening.head, fastener, hardware)
-      and @are_washers(
-        fastening.washers,
-        fastener,
-        if fastener.onto is none { 0 } else { hardware.length },
-      )
-      and is_shaft(
-        fastening.tool_space,
-        fastener,
-        -(hardware.length + (hardware.head_height else 0) + tool.length + @room_for_tip(fastener)),
-        0,
-        max(
-          max(tool.width, hardware.diameter),
-          max(hardware.head_diameter else 0, @widest(fastener.washers else [])),
-        ),
-      )
+      and @are_washers(fastening.washers, fastener, washers_start(fastener, hardware))
+      and @is_tool_space(fastening.tool_space, fastener, hardware, tool)
   } else {
     @parts.get(piece.id) is some(part)
       and piece.name == part.name
@@ -122,6 +109,20 @@ pub spec fn Design.describes(self, piece: Piece) -> Bool {
       and piece.blocks == part.blocks
       and piece.direction == part.direction
   }
+}
+
+pub spec fn Design.is_tool_space(
+  self,
+  space: Block,
+  fastener: Fastener,
+  hardware: Hardware,
+  tool: Tool,
+) -> Bool {
+  opaque
+
+  length = hardware.length + (hardware.head_height else 0) + tool.length + @room_for_tip(fastener)
+  widest_fitting = max(hardware.head_diameter else 0, @widest(fastener.washers else []))
+  is_shaft(space, fastener, -length, 0, max(max(tool.width, hardware.diameter), widest_fitting))
 }
 
 spec fn is_head(head: Block?, fastener: Fastener, hardware: Hardware) -> Bool {
@@ -132,8 +133,14 @@ spec fn is_head(head: Block?, fastener: Fastener, hardware: Hardware) -> Bool {
   }
 }
 
+pub spec fn washers_start(fastener: Fastener, hardware: Hardware) -> Int {
+  if fastener.onto is none { 0 } else { hardware.length }
+}
+
 // Whether these are the fastener's washers, each against the last, with the first at depth `start`.
 spec fn Design.are_washers(self, washers: [Washer], fastener: Fastener, start: Int) -> Bool {
+  opaque
+
   ids = fastener.washers else []
   washers.size == ids.size and every at in 0..ids.size {
     @is_washer(washers[at], fastener, ids[at], start + @thickness(ids[..at]))
@@ -157,6 +164,8 @@ spec fn Design.widest(self, washers: [Id]) -> Int {
 
 // How much longer a nut's tool's space is, so that it gets over the tip of its bolt.
 pub spec fn Design.room_for_tip(self, nut: Fastener) -> Int {
+  opaque
+
   if nut.onto is some(id)
       and @fasteners.get(id) is some(bolt)
       and @bag.get(bolt.hardware) is some(shaft) {
@@ -294,17 +303,11 @@ fn Design.fastener_piece(self, id: Id, fastener: Fastener) -> Piece {
 
   Fastener { direction, note, onto, .. } = fastener
   (hardware, tool) = (@bag[fastener.hardware], @tools[fastener.tool])
-
-  // At the start the whole fastener stands outside its hole, with the tool behind it.
-  reach = hardware.length + (hardware.head_height else 0) + tool.length + @run_up(fastener)
-  var width = max(max(tool.width, hardware.diameter), hardware.head_diameter else 0)
-  for washer in fastener.washers else [] { width = max(width, @bag[washer].diameter) }
-
   fastening = Fastening {
     hardware: fastener.hardware,
     joins: fastener.joins else [],
     tool: tool.name,
-    tool_space: fastener.block(-reach, 0, width),
+    tool_space: @tool_space(id, fastener, hardware, tool),
     approach: fastener.approach else direction,
     head: fastener.head_block(hardware),
     washers: @washers_on(fastener, if onto is none { 0 } else { hardware.length }),
@@ -317,16 +320,37 @@ fn Design.fastener_piece(self, id: Id, fastener: Fastener) -> Piece {
   Piece { id, name: hardware.name, note, blocks: [shaft], direction, fastening }
 }
 
+// At the start the whole fastener stands outside its hole, with the tool behind it.
+fn Design.tool_space(self, id: Id, fastener: Fastener, hardware: Hardware, tool: Tool) -> Block {
+  proved require @is_valid_fastener(id, fastener)
+  claim @is_tool_space(result, fastener, hardware, tool)
+  claim never panics
+
+  length = hardware.length + (hardware.head_height else 0) + tool.length + @run_up(id, fastener)
+  washers = fastener.washers else []
+  widest_washer = washers.map(washer => @bag[washer].diameter).max() else 0
+  prove widest_washer == @widest(washers)
+  widest_fitting = max(hardware.head_diameter else 0, widest_washer)
+  fastener.block(-length, 0, max(max(tool.width, hardware.diameter), widest_fitting))
+}
+
 // A nut starts further back than other fasteners, with its washers clear of its bolt's tip.
-fn Design.run_up(self, nut: Fastener) -> Int {
-  claim result == @room_for_tip(nut)
+fn Design.run_up(self, id: Id, nut: Fastener) -> Int {
+  proved require @is_valid_fastener(id, nut)
+  claim result == @room_for_tip(nut) and result >= 0
+  claim nut.has_room_at(-result - 30_000)
+  claim never panics
 
   bolt = @fasteners[nut.onto else return 0]
   depth = bolt.direction.x * (nut.head.x - bolt.head.x)
     + bolt.direction.y * (nut.head.y - bolt.head.y)
     + bolt.direction.z * (nut.head.z - bolt.head.z)
+  prove depth == depth_of(nut.head, bolt)
   sticks_out = max(@bag[bolt.hardware].length - depth, 0)
-  sticks_out + (nut.washers else []).sum(id => @bag[id].length)
+  thickness = (nut.washers else []).sum(washer => @bag[washer].length)
+  prove thickness == @thickness(nut.washers else [])
+  prove 0 <= thickness <= 40_000
+  sticks_out + thickness
 }
 
 fn Fastener.head_block(self, hardware: Hardware) -> Block? {
@@ -337,10 +361,18 @@ fn Fastener.head_block(self, hardware: Hardware) -> Block? {
 }
 
 fn Design.washers_on(self, fastener: Fastener, start: Int) -> List<Washer> {
+  proved require 0 <= start <= 10_000 and every id in fastener.washers else [] { @bag.has(id) }
   claim @are_washers(result, fastener, start)
+  claim never panics
 
+  ids = fastener.washers else []
   var washers = List<Washer>(), depth = start
-  for id in fastener.washers else [] {
+  for at, id in ids {
+    invariant depth == start + @thickness(ids[..at]) and 0 <= depth <= (at + 1) * 10_000
+    invariant washers.size == at and every done in 0..at {
+      @is_washer(washers[done], fastener, ids[done], start + @thickness(ids[..done]))
+    }
+
     Hardware { length, diameter, .. } = @bag[id]
     washers.push(Washer {
       hardware: id,
@@ -357,12 +389,21 @@ fn Design.washers_on(self, fastener: Fastener, start: Int) -> List<Washer> {
 // Returns the block around something round on the fastener's axis, between two depths from its
 // `head` point. An odd diameter is rounded up, so the block never leaves any of it out.
 fn Fastener.block(self, from: Int, to: Int, diameter: Length) -> Block {
+  proved require from < to and @has_room_at(from) and @has_room_at(to)
+  claim is_shaft(result, self, from, to, diameter)
+  claim never panics
+
   radius = diameter.ceil_div(2)
   Block {
     x: span_of(@head.x, @direction.x, from, to, radius),
     y: span_of(@head.y, @direction.y, from, to, radius),
     z: span_of(@head.z, @direction.z, from, to, radius),
   }
+}
+
+// Whether the point at this depth on the fastener's axis has coordinates that a block can hold.
+spec fn Fastener.has_room_at(self, depth: Int) -> Bool {
+  -1_000_000 <= depth - depth_of(Point { x: 0, y: 0, z: 0 }, self) <= 1_000_000
 }
 
 fn span_of(start: Position, heading: Int, from: Int, to: Int, radius: Int) -> Span {

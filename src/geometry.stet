@@ -201,6 +201,11 @@ fn axes_meet(a: Span, a_heading: Heading, b: Span, b_heading: Heading) -> Bool {
   claim result == (a_heading * b_heading == 0 and share_a_point(a, a_heading, b, b_heading))
 
   (a_middle, b_middle) = (a.0 + a.1, b.0 + b.1)
+  spec point = if a_heading == 0 { a_middle } else { b_middle }
+  prove if is_on_axis(point, a, a_heading) and is_on_axis(point, b, b_heading) {
+    share_a_point(a, a_heading, b, b_heading)
+  }
+
   match (a_heading, b_heading) {
     (0, 0) => a_middle == b_middle
     (0, _) => 2 * b.0 < a_middle < 2 * b.1

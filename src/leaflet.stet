@@ -1,7 +1,9 @@
 // What shoppers are given, and the check that it has to pass first.
 import json { Json }
-import ./design { Bag, Design, is_shaft }
-import ./geometry { Block, moves_through, shares_space }
+import ./design {
+  Bag, Design, Fastener, equal_designs_are_valid, equal_designs_share_pieces, is_shaft,
+}
+import ./geometry { Block, Direction, clashes_at, is_within, moves_through, shares_space }
 import ./names { Name, names_match }
 import ./pieces { Piece, collides }
 import ./problems { can_be_followed, faultless_in_parts, has_distinct_names, is_faultless }
@@ -65,39 +67,70 @@ pub fn approve(design: Design) -> Approved? {
   Approved { design, leaflet: Leaflet { title: design.title, bag: design.bag, steps } }
 }
 
+// Whether the obstacle is any of the placed piece that a fastener's step has to keep clear of.
+// That's all of it, with its head and washers, except for the shaft of a nut's own bolt.
+spec fn is_obstacle(obstacle: Block, placed: Piece, fastener: Fastener) -> Bool {
+  is_head_or_washer(obstacle, placed)
+    or (placed.blocks.has(obstacle) and fastener.onto != placed.id)
+}
+
+spec fn is_head_or_washer(block: Block, placed: Piece) -> Bool {
+  placed.fastening is some(own)
+    and (own.head == block or any washer in own.washers { washer.block == block })
+}
+
 // The harm that a tool's space is there to prevent, in terms of the writer's own sizes. The tool is
-// behind the fastener, which still sticks out of its hole by `sticks_out`. Neither meets an earlier
-// piece as they're brought to the hole, or as it's driven, except that the fastener enters the
-// parts that it joins.
+// behind the fastener's head, and the fastener has `to_go` left to be driven. `now` is where one of
+// the three is. None meets an earlier piece as they're brought to the hole, or as it's driven,
+// except that the shaft enters the parts that it joins and its barrel nut's shaft.
 pub proof fn driving_meets_nothing(
   design: Design,
   piece: Piece,
   placed: Piece,
-  sticks_out: Int,
-  tool_now: Block,
-  fastener_now: Block,
+  obstacle: Block,
+  to_go: Int,
+  now: Block,
 ) {
   require design.describes(piece) and not collides(piece, placed) and piece.fastening is not none
 
   claim if design.fasteners.get(piece.id) is some(fastener)
       and design.bag.get(fastener.hardware) is some(hardware)
       and design.tools.get(fastener.tool) is some(tool)
-      and 0 <= sticks_out <= hardware.length
-      and is_shaft(tool_now, fastener, -sticks_out - tool.length, -sticks_out, tool.width)
-      and is_shaft(
-        fastener_now,
-        fastener,
-        -sticks_out,
-        hardware.length - sticks_out,
-        hardware.diameter,
-      ) {
-    approach = fastener.approach else fastener.direction
-    every obstacle in placed.blocks {
-      not moves_through(tool_now, approach, obstacle)
-        and (sticks_out < hardware.length or not moves_through(fastener_now, approach, obstacle))
-        and ((fastener.joins else []).has(placed.id) or not shares_space(fastener_now, obstacle))
-    }
+      and 0 <= to_go <= hardware.length + design.room_for_tip(fastener)
+      and is_obstacle(obstacle, placed, fastener) {
+    top = -to_go - (hardware.head_height else 0)
+    is_tool = is_shaft(now, fastener, top - tool.length, top, tool.width)
+    is_head = hardware.head_diameter is some(width) and is_shaft(now, fastener, top, -to_go, width)
+    is_body = is_shaft(now, fastener, -to_go, hardware.length - to_go, hardware.diameter)
+    may_enter = ((fastener.joins else []).has(placed.id) or fastener.barrel_nut == placed.id)
+      and not is_head_or_washer(obstacle, placed)
+    (if is_tool or is_head or (is_body and to_go >= hardware.length) {
+      not moves_through(now, fastener.approach else fastener.direction, obstacle)
+    }) and if is_body and not may_enter { not shares_space(now, obstacle) }
   }
+
+  fastening = piece.fastening else return
+  fastener = design.fasteners.get(piece.id) else return
+  if not is_obstacle(obstacle, placed, fastener) { return }
+  prove not moves_through(fastening.tool_space, fastening.approach, obstacle)
+  prove not shares_space(fastening.tool_space, obstacle) by {
+    prove not clashes_at(fastening.tool_space, fastening.approach, 0, obstacle)
+  }
+
+  prove design.room_for_tip(fastener) >= 0
+  inner_block_is_clear(now, fastening.tool_space, fastening.approach, obstacle)
+}
+
+proof fn inner_block_is_clear(inner: Block, outer: Block, direction: Direction, obstacle: Block) {
+  require not moves_through(outer, direction, obstacle)
+  claim not shares_space(outer, obstacle)
+  claim if is_within(inner.x, outer.x)
+      and is_within(inner.y, outer.y)
+      and is_within(inner.z, outer.z) {
+    not moves_through(inner, direction, obstacle)
+  }
+
+  prove not clashes_at(outer, direction, 0, obstacle)
 }
 
 // The harm that distinct names are there to prevent. Whichever hardware or tool a shopper finds by
@@ -121,6 +154,9 @@ pub proof fn equal_designs_share_leaflets(leaflet: Leaflet, design: Design, othe
   require is_leaflet_of(leaflet, design) and other == design
   claim is_leaflet_of(leaflet, other)
 
-  prove every piece in leaflet.steps { other.describes(piece) }
-  prove other.has_valid_fasteners()
+  prove every piece in leaflet.steps { other.describes(piece) } by {
+    equal_designs_share_pieces(design, other, piece)
+  }
+
+  equal_designs_are_valid(design, other)
 }

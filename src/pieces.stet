@@ -168,6 +168,8 @@ fn Piece.enters(self, diameter: Diameter, part: Piece) -> Bool {
 
 // Whether the fastener reaches the other piece in the way that it's meant to, if it's meant to.
 pub spec fn reaches(fastener: Piece, diameter: Int, other: Piece) -> Bool {
+  opaque
+
   if fastener.fastening is some(own) {
     (if own.joins.has(other.id) or own.receives.has(other.id) {
       goes_into(fastener, diameter, other)
@@ -225,6 +227,8 @@ fn Piece.sits_on(self, washers: [Washer], bolt: Piece) -> Bool {
 
 // How many of one kind of hardware its step takes from the bag.
 pub fn Piece.items_used(self, hardware: Id) -> Int {
+  claim 0 <= result <= 1 + (@fastening?.washers.size else 0)
+
   fastening = @fastening else return 0
   washers = fastening.washers.count(washer => washer.hardware == hardware)
   if fastening.hardware == hardware { washers + 1 } else { washers }

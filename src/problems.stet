@@ -138,7 +138,13 @@ fn misses_of(piece: Piece, all: Map<Id, Piece>, bag: Bag) -> List<Problem> {
   fastening = piece.fastening else return []
   diameter = bag[fastening.hardware].diameter
   var found = List<Problem>()
-  for id in piece.all_needed() + fastening.receives {
+  targets = piece.all_needed() + fastening.receives
+  prove every id, other in all { targets.has(id) or reaches(piece, diameter, other) }
+  for at, id in targets {
+    invariant found.is_empty() == every done in targets[..at] {
+      all.get(done) is some(other) and reaches(piece, diameter, other)
+    }
+
     miss = piece.miss(diameter, all[id]) else continue
     found.push(missed(piece, miss, id))
   }
@@ -194,11 +200,14 @@ spec fn washer_count(piece: Piece, id: Id) -> Int {
 }
 
 pub fn bag_mismatches(steps: [Piece], bag: Bag) -> List<Problem> {
+  proved require every piece in steps { (piece.fastening?.washers.size else 0) <= 4 }
+  claim never panics
   claim result.is_empty() == counts_match(steps, bag)
   claim every problem in result { not is_about_order(problem.kind) }
 
   var found = List<Problem>()
   for id, hardware in bag {
+    prove every piece in steps { 0 <= piece.items_used(id) <= 5 }
     used = steps.sum(piece => piece.items_used(id))
     if used + hardware.spares == hardware.count { continue }
     message = "The steps use {used} of {id} and {hardware.spares} are spare, but the bag has {hardware.count}."
@@ -289,6 +298,10 @@ pub fn find_all(design: Design) -> List<Problem> {
   all = design.pieces()
   steps = design.sequence(all)
   proof faultless_in_parts(design, all, steps)
+  prove every _, piece in all { names_are_known(piece, all, design.bag) } by {
+    valid_names_are_known(design, all, piece)
+  }
+
   found = obstructions(steps)
     + early_fasteners(steps)
     + misses(all, design.bag)

@@ -2,7 +2,7 @@
 part proofs/report
 
 import json { Json }
-import ./design { Design }
+import ./design { Design, pieces_are_unique }
 import ./names { Id }
 import ./ordering { has_needed_pieces, is_order_of }
 import ./pieces { Piece, has_no_repeats }

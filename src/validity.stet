@@ -27,7 +27,7 @@ fn check_head(id: Id, hardware: Hardware) {
 }
 
 // Whether the fastener has an id of its own, and names only what the design has and what fits it.
-spec fn Design.is_valid_fastener(self, id: Id, fastener: Fastener) -> Bool {
+pub spec fn Design.is_valid_fastener(self, id: Id, fastener: Fastener) -> Bool {
   not @parts.has(id)
     and @bag.get(fastener.hardware) is some(hardware)
     and @tools.has(fastener.tool)
@@ -152,6 +152,8 @@ fn Design.check_washers(self, field: Str, fastener: Fastener, shaft: Hardware) {
 }
 
 spec fn Design.shares_no_barrel_nut(self) -> Bool {
+  opaque
+
   every id, bolt in @fasteners {
     every other_id, other in @fasteners {
       if bolt.barrel_nut is not none and bolt.barrel_nut == other.barrel_nut { id == other_id }
@@ -164,6 +166,14 @@ fn Design.check_barrel_nuts(self) {
 
   var bolts = Map<Id, Id>()  // by barrel nut
   for id, bolt in @fasteners {
+    invariant every done, earlier in @fasteners {
+      if not _rest.has(done) and earlier.barrel_nut is some(taken) { bolts.get(taken) == done }
+    }
+
+    invariant every taken, done in bolts {
+      not _rest.has(done) and @fasteners.get(done)?.barrel_nut == taken
+    }
+
     barrel_nut = bolt.barrel_nut else continue
     if bolts.has(barrel_nut) {
       fail invalid("fasteners.{id}.barrel_nut", "is another bolt's too")

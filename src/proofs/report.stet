@@ -32,4 +32,12 @@ proof fn three_groups(
 proof fn same_orders(design: Design, preferred: [Piece], steps: [Piece]) {
   require design.is_built_by(preferred)
   claim design.is_built_by(steps) == is_order_of(steps, preferred)
+
+  prove every piece in steps {
+    every other in preferred {
+      if design.describes(piece) and piece.id == other.id { piece == other }
+    }
+  } by {
+    pieces_are_unique(design, piece, other)
+  }
 }
