@@ -158,7 +158,7 @@ pub spec fn Design.thickness(self, washers: [Id]) -> Int {
   washers.sum(id => @bag.get(id)?.length else 0)
 }
 
-spec fn Design.widest(self, washers: [Id]) -> Int {
+pub spec fn Design.widest(self, washers: [Id]) -> Int {
   washers.map(id => @bag.get(id)?.diameter else 0).max() else 0
 }
 

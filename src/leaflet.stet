@@ -1,11 +1,17 @@
 // What shoppers are given, and the check that it has to pass first.
+part harms
+
 import json { Json }
 import ./design {
-  Bag, Design, Fastener, equal_designs_are_valid, equal_designs_share_pieces, is_shaft,
+  Bag, Design, Fastener, Hardware, depth_of, washers_start, equal_designs_are_valid,
+  equal_designs_share_pieces, is_shaft,
 }
-import ./geometry { Block, Direction, clashes_at, is_within, moves_through, shares_space }
-import ./names { Name, names_match }
-import ./pieces { Piece, collides }
+import ./geometry {
+  Block, Direction, axes_cross, clashes_at, is_on_shaft, shaft_meets, is_within, moves_through,
+  shares_space,
+}
+import ./names { Id, Name, names_match }
+import ./pieces { Piece, collides, depends_on, goes_into, is_on_bolt, reaches, shafts_cross }
 import ./problems { can_be_followed, faultless_in_parts, has_distinct_names, is_faultless }
 
 // It has its own copy of everything, so it doesn't depend on how a later build reads a design.
@@ -146,6 +152,14 @@ pub proof fn names_leave_no_guess(design: Design, piece: Piece) {
       and every id, tool in design.tools {
         names_match(tool.name, fastening.tool) == (id == fastener.tool)
       }
+  }
+
+  claim if piece.fastening is some(fastening) {
+    every washer in fastening.washers {
+      design.bag.get(washer.hardware) is some(own) and every id, hardware in design.bag {
+        names_match(hardware.name, own.name) == (id == washer.hardware)
+      }
+    }
   }
 }
 

@@ -1,0 +1,244 @@
+// What can't go wrong with washers, nuts and dowels in a released leaflet. These are in terms of
+// the writer's own points and sizes, and not of the blocks that the checks compare.
+part of leaflet
+
+// A washer meets no earlier piece, even one that its fastener joins, as it's brought to the hole or
+// while the fastener has `to_go` left to be driven.
+pub proof fn washers_meet_nothing(
+  design: Design,
+  piece: Piece,
+  placed: Piece,
+  obstacle: Block,
+  at: Int,
+  to_go: Int,
+  now: Block,
+) {
+  require design.describes(piece) and not collides(piece, placed) and piece.fastening is not none
+
+  claim if design.fasteners.get(piece.id) is some(fastener)
+      and design.bag.get(fastener.hardware) is some(hardware)
+      and fastener.washers is some(washers)
+      and 0 <= at < washers.size
+      and design.bag.get(washers[at]) is some(washer)
+      and 0 <= to_go <= hardware.length + design.room_for_tip(fastener)
+      and is_obstacle(obstacle, placed, fastener) {
+    depth = washers_start(fastener, hardware) + design.thickness(washers[..at]) - to_go
+    if is_shaft(now, fastener, depth, depth + washer.length, washer.diameter) {
+      not shares_space(now, obstacle)
+        and if depth + washer.length <= 0 {
+          not moves_through(now, fastener.approach else fastener.direction, obstacle)
+        }
+    }
+  }
+
+  fastening = piece.fastening else return
+  fastener = design.fasteners.get(piece.id) else return
+  hardware = design.bag.get(fastener.hardware) else return
+  washers = fastener.washers else return
+  kind = washers.get(at) else return
+  washer = design.bag.get(kind) else return
+  if not is_obstacle(obstacle, placed, fastener) { return }
+  depth = washers_start(fastener, hardware) + design.thickness(washers[..at])
+  prove design.thickness(washers[..at]) >= 0
+  prove fastening.washers.size == washers.size
+  prove is_shaft(fastening.washers[at].path, fastener, 0, depth + washer.length, washer.diameter)
+  prove not shares_space(fastening.washers[at].path, obstacle)
+  prove washer.diameter <= design.widest(washers)
+  inner_block_is_clear(now, fastening.tool_space, fastening.approach, obstacle)
+}
+
+// The two axes meet at a right angle, at a point that's strictly between the ends of each shaft.
+pub proof fn bolts_cross_their_barrel_nuts(leaflet: Leaflet, design: Design, id: Id) {
+  require is_sound(leaflet) and is_leaflet_of(leaflet, design)
+
+  claim if design.fasteners.get(id) is some(bolt) and bolt.barrel_nut is some(barrel_id) {
+    design.fasteners.get(barrel_id) is some(barrel)
+      and design.bag.get(bolt.hardware) is some(bolt_size)
+      and design.bag.get(barrel.hardware) is some(barrel_size)
+      and cross_within(bolt, bolt_size.length, barrel, barrel_size.length)
+  }
+
+  bolt = design.fasteners.get(id) else return
+  barrel_id = bolt.barrel_nut else return
+  prove design.is_valid_fastener(id, bolt)
+  barrel = design.fasteners.get(barrel_id) else return
+  bolt_size = design.bag.get(bolt.hardware) else return
+  barrel_size = design.bag.get(barrel.hardware) else return
+  a = leaflet.steps.first_where(piece => piece.id == id) else return
+  b = leaflet.steps.first_where(piece => piece.id == barrel_id) else return
+  prove design.describes(a) and design.describes(b)
+  prove reaches(a, bolt_size.diameter, b)
+  prove shafts_cross(a, b)
+  crossing_shafts(a.blocks[0], bolt, bolt_size, b.blocks[0], barrel, barrel_size)
+}
+
+spec fn cross_within(a: Fastener, a_length: Int, b: Fastener, b_length: Int) -> Bool {
+  (along_a, along_b) = (depth_of(b.head, a), depth_of(a.head, b))
+  a.direction != b.direction
+    and not a.direction.is_opposite(b.direction)
+    and 0 < along_a < a_length
+    and 0 < along_b < b_length
+    and is_same_point(a, along_a, b, along_b)
+}
+
+// Whether going this far along each fastener's axis, from its `head` point, leads to one point.
+spec fn is_same_point(a: Fastener, along_a: Int, b: Fastener, along_b: Int) -> Bool {
+  a.head.x + a.direction.x * along_a == b.head.x + b.direction.x * along_b
+    and a.head.y + a.direction.y * along_a == b.head.y + b.direction.y * along_b
+    and a.head.z + a.direction.z * along_a == b.head.z + b.direction.z * along_b
+}
+
+// This goes both ways, so no bolt that does cross its barrel nut is said to miss it.
+proof fn crossing_shafts(
+  a_shaft: Block,
+  a: Fastener,
+  a_size: Hardware,
+  b_shaft: Block,
+  b: Fastener,
+  b_size: Hardware,
+) {
+  require is_shaft(a_shaft, a, 0, a_size.length, a_size.diameter)
+  require is_shaft(b_shaft, b, 0, b_size.length, b_size.diameter)
+  claim axes_cross(a_shaft, a.direction, b_shaft, b.direction)
+    == cross_within(a, a_size.length, b, b_size.length)
+
+  prove axes_cross(a_shaft, a.direction, b_shaft, b.direction)
+    == a_shaft.crosses_axis(a.direction, b_shaft, b.direction)
+}
+
+// The nut faces its bolt on the same axis, and lies between the bolt's `head` point and its tip,
+// along with its washers.
+pub proof fn nuts_are_on_their_bolts(leaflet: Leaflet, design: Design, id: Id) {
+  require is_sound(leaflet) and is_leaflet_of(leaflet, design)
+
+  claim if design.fasteners.get(id) is some(nut) and nut.onto is some(bolt_id) {
+    design.fasteners.get(bolt_id) is some(bolt)
+      and design.bag.get(nut.hardware) is some(nut_size)
+      and design.bag.get(bolt.hardware) is some(bolt_size)
+      and nut.direction.is_opposite(bolt.direction)
+      and is_same_point(nut, 0, bolt, depth_of(nut.head, bolt))
+      and nut_size.length + design.thickness(nut.washers else [])
+        <= depth_of(nut.head, bolt)
+        <= bolt_size.length
+  }
+
+  nut = design.fasteners.get(id) else return
+  bolt_id = nut.onto else return
+  prove design.is_valid_fastener(id, nut)
+  bolt = design.fasteners.get(bolt_id) else return
+  nut_size = design.bag.get(nut.hardware) else return
+  bolt_size = design.bag.get(bolt.hardware) else return
+  a = leaflet.steps.first_where(piece => piece.id == id) else return
+  b = leaflet.steps.first_where(piece => piece.id == bolt_id) else return
+  prove design.describes(a) and design.describes(b)
+  fastening = a.fastening else return
+  prove reaches(a, nut_size.diameter, b)
+  prove is_on_bolt(a, fastening.washers, b)
+  block_on_shaft(
+    a.blocks[0],
+    nut,
+    0,
+    nut_size.length,
+    nut_size.diameter,
+    b.blocks[0],
+    bolt,
+    bolt_size,
+  )
+
+  washers = nut.washers else []
+  kind = washers.last() else return
+  last = design.bag.get(kind) else return
+  before = design.thickness(washers[..washers.size - 1])
+  prove design.thickness(washers) == before + last.length
+  prove fastening.washers.size == washers.size
+  block_on_shaft(
+    fastening.washers[washers.size - 1].block,
+    nut,
+    nut_size.length + before,
+    nut_size.length + before + last.length,
+    last.diameter,
+    b.blocks[0],
+    bolt,
+    bolt_size,
+  )
+}
+
+// This goes both ways too, for a nut or any of its washers.
+proof fn block_on_shaft(
+  block: Block,
+  nut: Fastener,
+  from: Int,
+  to: Int,
+  width: Int,
+  shaft: Block,
+  bolt: Fastener,
+  size: Hardware,
+) {
+  require is_shaft(block, nut, from, to, width)
+    and is_shaft(shaft, bolt, 0, size.length, size.diameter)
+  require nut.direction.is_opposite(bolt.direction)
+
+  spec depth = depth_of(nut.head, bolt)
+  claim is_on_shaft(block, shaft, bolt.direction)
+    == (is_same_point(nut, 0, bolt, depth) and depth - to >= 0 and depth - from <= size.length)
+}
+
+// The dowel's round shaft goes into one of the writer's blocks of each part that it receives, and
+// its step comes before that part's.
+pub proof fn dowels_enter_their_parts(leaflet: Leaflet, design: Design, at: Int, part_id: Id) {
+  require is_sound(leaflet) and is_leaflet_of(leaflet, design) and 0 <= at < leaflet.steps.size
+
+  spec piece = leaflet.steps[at]
+  claim if design.fasteners.get(piece.id) is some(dowel) and (dowel.receives else []).has(part_id) {
+    design.bag.get(dowel.hardware) is some(size)
+      and design.parts.get(part_id) is some(part)
+      and piece.blocks.first() is some(shaft)
+      and is_shaft(shaft, dowel, 0, size.length, size.diameter)
+      and (any block in part.blocks { shaft_meets(shaft, dowel.direction, size.diameter, block) })
+      and not design.steps[..at].has(part_id)
+  }
+
+  dowel = design.fasteners.get(piece.id) else return
+  if not (dowel.receives else []).has(part_id) { return }
+  prove design.is_valid_fastener(piece.id, dowel)
+  size = design.bag.get(dowel.hardware) else return
+  other_at = leaflet.steps.find_where(other => other.id == part_id) else return
+  other = leaflet.steps[other_at]
+  prove design.describes(piece) and design.describes(other)
+  prove reaches(piece, size.diameter, other)
+  prove goes_into(piece, size.diameter, other)
+  prove collides(piece, other)
+  prove other_at > at
+}
+
+// A fastener that isn't a nut has all of its washers on its shaft, so none can fall off the tip.
+pub proof fn washers_are_on_their_shafts(leaflet: Leaflet, design: Design, at: Int) {
+  require is_sound(leaflet) and is_leaflet_of(leaflet, design) and 0 <= at < leaflet.steps.size
+
+  spec piece = leaflet.steps[at]
+  claim if design.fasteners.get(piece.id) is some(fastener) and fastener.onto is none {
+    design.bag.get(fastener.hardware) is some(size)
+      and design.thickness(fastener.washers else []) < size.length
+  }
+
+  fastener = design.fasteners.get(piece.id) else return
+  prove design.is_valid_fastener(piece.id, fastener) and design.describes(piece)
+  fastening = piece.fastening else return
+  size = design.bag.get(fastener.hardware) else return
+  joins = fastener.joins else return
+  prove depends_on(piece, joins[0])
+  part = leaflet.steps[..at].first_where(other => other.id == joins[0]) else return
+  prove reaches(piece, size.diameter, part)
+  prove goes_into(piece, size.diameter, part) and not collides(piece, part)
+
+  washers = fastener.washers else []
+  kind = washers.last() else return
+  last = design.bag.get(kind) else return
+  prove design.thickness(washers) == design.thickness(washers[..washers.size - 1]) + last.length
+  prove fastening.washers.size == washers.size
+  path = fastening.washers[washers.size - 1].path
+  prove is_shaft(path, fastener, 0, design.thickness(washers), last.diameter)
+    and last.diameter > size.diameter
+  prove every block in part.blocks { not shares_space(path, block) }
+  prove any block in part.blocks { shares_space(piece.blocks[0], block) }
+}
