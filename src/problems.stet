@@ -209,6 +209,7 @@ pub fn bag_mismatches(steps: [Piece], bag: Bag) -> List<Problem> {
   for id, hardware in bag {
     prove every piece in steps { 0 <= piece.items_used(id) <= 5 }
     used = steps.sum(piece => piece.items_used(id))
+    proof items_add_up(steps, id)
     if used + hardware.spares == hardware.count { continue }
     message = "The steps use {used} of {id} and {hardware.spares} are spare, but the bag has {hardware.count}."
     found.push(Problem { kind: :bag_mismatch, subject: id, message })

@@ -38,3 +38,11 @@ pub proof fn equal_designs_share_names(design: Design, other: Design) {
   require has_distinct_names(design) and other == design
   claim has_distinct_names(other)
 }
+
+proof fn items_add_up(steps: [Piece], id: Id) {
+  claim steps.sum(piece => piece.items_used(id))
+    == steps.count(piece => piece.fastening is some(fastening) and fastening.hardware == id)
+      + steps.sum(piece => washer_count(piece, id))
+
+  if not steps.is_empty() { items_add_up(steps[..steps.size - 1], id) }
+}
