@@ -329,7 +329,6 @@ fn Design.tool_space(self, id: Id, fastener: Fastener, hardware: Hardware, tool:
   length = hardware.length + (hardware.head_height else 0) + tool.length + @run_up(id, fastener)
   washers = fastener.washers else []
   widest_washer = washers.map(washer => @bag[washer].diameter).max() else 0
-  prove widest_washer == @widest(washers)
   widest_fitting = max(hardware.head_diameter else 0, widest_washer)
   fastener.block(-length, 0, max(max(tool.width, hardware.diameter), widest_fitting))
 }
@@ -345,11 +344,9 @@ fn Design.run_up(self, id: Id, nut: Fastener) -> Int {
   depth = bolt.direction.x * (nut.head.x - bolt.head.x)
     + bolt.direction.y * (nut.head.y - bolt.head.y)
     + bolt.direction.z * (nut.head.z - bolt.head.z)
-  prove depth == depth_of(nut.head, bolt)
   sticks_out = max(@bag[bolt.hardware].length - depth, 0)
   thickness = (nut.washers else []).sum(washer => @bag[washer].length)
   prove thickness == @thickness(nut.washers else [])
-  prove 0 <= thickness <= 40_000
   sticks_out + thickness
 }
 

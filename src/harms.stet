@@ -150,7 +150,6 @@ pub proof fn nuts_are_on_their_bolts(leaflet: Leaflet, design: Design, id: Id) {
   last = design.bag.get(kind) else return
   before = design.thickness(washers[..washers.size - 1])
   prove design.thickness(washers) == before + last.length
-  prove fastening.washers.size == washers.size
   block_on_shaft(
     fastening.washers[washers.size - 1].block,
     nut,
@@ -235,7 +234,6 @@ pub proof fn washers_are_on_their_shafts(leaflet: Leaflet, design: Design, at: I
   kind = washers.last() else return
   last = design.bag.get(kind) else return
   prove design.thickness(washers) == design.thickness(washers[..washers.size - 1]) + last.length
-  prove fastening.washers.size == washers.size
   path = fastening.washers[washers.size - 1].path
   prove is_shaft(path, fastener, 0, design.thickness(washers), last.diameter)
     and last.diameter > size.diameter

@@ -7,8 +7,7 @@ import ./design {
   equal_designs_share_pieces, is_shaft,
 }
 import ./geometry {
-  Block, Direction, axes_cross, clashes_at, is_on_shaft, shaft_meets, is_within, moves_through,
-  shares_space,
+  Block, Direction, axes_cross, is_on_shaft, shaft_meets, is_within, moves_through, shares_space,
 }
 import ./names { Id, Name, names_match }
 import ./pieces { Piece, collides, depends_on, goes_into, is_on_bolt, reaches, shafts_cross }
@@ -118,10 +117,6 @@ pub proof fn driving_meets_nothing(
   fastening = piece.fastening else return
   fastener = design.fasteners.get(piece.id) else return
   if not is_obstacle(obstacle, placed, fastener) { return }
-  prove not moves_through(fastening.tool_space, fastening.approach, obstacle)
-  prove not shares_space(fastening.tool_space, obstacle) by {
-    prove not clashes_at(fastening.tool_space, fastening.approach, 0, obstacle)
-  }
 
   prove design.room_for_tip(fastener) >= 0
   inner_block_is_clear(now, fastening.tool_space, fastening.approach, obstacle)
@@ -135,8 +130,6 @@ proof fn inner_block_is_clear(inner: Block, outer: Block, direction: Direction, 
       and is_within(inner.z, outer.z) {
     not moves_through(inner, direction, obstacle)
   }
-
-  prove not clashes_at(outer, direction, 0, obstacle)
 }
 
 // The harm that distinct names are there to prevent. Whichever hardware or tool a shopper finds by

@@ -207,7 +207,6 @@ pub fn bag_mismatches(steps: [Piece], bag: Bag) -> List<Problem> {
 
   var found = List<Problem>()
   for id, hardware in bag {
-    prove every piece in steps { 0 <= piece.items_used(id) <= 5 }
     used = steps.sum(piece => piece.items_used(id))
     proof items_add_up(steps, id)
     if used + hardware.spares == hardware.count { continue }

@@ -29,9 +29,6 @@ pub proof fn faultless_in_parts(design: Design, all: Map<Id, Piece>, steps: List
 proof fn valid_names_are_known(design: Design, all: Map<Id, Piece>, piece: Piece) {
   require design.has_valid_fasteners() and design.has_pieces(all) and design.describes(piece)
   claim names_are_known(piece, all, design.bag)
-
-  fastener = design.fasteners.get(piece.id) else return
-  prove design.is_valid_fastener(piece.id, fastener)
 }
 
 pub proof fn equal_designs_share_names(design: Design, other: Design) {
