@@ -27,6 +27,14 @@ pub table Direction | x: Heading | y: Heading | z: Heading {
 pub Direction is Json
 
 pub fn Direction.is_opposite(self, other: Direction) -> Bool {
+  claim result
+    == ((self, other) is (:right, :left)
+      | (:left, :right)
+      | (:backward, :forward)
+      | (:forward, :backward)
+      | (:up, :down)
+      | (:down, :up))
+
   @x == -other.x and @y == -other.y and @z == -other.z
 }
 
