@@ -43,11 +43,40 @@ Things that only touch aren't in each other's way. Ids have lower-case letters, 
 
 A part or a fastener may also have a `note` for the shopper.
 
+### Heads, washers, nuts and dowels
+
+These fields are optional. Each head, washer and nut fills the square around it, and stays in the way
+of later steps. NOTES.md says how much room the tool needs.
+
+| Field | What it means |
+|-|-|
+| `head_height` and `head_diameter`, in the bag | A head that stands behind the fastener's `head` point |
+| `washers` | Up to 4 ids from the bag, which may repeat. They go in with the fastener, and lie in order from `head` onward, or ahead of a nut. A washer's `length` is its thickness, and each uses one item. It can't go into anything, even a joined part |
+| `barrel_nut` | The fastener that this bolt's shaft goes into, which goes in first. Their axes have to cross at a right angle, strictly between the ends of each shaft |
+| `onto`, in place of `joins` | Makes this a nut on that bolt, which goes in first. Its `head` is its outer face. It and its washers have to lie wholly on the bolt's shaft, which is no obstacle to them or the tool |
+| `receives` | Up to 8 parts that slide onto this dowel later. It has to go into each, and its shaft is no obstacle to one that slides in the `direction` in which it was driven |
+
+    "nut": {
+      "hardware": "m6-nut", "tool": "spanner", "onto": "brace-bolt", "washers": ["washer"],
+      "head": {"x": 550, "y": 247, "z": 370}, "direction": "forward"
+    }
+
+A design gets 400, which names the field, for any of these:
+- One head size without the other (the missing one is named), or a washer that has a head.
+- A washer or a nut that's no wider than the shaft it's on (`washers`, or the nut's `hardware`).
+- An `onto` or a `barrel_nut` that names anything but another fastener that isn't a nut.
+- A second bolt with the same `barrel_nut`.
+- A nut with `joins`, `receives` or `barrel_nut`, or a `direction` that isn't opposite to its bolt's.
+- A part that a fastener both joins and `receives`, or receives twice.
+
+### Reports
+
 A report has `can_release` and a list of `problems`, each with a `message` and one of these kinds:
-`part_blocked`, `tool_blocked`, `fastener_blocked` (it would hit another fastener, or a part that it
-doesn't join), `too_early`, `misses` (it doesn't go into a part that it joins), `left_out`,
-`bag_mismatch` and `same_name`. If the order is at fault, it also has `suggested_steps`, or else a
-`deadlock` that names pieces which block each other in any order.
+`part_blocked`, `tool_blocked`, `fastener_blocked` (it or a washer would hit something that it may not
+go into), `too_early` (a part that it joins, its barrel nut or its bolt isn't in place), `misses` (it
+doesn't reach one of those, or a part that it receives), `left_out`, `bag_mismatch` and `same_name`. If
+the order is at fault, it also has `suggested_steps`, or else a `deadlock` that names pieces which block
+each other in any order.
 
 `same_name` is for kinds of hardware whose names match, and for tools whose names do, whether or not a
 step uses them. The id that sorts first, byte by byte, is `other`, and each of the rest is the `subject`
@@ -62,9 +91,14 @@ they're equal after these changes, and no others:
 
 Each row of the bag gives a size, as diameter × length. A part's step gives the size of the box around
 it (x × y × z), and where that box's left, front, bottom corner ends up. A fastener's step gives where
-the middle of its head ends up. Places are measured from the *starting corner*, which is that corner
+its `head` point ends up. Places are measured from the *starting corner*, which is that corner
 of the first step's part, and read like "40 mm right, 180 mm back, 340 mm up". Zeros are left out.
-The leaflet's JSON keeps the design's own coordinates.
+A step names its washers in order. A bolt's gives its barrel nut's step number, a nut's gives its
+bolt's, and a part's gives those of its dowels.
+
+The leaflet's JSON keeps the design's own coordinates. A fastener's `blocks` has its shaft, or the nut
+itself. Where they apply, its `fastening` has the block of its `head`, its `barrel_nut`, `onto` and
+`receives`, and `washers`, each with its `hardware`, the `block` where it ends up and its `path` there.
 
 ## Routes
 
@@ -92,21 +126,28 @@ Lists of products, revisions and batches take `?limit=`, and `?from=` with the l
 
 **Proved,** for every design:
 - A design is approved exactly when all of these hold, as it's written:
-  - No part or tool space shares any space with an earlier part or fastener, at any point on its way
-    in.
-  - A fastener goes into each part that it joins, those are in place first, and it ends up in nothing
-    else. Any overlap with its round shaft counts as going in, however shallow.
-  - For each kind of hardware, the steps' fasteners plus the spares equal the count in the bag, and
-    no step uses hardware that isn't in the bag.
+  - No part, tool space or washer shares any space with an earlier part, fastener, head or washer, at
+    any point on its way in. The only exceptions are a bolt's shaft in its nut's step, and a dowel's
+    for a part that it receives and that slides the way it was driven.
+  - A fastener goes into each part that it joins or receives, crosses its barrel nut's axis, and lies
+    on its bolt if it's a nut. All of those but the parts that it receives are in place first, and it's
+    driven into nothing else. Any overlap with its round shaft counts as going in, however shallow.
+  - For each kind of hardware, the steps' fasteners and washers plus the spares equal the count in the
+    bag, and no step uses hardware that isn't in the bag.
   - The steps add every part and fastener once.
   - No two kinds of hardware have matching names, and no two tools do. So the name in a step leads to
     the one that was checked. Which names match is only tested.
 
-  To find what's in the way, here and below, a tool or a fastener is taken to fill the square around
-  it. So a design can be refused, or called a deadlock, although a round tool would just fit.
+  To find what's in the way, here and below, a tool, a fastener, a head or a washer is taken to fill
+  the square around it. So a design can be refused, or called a deadlock, although a round tool would
+  just fit.
 - Its leaflet has the writer's title, bag, order, names, notes, blocks and directions. A fastener's
-  block and tool space are the ones that its head, direction, hardware and tool call for. So the tool
-  meets nothing at any depth as the fastener is driven, and the fastener meets only what it joins.
+  shaft, head, washers and tool space are the ones that the writer's points and sizes call for. So at
+  any depth as it's driven, the tool, the head and the washers meet nothing, and the shaft meets only
+  what it joins and its barrel nut's shaft. In a nut's step, that leaves out its bolt's shaft.
+- In the writer's own points and sizes, a leaflet's bolts cross their barrel nuts at a right angle,
+  inside both shafts. Each nut faces its bolt on the same axis, and every nut and washer lies wholly
+  on its shaft. Each dowel enters every part that it receives, and goes in before it.
 - The numbers that are worked out for a step are the writer's own: the size and corner of the smallest
   box around a part, or a fastener's head, measured from the first step's corner. That step is always
   a part. Putting those numbers and the bag's sizes on the page is only tested.
@@ -114,8 +155,9 @@ Lists of products, revisions and batches take `?limit=`, and `?from=` with the l
 - A report has `suggested_steps` or a `deadlock` exactly when the writer's order doesn't work. The
   suggestion has every piece once, with no obstruction and no early fastener. There's a deadlock only
   if no order works, with the directions that the writer chose.
-- Approving and reporting end, and don't panic. They refuse a design as invalid only if it names
-  something that it doesn't have, gives two pieces one id or repeats a step.
+- Approving and reporting end, and don't panic. They refuse a design as invalid exactly when it names
+  something that it doesn't have, gives two pieces one id, repeats a step or is in the list of 400s
+  above. A part that's received twice is refused earlier, as the JSON is read.
 
 **Proved,** for every route that saves:
 - A leaflet that's saved can be built, in the sense of the first three points above.
@@ -147,15 +189,17 @@ revision's report always uses today's rules, so read it to check a leaflet that 
 - The store refuses a second release of one batch.
 
 **Only tested:**
-- Reading a design's JSON, and which way each direction's name points for a part.
+- Reading a design's JSON, which field a 400 names, and which way each direction's name points for a
+  part.
 - Each problem's kind, step, pieces and message, which pieces a deadlock names, and that a suggestion
   keeps as much of the writer's order as NOTES.md says.
 - That new codes are random, and that a printed one reads back as itself, typed as NOTES.md allows.
-- Writing a leaflet or a release as JSON, and the page's words.
+- Writing a leaflet or a release as JSON, and the page's words, with its washers and step numbers.
 - That the routes pass the right values to the proved functions, and send their answers. The server
   is compared with a plain list of revisions and cartons, and tried with a draft and without it.
 - Who may call each route, and releases that race, meet a crash or meet a change of role.
 - That a removed admin is shut out, even in a write that's under way or after a restart, and that of
   two who remove each other at once, one stays. Changes among admins are compared with a plain model.
-- That an earlier build's data keeps its codes and leaflets, and its pages gain sizes and places.
+- That an earlier build's data keeps its codes and leaflets, that its pages gain sizes and places, and
+  that a page and JSON from just before washers, nuts and dowels stay the same, byte for byte.
 - That the routes take the largest design. Timed by hand, each takes under a second.

@@ -3,11 +3,11 @@ part harms
 
 import json { Json }
 import ./design {
-  Bag, Design, Fastener, Hardware, depth_of, washers_start, equal_designs_are_valid,
-  equal_designs_share_pieces, is_shaft,
+  Bag, Design, Fastener, Hardware, depth_of, equal_designs_are_valid, equal_designs_share_pieces,
+  is_shaft, washers_start,
 }
 import ./geometry {
-  Block, Direction, axes_cross, is_on_shaft, shaft_meets, is_within, moves_through, shares_space,
+  Block, Direction, axes_cross, is_on_shaft, is_within, moves_through, shaft_meets, shares_space,
 }
 import ./names { Id, Name, names_match }
 import ./pieces { Piece, collides, depends_on, goes_into, is_on_bolt, reaches, shafts_cross }

@@ -287,7 +287,7 @@ pub spec fn is_faultless(design: Design) -> Bool {
   }
 }
 
-// Fails with 400 if the design names something that it doesn't have.
+// Fails with 400 if the design's fasteners or steps aren't valid.
 pub fn find_all(design: Design) -> List<Problem> {
   claim succeeds == (design.has_valid_fasteners() and design.has_valid_steps())
   claim (succeeds and result.is_empty()) == is_faultless(design)

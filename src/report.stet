@@ -16,7 +16,7 @@ pub data Report is Json {
   deadlock: List<Problem>? = none,
 }
 
-// Fails with 400 if the design names something that it doesn't have.
+// Fails with 400 if the design's fasteners or steps aren't valid.
 pub fn Report.on(design: Design) -> Report {
   claim succeeds == (design.has_valid_fasteners() and design.has_valid_steps())
   claim never panics
