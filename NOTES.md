@@ -1,14 +1,10 @@
 # Notes
 
 ## Open questions
-- **Is a washer blocked by something that it only has to pass?** The ticket names only where it ends up,
-  but also says that no step moves a washer through anything. So a washer needs its own width all the
-  way from the `head` point to its place, and one that's wider than the nut or washer behind it can be
-  `fastener_blocked` by a lip that those would clear.
-- **May a bolt go into its barrel nut's head or washers?** Here it may only go into the barrel nut's
-  shaft, and the rest is in its way.
-- **May a nut's hardware have a head?** Here it may, as a cap that stands behind its outer face. The
-  cap needn't lie on the bolt's shaft, and doesn't limit how far that sticks out.
+- **May a bolt that's brought in from the side pass over something low?** An `on_top` tool does, but its
+  space is only long enough for the bolt to arrive with its tip at the hole. So by rule 1, the tip needs a
+  clear way in along the `approach`, and a moulding or another bolt's head on that line gives
+  `fastener_blocked`. If a shopper can be trusted to put the bolt in first, that check could go.
 
 ## What must always hold
 1. No published step moves anything through what's already assembled, heads and washers included. But a
@@ -28,6 +24,8 @@
 8. In a newly released leaflet, a name means one kind of hardware, or one tool.
 9. Each size and place on the page is the one that was checked.
 10. There's always an admin who isn't disabled, and a removed admin can do nothing that needs that role.
+11. Two like bolts side by side, with level heads, don't block each other's `on_top` tool. The exception
+    is an `approach` from the tips' end, which would take the tool through the furniture.
 
 ## Other rules
 - Each step adds one part, in one straight line, or one fastener. Sub-assemblies and parts that turn
@@ -37,6 +35,17 @@
   fastener, its head and its washers. It's as long as the tool, the fastener and its head together. A
   nut's is longer by its washers, and by how far its bolt's tip is past its outer face. An odd width is
   rounded up to an even one.
+- An `on_top` tool's space stops at the top of the head, if the hardware has one, even a nut's cap. Its
+  far end, width and `approach` are the same.
+- From there to the `head` point, the fastener still needs room as wide as the widest of itself, its
+  head and its washers. Its tip starts at the `head` point, so that much of its shaft needs a clear way
+  in along the `approach`. A nut needs the whole width on that way in, and so does a fastener whose
+  shaft, past its washers, is shorter than its head is high. What's in the way gives `fastener_blocked`.
+- A washer needs its own width all the way from the `head` point to its place. So one that's wider than
+  the nut or washer behind it can be `fastener_blocked` by a lip that those would clear.
+- A bolt may go into its barrel nut's shaft, but not its head or washers.
+- A nut's hardware may have a head, as a cap that stands behind its outer face. The cap needn't lie on
+  the bolt's shaft, and doesn't limit how far that sticks out.
 - A fastener, its head and its washers stay in the way of later steps, each as a square that's rounded
   up in the same way. Each fastener and washer uses one item from the bag. Hardware with no head sizes
   is taken to have no head that stands out.
