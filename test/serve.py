@@ -218,6 +218,18 @@ def check_plain_bench():
     assert json.loads(again)["leaflet"] == json.loads(leaflet)["leaflet"]
 
 
+def check_headed_bench():
+    """The build of commit 0585cd6, which knew no `on_top`, released the example bench as lot-1,
+    with heads of 13 × 4 mm on its bolts. The digests are of that build's replies."""
+    code = "JHDA-S9T4-WTYW"
+    token = json.loads(call("/login", ADMIN))["token"]
+    leaflet, page = call(f"/leaflets/{code}"), call(f"/?code={code}")
+    revision = call("/products/bench/revisions/1", token=token)
+    assert digest(leaflet) == "e38585518f745f9905087e44723f6c2263eae514a0d488866c0638aa252d77c9"
+    assert digest(page) == "6b95e3f990eb11eaeb0fd70af546ef4d7be5528d4f4f84919a3b5deb253a45c7"
+    assert digest(revision) == "e41083cb334b420f35de68f0ae46d33d7f559c07bf074365e0ee8d3fdce09aa3"
+
+
 server = start()
 try:
     token = json.loads(call("/login", ADMIN))["token"]
@@ -243,5 +255,7 @@ try:
     check_earlier_data()
     server = restart_on(server, "plain-bench-data")
     check_plain_bench()
+    server = restart_on(server, "headed-bench-data")
+    check_headed_bench()
 finally:
     server.kill()
