@@ -5,7 +5,7 @@ import error
 import json { Json }
 import ./geometry { Block, Direction, Span }
 import ./names { Id, Name, Note }
-import ./pieces { Fastening, Piece, Washer, has_no_repeats }
+import ./pieces { Clearance, Fastening, Piece, Washer, has_no_repeats }
 
 pub data Design is Json {
   title: Name,
@@ -54,8 +54,11 @@ pub type Washers = List<Id> where it.size <= 4, "must name at most 4 washers"
 pub type Joins = List<Id>
   where 1 <= it.size <= 8 and Set.of(it).size == it.size, "must name 1 to 8 different parts"
 
-// `width` is the diameter of the circle that the tool sweeps as it turns.
-pub data Tool { name: Name, length: Length, width: Length }
+// `width` is the diameter of the circle that the tool sweeps as it turns. One that's `on_top` works
+// on top of the head, and any other grips its sides. That's optional, and not false by default, so
+// that a revision's JSON has it only if the writer sent it.
+pub data Tool { name: Name, length: Length, width: Length, on_top: Bool? = none }
+pub Tool is Json { null_is_none = false }
 
 // One kind of fastener or washer in the bag. `count` is how many are packed, including the spares.
 // If it has the two sizes of a head, that stands behind the fastener's `head` point.
@@ -102,6 +105,7 @@ pub spec fn Design.describes(self, piece: Piece) -> Bool {
       and is_head(fastening.head, fastener, hardware)
       and @are_washers(fastening.washers, fastener, washers_start(fastener, hardware))
       and @is_tool_space(fastening.tool_space, fastener, hardware, tool)
+      and @is_clearance(fastening.clearance, fastener, hardware, tool)
   } else {
     @parts.get(piece.id) is some(part)
       and piece.name == part.name
@@ -122,7 +126,35 @@ pub spec fn Design.is_tool_space(
 
   length = hardware.length + (hardware.head_height else 0) + tool.length + @room_for_tip(fastener)
   widest_fitting = max(hardware.head_diameter else 0, @widest(fastener.washers else []))
-  is_shaft(space, fastener, -length, 0, max(max(tool.width, hardware.diameter), widest_fitting))
+  near_end = if tool.on_top == true { -(hardware.head_height else 0) } else { 0 }
+  is_shaft(
+    space,
+    fastener,
+    -length,
+    near_end,
+    max(max(tool.width, hardware.diameter), widest_fitting),
+  )
+}
+
+pub spec fn Design.is_clearance(
+  self,
+  clearance: Clearance?,
+  fastener: Fastener,
+  hardware: Hardware,
+  tool: Tool,
+) -> Bool {
+  opaque
+
+  if tool.on_top == true and hardware.head_height is some(height) {
+    washers = fastener.washers else []
+    width = max(hardware.diameter, max(hardware.head_diameter else 0, @widest(washers)))
+    is_bare = fastener.onto is none and @thickness(washers) + height <= hardware.length
+    clearance is some(room)
+      and is_shaft(room.path, fastener, -height, 0, width)
+      and is_shaft(room.tip, fastener, -height, 0, if is_bare { hardware.diameter } else { width })
+  } else {
+    clearance is none
+  }
 }
 
 spec fn is_head(head: Block?, fastener: Fastener, hardware: Hardware) -> Bool {
@@ -314,6 +346,7 @@ fn Design.fastener_piece(self, id: Id, fastener: Fastener) -> Piece {
     barrel_nut: fastener.barrel_nut,
     onto,
     receives: fastener.receives else [],
+    clearance: @clearance(id, fastener, hardware, tool),
   }
 
   shaft = fastener.block(0, hardware.length, hardware.diameter)
@@ -327,10 +360,43 @@ fn Design.tool_space(self, id: Id, fastener: Fastener, hardware: Hardware, tool:
   claim never panics
 
   length = hardware.length + (hardware.head_height else 0) + tool.length + @run_up(id, fastener)
+  width = max(tool.width, @full_width(fastener, hardware))
+  fastener.block(-length, -(tool.lift(hardware) else 0), width)
+}
+
+// How far short of the `head` point the tool's space stops, if it does.
+fn Tool.lift(self, hardware: Hardware) -> Length? {
+  if @on_top == true { hardware.head_height } else { none }
+}
+
+// Where the tool's space stops short, the fastener still has to get through the rest. It starts
+// with only its shaft there, unless it's a nut or is very short.
+fn Design.clearance(
+  self,
+  id: Id,
+  fastener: Fastener,
+  hardware: Hardware,
+  tool: Tool,
+) -> Clearance? {
+  proved require @is_valid_fastener(id, fastener)
+  claim @is_clearance(result, fastener, hardware, tool)
+  claim never panics
+
+  height = try tool.lift(hardware)
+  path = fastener.block(-height, 0, @full_width(fastener, hardware))
+  thickness = (fastener.washers else []).sum(washer => @bag[washer].length)
+  is_bare = fastener.onto is none and hardware.length - thickness >= height
+  Clearance {
+    path,
+    tip: if is_bare { fastener.block(-height, 0, hardware.diameter) } else { path },
+  }
+}
+
+// The widest of the fastener, its head and its washers.
+fn Design.full_width(self, fastener: Fastener, hardware: Hardware) -> Length {
   washers = fastener.washers else []
   widest_washer = washers.map(washer => @bag[washer].diameter).max() else 0
-  widest_fitting = max(hardware.head_diameter else 0, widest_washer)
-  fastener.block(-length, 0, max(max(tool.width, hardware.diameter), widest_fitting))
+  max(hardware.diameter, max(hardware.head_diameter else 0, widest_washer))
 }
 
 // A nut starts further back than other fasteners, with its washers clear of its bolt's tip.

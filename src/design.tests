@@ -1,5 +1,6 @@
 import ./samples {
-  bench, bench_json, washer, with_barrel_nut, with_bolt_heads, with_dowel, with_nut, with_washers,
+  bench, bench_json, washer, with_barrel_nut, with_bolt_heads, with_dowel, with_key_on_top,
+  with_nut, with_washers,
 }
 
 test "a part keeps its blocks and its direction" {
@@ -85,6 +86,29 @@ test "a head stands behind the head point, and makes the tool's space longer and
   expect bolt.blocks == [block((1130, 1200), (197, 203), (367, 373))]
   expect bolt.fastening?.head == block((1200, 1204), (194, 206), (364, 376))
   expect bolt.fastening?.tool_space == block((1200, 1304), (194, 206), (364, 376))
+}
+
+test "an on_top tool's space is shorter at the head's end alone, whichever way it points" {
+  (direction, tool_space) = each<(Direction, Block)>(
+    (:right, block((-104, -4), (130, 270), (300, 440))),
+    (:left, block((4, 104), (130, 270), (300, 440))),
+    (:backward, block((-70, 70), (96, 196), (300, 440))),
+    (:forward, block((-70, 70), (204, 304), (300, 440))),
+    (:up, block((-70, 70), (130, 270), (266, 366))),
+    (:down, block((-70, 70), (130, 270), (374, 474))),
+  )
+
+  var design = with_key_on_top(bench())
+  design.fasteners["left-bolt"].direction = direction
+  expect design.pieces()["left-bolt"].fastening?.tool_space == tool_space
+}
+
+test "on_top changes nothing if it's false, or for hardware with no head sizes" {
+  var headless = bench(), gripped = with_key_on_top(bench())
+  for id in ["hex-key", "screwdriver"] { headless.tools[id].on_top = true }
+  gripped.tools["hex-key"].on_top = false
+  expect headless.pieces() == bench().pieces()
+  expect gripped.pieces() == with_bolt_heads(bench(), diameter: 13, height: 4).pieces()
 }
 
 test "a head needs both of its sizes, even if no step uses it" {

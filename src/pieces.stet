@@ -1,5 +1,6 @@
 // A piece is a part or a fastener, with all that's needed to put it in. Each step adds one.
 import json { Json }
+import server/store
 import ./geometry {
   Block, Diameter, Direction, axes_cross, is_on_shaft, moves_through, shaft_meets, shares_space,
 }
@@ -18,7 +19,8 @@ pub data Fastening {
   hardware: Id,
   joins: List<Id>,
   tool: Name,
-  // The room that the tool and the fastener need outside the hole, from start to finish.
+  // The room that the tool and the fastener need outside the hole, from start to finish. It stops
+  // at the top of the head if there's a `clearance`.
   tool_space: Block,
   // The way that they travel to get there.
   approach: Direction,
@@ -30,10 +32,25 @@ pub data Fastening {
   onto: Id? = none,
   // The parts that slide onto it later.
   receives: List<Id> = [],
+  clearance: Clearance? = none,
 }
 
-// So a leaflet that was released before a field was added keeps its JSON.
-pub Fastening is Json { omits_defaults = true }
+// So a leaflet that was released before a field was added keeps its JSON. The `clearance` is only
+// for the checks, but it's stored, since the rules about saved leaflets cover it.
+pub Fastening is Json {
+  omits_defaults = true
+  skip clearance
+}
+
+pub Fastening is store.Row
+
+// The room that a fastener needs for itself, between an `on_top` tool's space and its `head` point.
+pub data Clearance {
+  // What its shaft, washers and head go through as it's driven.
+  path: Block,
+  // What it fills of that at the start, having come in by its `approach`.
+  tip: Block,
+}
 
 pub data Washer is Json {
   hardware: Id,
@@ -95,6 +112,9 @@ pub spec fn collides(piece: Piece, placed: Piece) -> Bool {
 spec fn hits(piece: Piece, obstacle: Block, may_enter: Bool) -> Bool {
   if piece.fastening is some(fastening) {
     moves_through(fastening.tool_space, fastening.approach, obstacle)
+      or (fastening.clearance is some(room)
+        and (shares_space(room.path, obstacle)
+          or moves_through(room.tip, fastening.approach, obstacle)))
       or (any washer in fastening.washers { shares_space(washer.path, obstacle) })
       or (not may_enter and any block in piece.blocks { shares_space(block, obstacle) })
   } else {
@@ -103,7 +123,7 @@ spec fn hits(piece: Piece, obstacle: Block, may_enter: Bool) -> Bool {
 }
 
 // What it is that can't get past.
-pub type Obstruction = part | tool | fastener | washer
+pub type Obstruction = part | tool | fastener | washer | clearance
 
 pub fn Piece.obstruction(self, placed: Piece) -> Obstruction? {
   claim (result is not none) == collides(self, placed)
@@ -115,6 +135,7 @@ pub fn Piece.obstruction(self, placed: Piece) -> Obstruction? {
   if @is_stopped(:tool, placed) { return :tool }
   if @is_stopped(:fastener, placed) { return :fastener }
   if not fastening.washers.is_empty() and @is_stopped(:washer, placed) { return :washer }
+  if fastening.clearance is not none and @is_stopped(:clearance, placed) { return :clearance }
   none
 }
 
@@ -135,6 +156,9 @@ inline fn Piece.meets(self, moving: Obstruction, obstacle: Block) -> Bool {
     :tool => @fastening is some(own) and own.tool_space.is_blocked_by(own.approach, obstacle)
     :fastener => @blocks.any(block => block.overlaps(obstacle))
     :washer => @fastening is some(own) and own.washers.any(washer => washer.path.overlaps(obstacle))
+    :clearance => @fastening is some(own)
+      and own.clearance is some(room)
+      and (room.path.overlaps(obstacle) or room.tip.is_blocked_by(own.approach, obstacle))
   }
 }
 
@@ -142,7 +166,7 @@ inline fn Piece.meets(self, moving: Obstruction, obstacle: Block) -> Bool {
 fn Piece.may_pass(self, moving: Obstruction, placed: Piece) -> Bool {
   match moving {
     :part => @direction == placed.direction and placed.receives(@id)
-    :tool | :washer => @fastening?.onto == placed.id
+    :tool | :washer | :clearance => @fastening?.onto == placed.id
     :fastener => @needs(placed.id)
   }
 }

@@ -70,6 +70,8 @@ pub fn blocked(piece: Piece, obstruction: Obstruction, placed: Piece) -> Problem
     :tool => (:tool_blocked, "The tool can't reach {piece.id}, as {placed.id} is in the way.")
     :fastener => (:fastener_blocked, "{piece.id} would be driven into {placed.id}.")
     :washer => (:fastener_blocked, "A washer of {piece.id} would be pushed into {placed.id}.")
+    :clearance =>
+      (:fastener_blocked, "The tool clears {placed.id}, but {piece.id} can't get past it.")
   }
 
   Problem { kind, subject: piece.id, other: placed.id, message }

@@ -1,8 +1,8 @@
-import ./design { Fastener, Hardware, Part, Point }
+import ./design { Fastener, Hardware, Part, Point, Tool }
 import ./geometry { Block, Span }
 import ./samples {
   bench, bench_with_early_seat, bench_with_same_names, with_barrel_nut, with_bolt_heads, with_dowel,
-  with_nut, with_washers,
+  with_key_on_top, with_nut, with_upper_bolt, with_washers,
 }
 
 expect Report.on(bench()) == Report { can_release: true, problems: [] }
@@ -282,4 +282,140 @@ test "a dowel can't be driven through a part that it's meant to receive" {
   design.fasteners["dowel"].head.x = 1200
   design.steps.swap(3, 4)
   expect outline(design) == ["5 fastener_blocked dowel right-end", "reorder"]
+}
+
+fn two_bolts() -> Design { with_upper_bolt(with_key_on_top(bench())) }
+
+// The writer's steps, with the third and the fourth swapped.
+fn swapped_steps(design: Design) -> List<Id> {
+  var steps = copy design.steps
+  steps.swap(2, 3)
+  steps
+}
+
+test "a hex key turns above the next bolt's head only if it's on_top" {
+  var design = two_bolts()
+  expect outline(design) == []
+  design.tools["hex-key"].on_top = each<Bool?>(false, none)
+  expect outline(design) == ["4 tool_blocked upper-bolt left-bolt", "deadlock"]
+}
+
+test "a head that a washer raises is in the way of a key on a lower one" {
+  var design = two_bolts()
+  design.bag["washer"] = Hardware { name: "Washer", length: 2, diameter: 16, count: 1 }
+  design.fasteners["left-bolt"].washers = ["washer"]
+  design.fasteners["left-bolt"].head.x = -2
+  expect outline(design) == ["4 tool_blocked upper-bolt left-bolt", "reorder"]
+  expect Report.on(design).suggested_steps == swapped_steps(design)
+
+  design.bag["washer"].count = 2
+  design.fasteners["upper-bolt"].washers = ["washer"]
+  design.fasteners["upper-bolt"].head.x = -2
+  expect outline(design) == []
+}
+
+test "a spanner goes before the key that can turn above its bolt" {
+  var design = two_bolts()
+  design.tools["spanner"] = Tool { name: "Spanner", length: 30, width: 140 }
+  design.fasteners["upper-bolt"].tool = "spanner"
+  expect outline(design) == ["4 tool_blocked upper-bolt left-bolt", "reorder"]
+  expect Report.on(design).suggested_steps == swapped_steps(design)
+}
+
+// The left end has a moulding that's as high as the bolt's head.
+fn with_moulding(take design: Design, y: Span, z: Span) -> Design {
+  design.parts["left-end"].blocks.push(Block { x: (-4, 0), y, z })
+  design
+}
+
+test "a key turns above a moulding that's no higher than the head" {
+  var design = with_moulding(with_key_on_top(bench()), y: (0, 400), z: (400, 420))
+  expect outline(design) == []
+  design.parts["left-end"].blocks[1].x = (-5, 0)
+  expect outline(design) == ["3 tool_blocked left-bolt left-end", "deadlock"]
+}
+
+test "an on_top key needs as much room behind it as any other" {
+  var design = with_key_on_top(bench())
+  design.fasteners["left-bolt"].approach = :down
+  add_part(edit design, 3, "post", (-200, -104), (0, 400), (0, 420))
+  expect outline(design) == []
+
+  design.parts["post"].blocks[0].x = (-200, -103)
+  expect outline(design) == ["4 tool_blocked left-bolt post", "reorder"]
+  expect Report.on(design).suggested_steps == swapped_steps(design)
+}
+
+test "on_top tools are still blocked by the seat, with no head sizes" {
+  var design = bench_with_early_seat()
+  for id in ["hex-key", "screwdriver"] { design.tools[id].on_top = true }
+  expect outline(design) == ["6 tool_blocked right-bolt seat", "reorder"]
+}
+
+test "a head can't go into a moulding that its key clears, even on a part that it joins" {
+  design = with_key_on_top(bench())
+  expect outline(with_moulding(design, y: (0, 400), z: (377, 420))) == []
+
+  too_close = with_moulding(design, y: (0, 400), z: (376, 420))
+  expect outline(too_close) == ["3 fastener_blocked left-bolt left-end", "deadlock"]
+  expect Report.on(too_close).problems[0].message
+    == "The tool clears left-end, but left-bolt can't get past it."
+}
+
+test "two heads can't share a place under an on_top key" {
+  var design = two_bolts()
+  design.fasteners["upper-bolt"].head.z = 369
+  expect outline(design) == []
+  design.fasteners["upper-bolt"].head.z = 368
+  expect outline(design) == ["4 fastener_blocked upper-bolt left-bolt", "deadlock"]
+}
+
+test "a wide washer can't pass a lip that its head and key clear" {
+  var design = with_key_on_top(with_washers(bench()))
+  design.bag["washer"].diameter = 30
+  add_part(edit design, 3, "lip", (-6, -2), (0, 400), (385, 400))
+  expect outline(design) == []
+  design.parts["lip"].blocks[0].z = (384, 400)
+  expect outline(design) == ["4 fastener_blocked left-bolt lip", "reorder"]
+}
+
+test "a bolt that's brought in from the side needs a way in for its tip, and not for its head" {
+  var design = with_key_on_top(bench())
+  design.fasteners["left-bolt"].approach = :down
+  expect outline(with_moulding(design, y: (203, 400), z: (400, 420))) == []
+  expect outline(with_moulding(design, y: (202, 400), z: (400, 420)))
+    == ["3 fastener_blocked left-bolt left-end", "deadlock"]
+}
+
+test "bolts that are brought in from above go in from the lowest up" {
+  var design = two_bolts()
+  for id in ["left-bolt", "upper-bolt"] { design.fasteners[id].approach = :down }
+  expect outline(design) == []
+  design.steps.swap(2, 3)
+  expect outline(design) == ["4 fastener_blocked left-bolt upper-bolt", "reorder"]
+}
+
+test "a screw that's shorter than its head is high needs a way in for that too" {
+  var design = with_moulding(with_key_on_top(bench()), y: (203, 400), z: (400, 420))
+  design.bag["stub"] = Hardware { ..design.bag["m6x70"], name: "Stub", length: 4, count: 1 }
+  design.bag["m6x70"].count = 1
+  design.fasteners["left-bolt"].hardware = "stub"
+  design.fasteners["left-bolt"].joins = ["left-end"]
+  design.fasteners["left-bolt"].approach = :down
+  expect outline(design) == []
+  design.bag["stub"].length = 3
+  expect outline(design) == ["3 fastener_blocked left-bolt left-end", "deadlock"]
+}
+
+test "a cap nut goes over its bolt's tip under an on_top tool, with a way in for its washer" {
+  var design = with_nut(bench())
+  design.bag["m6-nut"].head_height = 4
+  design.bag["m6-nut"].head_diameter = 8
+  design.bag["washer"].diameter = 20
+  design.tools["spanner"].on_top = true
+  design.fasteners["nut"].approach = :down
+  add_part(edit design, 8, "ledge", (560, 600), (247, 251), (390, 400))
+  expect outline(design) == []
+  design.parts["ledge"].blocks[0].x = (559, 600)
+  expect outline(design) == ["9 fastener_blocked nut ledge", "reorder"]
 }

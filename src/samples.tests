@@ -32,6 +32,12 @@ pub fn with_bolt_heads(take design: Design, diameter: Length, height: Length) ->
   design
 }
 
+// The bolts have heads of 13 × 4 mm, and the hex key works on top of them.
+pub fn with_key_on_top(take design: Design) -> Design {
+  design.tools["hex-key"].on_top = true
+  with_bolt_heads(design, diameter: 13, height: 4)
+}
+
 pub const washer = Hardware { name: "M6 washer", length: 2, diameter: 12, count: 0 }
 
 // Each bolt gets a washer, and stands out by that much.
@@ -49,6 +55,15 @@ fn add_before(edit design: Design, next: Id, id: Id, take fastener: Fastener) {
   design.bag[fastener.hardware].count += 1
   design.fasteners[id] = fastener
   design.steps.insert(design.steps.find(next) else panic("there's no such step"), id)
+}
+
+// The left bolt moves down, and a second goes in next, 30 mm above it.
+pub fn with_upper_bolt(take design: Design) -> Design {
+  design.fasteners["left-bolt"].head.z = 355
+  var upper = design.fasteners["left-bolt"]
+  upper.head.z = 385
+  add_before(edit design, "right-end", "upper-bolt", upper)
+  design
 }
 
 // The left bolt goes into a barrel nut, which is set in the rail from the front.
