@@ -8,7 +8,7 @@ import server/two_worlds
 import ./design { Design, Fastener }
 import ./samples {
   bench, bench_json, bench_with_all_hardware, bench_with_early_seat, bench_with_same_names,
-  with_bolt_heads,
+  with_bolt_heads, with_key_on_top, with_upper_bolt,
 }
 import ./names
 
@@ -288,6 +288,59 @@ test "a fastener's lists are refused by their field, if they're too long, repeat
     }
 
     expect mai.get("/products/bench/revisions").int_at("items.size") == 0
+  })
+}
+
+test "two bolts under an on_top key are released, and the JSON has its shorter space"
+    with scenarios {
+  with_server(() => {
+    lan = set_up_bench()
+    _ = save(lan, with_upper_bolt(with_key_on_top(bench())))
+    released = release(lan, "lot-1", 3)
+
+    power_loss()
+    start([])
+    expect leaflet_for(released).json_at("leaflet.steps.2.fastening")
+      == `{"hardware":"m6x70","joins":["left-end","rail"],"tool":"4 mm hex key",`
+        + `"tool_space":{"x":[-104,-4],"y":[130,270],"z":[285,425]},"approach":"right",`
+        + `"head":{"x":[-4,0],"y":[193,207],"z":[348,362]}}`
+  })
+}
+
+test "with no head sizes, on_top tools give the same leaflet" with scenarios {
+  with_server(() => {
+    lan = set_up_bench()
+    _ = lan.post(
+      "/products/bench/revisions",
+      bench_json.replace(`"width"`, `"on_top": true, "width"`),
+    )
+    shown = leaflet_for(release(lan, "lot-1", 3))
+    expect shown.json_at("leaflet.steps.2.fastening.tool_space")
+      == `{"x":[-100,0],"y":[130,270],"z":[300,440]}`
+    expect shown.json_at("leaflet") == leaflet_for(release(lan, "lot-2", 1)).json_at("leaflet")
+  })
+}
+
+fn bench_with_on_top(value: Str) -> Text {
+  bench_json.replace(`"width": 140`, `"width": 140, "on_top": ` + value)
+}
+
+test "on_top is kept as it's sent, and anything but true or false is refused" with scenarios {
+  with_server(() => {
+    mai = hire("mai", :writer)
+    _ = add_product(mai, "bench")
+    path = "/products/bench/revisions"
+    for value in [`"yes"`, `"true"`, `""`, "null", "1", "0", "[]"] {
+      for route in ["/checks", path] {
+        refusal = mai.post(route, bench_with_on_top(value))
+        expect refusal.status() == 400 and refusal.text_at("field") == "tools.hex-key.on_top"
+      }
+    }
+
+    for at, value in ["true", "false"] {
+      expect mai.post(path, bench_with_on_top(value)).int_at("revision") == at + 1
+      expect mai.get("{path}/{at + 1}").json_at("design.tools.hex-key.on_top") == value
+    }
   })
 }
 
@@ -686,7 +739,7 @@ fn set_up_team(name: Str) -> Customer {
   }))
 
   // The search only notices the fields of a design's first fastener.
-  fitted = with_bolt_heads(bench_with_all_hardware(), diameter: 10, height: 4)
+  fitted = with_key_on_top(bench_with_all_hardware())
   for first in ["left-bolt", "brace-bolt", "nut", "dowel"] {
     var design = Design { ..fitted, fasteners: Map() }
     design.fasteners[first] = Fastener { ..fitted.fasteners[first], approach: :up }

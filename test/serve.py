@@ -122,6 +122,14 @@ def largest_with_washers():
     return use_hardware(design, [WASHER] * 4 + [HEAD | {"length": 79}] * 196)
 
 
+def largest_with_tools_on_top():
+    """Each tool is too wide to turn beside the next screw's head."""
+    design = largest_with_washers()
+    for tool in design["tools"].values():
+        tool |= {"on_top": True, "width": 140}
+    return design
+
+
 def largest_with_nuts_and_dowels():
     """Each four screws become a dowel, a barrel nut, a bolt across the top board and its nut."""
     design = largest_design()
@@ -145,7 +153,7 @@ def largest_with_nuts_and_dowels():
 
 def check_largest_hardware(token):
     call("/products", {"id": "fitted", "name": "Fitted bench"}, token, 201)
-    for design in [largest_with_washers(), largest_with_nuts_and_dowels()]:
+    for design in [largest_with_washers(), largest_with_nuts_and_dowels(), largest_with_tools_on_top()]:
         design["steps"] = json.loads(call("/checks", design, token))["suggested_steps"]
         revision = json.loads(call("/products/fitted/revisions", design, token, 201))["revision"]
         path = f"/products/fitted/revisions/{revision}"
@@ -228,6 +236,17 @@ def check_headed_bench():
     assert digest(leaflet) == "e38585518f745f9905087e44723f6c2263eae514a0d488866c0638aa252d77c9"
     assert digest(page) == "6b95e3f990eb11eaeb0fd70af546ef4d7be5528d4f4f84919a3b5deb253a45c7"
     assert digest(revision) == "e41083cb334b420f35de68f0ae46d33d7f559c07bf074365e0ee8d3fdce09aa3"
+
+    design = json.loads(revision)["design"]
+    design["tools"]["hex-key"]["on_top"] = True
+    call("/products/bench/revisions", design, token, 201)
+    batch = json.loads(call("/products/bench/batches/lot-2", {"revision": 2}, token, 201, "PUT"))
+    new_code = batch["carton_code"]
+    for carton, span in [(new_code, [-104, -4]), (code, [-104, 0])]:
+        left_bolt = json.loads(call(f"/leaflets/{carton}"))["leaflet"]["steps"][2]
+        assert left_bolt["fastening"]["tool_space"]["x"] == span
+    assert call(f"/leaflets/{code}") == leaflet and call(f"/?code={code}") == page
+    assert call(f"/?code={new_code}") == page.replace(code, new_code)
 
 
 server = start()
