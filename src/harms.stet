@@ -17,6 +17,7 @@ pub proof fn washers_meet_nothing(
 
   claim if design.fasteners.get(piece.id) is some(fastener)
       and design.bag.get(fastener.hardware) is some(hardware)
+      and design.tools.get(fastener.tool) is some(tool)
       and fastener.washers is some(washers)
       and 0 <= at < washers.size
       and design.bag.get(washers[at]) is some(washer)
@@ -25,7 +26,7 @@ pub proof fn washers_meet_nothing(
     depth = washers_start(fastener, hardware) + design.thickness(washers[..at]) - to_go
     if is_shaft(now, fastener, depth, depth + washer.length, washer.diameter) {
       not shares_space(now, obstacle)
-        and if depth + washer.length <= 0 {
+        and if depth + washer.length <= 0 and has_way_in(fastener, hardware, tool, to_go) {
           not moves_through(now, fastener.approach else fastener.direction, obstacle)
         }
     }
@@ -45,6 +46,9 @@ pub proof fn washers_meet_nothing(
   prove not shares_space(fastening.washers[at].path, obstacle)
   prove washer.diameter <= design.widest(washers)
   inner_block_is_clear(now, fastening.tool_space, fastening.approach, obstacle)
+  room = fastening.clearance else return
+  prove design.thickness(washers[..at]) + washer.length <= design.thickness(washers)
+  split_block_is_clear(now, fastener, fastening.tool_space, room, obstacle)
 }
 
 // The two axes meet at a right angle, at a point that's strictly between the ends of each shaft.

@@ -3,14 +3,17 @@ part harms
 
 import json { Json }
 import ./design {
-  Bag, Design, Fastener, Hardware, depth_of, equal_designs_are_valid, equal_designs_share_pieces,
-  is_shaft, washers_start,
+  Bag, Design, Fastener, Hardware, Tool, depth_of, equal_designs_are_valid,
+  equal_designs_share_pieces, is_shaft, washers_start,
 }
 import ./geometry {
-  Block, Direction, axes_cross, is_on_shaft, is_within, moves_through, shaft_meets, shares_space,
+  Block, Direction, Span, axes_cross, is_on_shaft, is_within, moves_through, shaft_meets,
+  shares_space,
 }
 import ./names { Id, Name, names_match }
-import ./pieces { Piece, collides, depends_on, goes_into, is_on_bolt, reaches, shafts_cross }
+import ./pieces {
+  Clearance, Piece, collides, depends_on, goes_into, is_on_bolt, reaches, shafts_cross,
+}
 import ./problems { can_be_followed, faultless_in_parts, has_distinct_names, is_faultless }
 
 // It has its own copy of everything, so it doesn't depend on how a later build reads a design.
@@ -84,6 +87,15 @@ spec fn is_head_or_washer(block: Block, placed: Piece) -> Bool {
     and (own.head == block or any washer in own.washers { washer.block == block })
 }
 
+// Whether the head and the washers have a clear way in along the `approach`, with this much left to
+// be driven. Under an `on_top` tool that comes from the side, they need one only where they start.
+spec fn has_way_in(fastener: Fastener, hardware: Hardware, tool: Tool, to_go: Int) -> Bool {
+  to_go >= hardware.length
+    or tool.on_top != true
+    or hardware.head_height is none
+    or (fastener.approach else fastener.direction) == fastener.direction
+}
+
 // The harm that a tool's space is there to prevent, in terms of the writer's own sizes. The tool is
 // behind the fastener's head, and the fastener has `to_go` left to be driven. `now` is where one of
 // the three is. None meets an earlier piece as they're brought to the hole, or as it's driven,
@@ -109,9 +121,12 @@ pub proof fn driving_meets_nothing(
     is_body = is_shaft(now, fastener, -to_go, hardware.length - to_go, hardware.diameter)
     may_enter = ((fastener.joins else []).has(placed.id) or fastener.barrel_nut == placed.id)
       and not is_head_or_washer(obstacle, placed)
-    (if is_tool or is_head or (is_body and to_go >= hardware.length) {
+    is_brought_in = is_tool
+      or (is_head and has_way_in(fastener, hardware, tool, to_go))
+      or (is_body and to_go >= hardware.length)
+    (if is_brought_in {
       not moves_through(now, fastener.approach else fastener.direction, obstacle)
-    }) and if is_body and not may_enter { not shares_space(now, obstacle) }
+    }) and if is_head or (is_body and not may_enter) { not shares_space(now, obstacle) }
   }
 
   fastening = piece.fastening else return
@@ -120,6 +135,51 @@ pub proof fn driving_meets_nothing(
 
   prove design.room_for_tip(fastener) >= 0
   inner_block_is_clear(now, fastening.tool_space, fastening.approach, obstacle)
+  room = fastening.clearance else return
+  split_block_is_clear(now, fastener, fastening.tool_space, room, obstacle)
+}
+
+// The same for a block that may be partly in an `on_top` tool's space, and partly under it.
+proof fn split_block_is_clear(
+  inner: Block,
+  fastener: Fastener,
+  space: Block,
+  room: Clearance,
+  obstacle: Block,
+) {
+  spec approach = fastener.approach else fastener.direction
+
+  require not moves_through(space, approach, obstacle)
+    and not moves_through(room.tip, approach, obstacle)
+    and not shares_space(room.path, obstacle)
+
+  claim if is_in_both(inner, space, room.tip, fastener.direction)
+      or (approach == fastener.direction and is_in_both(inner, space, room.path, approach)) {
+    not moves_through(inner, approach, obstacle)
+  }
+
+  prove not space.is_blocked_by(approach, obstacle)
+    and not room.tip.is_blocked_by(approach, obstacle)
+  prove moves_through(inner, approach, obstacle) == inner.is_blocked_by(approach, obstacle)
+}
+
+// Whether the block lies within two others, where `front` starts at the end of `back`.
+spec fn is_in_both(block: Block, back: Block, front: Block, axis: Direction) -> Bool {
+  is_in_spans(block.x, back.x, front.x, axis.x)
+    and is_in_spans(block.y, back.y, front.y, axis.y)
+    and is_in_spans(block.z, back.z, front.z, axis.z)
+}
+
+spec fn is_in_spans(span: Span, back: Span, front: Span, heading: Int) -> Bool {
+  if heading > 0 {
+    return back.0 <= span.0 and back.1 == front.0 and span.1 <= front.1
+  }
+
+  if heading < 0 {
+    return front.0 <= span.0 and front.1 == back.0 and span.1 <= back.1
+  }
+
+  is_within(span, back) and is_within(span, front)
 }
 
 proof fn inner_block_is_clear(inner: Block, outer: Block, direction: Direction, obstacle: Block) {

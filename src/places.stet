@@ -3,7 +3,8 @@
 import ./design { Design }
 import ./geometry { Block, Coordinate, Span, is_within }
 import ./leaflet { Leaflet, is_leaflet_of, is_sound }
-import ./pieces { Piece }
+import ./names { Id }
+import ./pieces { Piece, depends_on }
 
 // Millimetres to the right, to the back and up. They're negative for the other ways.
 pub data Offset { x: Int, y: Int, z: Int }
@@ -71,6 +72,17 @@ pub proof fn first_step_is_a_part(leaflet: Leaflet, design: Design) {
   claim leaflet.steps.first() is some(first)
     and first.fastening is none
     and design.parts.has(first.id)
+
+  first = leaflet.steps.first() else return
+  prove design.describes(first)
+  fastener = design.fasteners.get(first.id) else return
+  prove design.is_valid_fastener(first.id, fastener)
+  if first.fastening is none { return }
+
+  // A fastener depends on something, which would have to come before it.
+  prove every id: Id { not depends_on(first, id) }
+  if fastener.onto is some(bolt) { prove depends_on(first, bolt) }
+  if fastener.joins is some(joins) { prove depends_on(first, joins[0]) }
 }
 
 // The sizes and places are the writer's own. `start` is the box around the first step's part.
