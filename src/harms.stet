@@ -1,5 +1,5 @@
-// What can't go wrong with washers, nuts and dowels in a released leaflet. These are in terms of
-// the writer's own points and sizes, and not of the blocks that the checks compare.
+// What can't go wrong with washers, nuts, dowels and `on_top` tools. These are in terms of the
+// writer's own points and sizes, and not of the blocks that the checks compare.
 part of leaflet
 
 // A washer meets no earlier piece, even one that its fastener joins, as it's brought to the hole or
@@ -243,4 +243,45 @@ pub proof fn washers_are_on_their_shafts(leaflet: Leaflet, design: Design, at: I
     and last.diameter > size.diameter
   prove every block in part.blocks { not shares_space(path, block) }
   prove any block in part.blocks { shares_space(piece.blocks[0], block) }
+}
+
+// Two like bolts side by side, with level heads, don't block each other's `on_top` tool, however
+// close they are and whatever washers they have. A tool that came from their tips' end would have
+// to go through the furniture.
+pub proof fn level_heads_leave_the_tool_room(design: Design, piece: Piece, placed: Piece) {
+  require design.describes(piece) and design.describes(placed) and piece.fastening is not none
+
+  claim if design.fasteners.get(piece.id) is some(bolt)
+      and design.fasteners.get(placed.id) is some(next)
+      and placed.fastening is not none
+      and design.tools.get(bolt.tool)?.on_top == true
+      and next.hardware == bolt.hardware
+      and next.direction == bolt.direction
+      and depth_of(next.head, bolt) == 0
+      and not (bolt.approach else bolt.direction).is_opposite(bolt.direction) {
+    piece.obstruction(placed) != :tool
+  }
+
+  own = piece.fastening else return
+  other = placed.fastening else return
+  bolt = design.fasteners.get(piece.id) else return
+  next = design.fasteners.get(placed.id) else return
+  if next.direction != bolt.direction or depth_of(next.head, bolt) != 0 { return }
+  hardware = design.bag.get(next.hardware) else return
+  tool = design.tools.get(bolt.tool) else return
+  if next.hardware != bolt.hardware
+      or tool.on_top != true
+      or own.approach.is_opposite(bolt.direction) {
+    return
+  }
+
+  prove not own.tool_space.is_blocked_by(own.approach, placed.blocks[0])
+  prove if other.head is some(head) { not own.tool_space.is_blocked_by(own.approach, head) }
+  ids = next.washers else []
+  prove other.washers.size == ids.size
+  prove every at in 0..ids.size {
+    not own.tool_space.is_blocked_by(own.approach, other.washers[at].block)
+  } by {
+    prove design.thickness(ids[..at]) >= 0
+  }
 }
