@@ -137,7 +137,6 @@ pub proof fn nuts_are_on_their_bolts(leaflet: Leaflet, design: Design, id: Id) {
   prove design.describes(a) and design.describes(b)
   fastening = a.fastening else return
   prove reaches(a, nut_size.diameter, b)
-  prove is_on_bolt(a, fastening.washers, b)
   block_on_shaft(
     a.blocks[0],
     nut,
@@ -281,7 +280,5 @@ pub proof fn level_heads_leave_the_tool_room(design: Design, piece: Piece, place
   prove other.washers.size == ids.size
   prove every at in 0..ids.size {
     not own.tool_space.is_blocked_by(own.approach, other.washers[at].block)
-  } by {
-    prove design.thickness(ids[..at]) >= 0
   }
 }

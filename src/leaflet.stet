@@ -160,7 +160,6 @@ proof fn split_block_is_clear(
 
   prove not space.is_blocked_by(approach, obstacle)
     and not room.tip.is_blocked_by(approach, obstacle)
-  prove moves_through(inner, approach, obstacle) == inner.is_blocked_by(approach, obstacle)
 }
 
 // Whether the block lies within two others, where `front` starts at the end of `back`.

@@ -74,14 +74,11 @@ pub proof fn first_step_is_a_part(leaflet: Leaflet, design: Design) {
     and design.parts.has(first.id)
 
   first = leaflet.steps.first() else return
-  prove design.describes(first)
   fastener = design.fasteners.get(first.id) else return
-  prove design.is_valid_fastener(first.id, fastener)
   if first.fastening is none { return }
 
   // A fastener depends on something, which would have to come before it.
   prove every id: Id { not depends_on(first, id) }
-  if fastener.onto is some(bolt) { prove depends_on(first, bolt) }
   if fastener.joins is some(joins) { prove depends_on(first, joins[0]) }
 }
 
