@@ -37,7 +37,7 @@ Things that only touch aren't in each other's way. Ids have lower-case letters, 
 | `title` | The leaflet's heading |
 | `parts` | By id, up to 500: a `name`, up to 16 `blocks` where it ends up, and the `direction` in which it slides there from far away |
 | `fasteners` | By id, up to 2,000: its `hardware` and `tool`, up to 8 parts that it `joins`, where its `head` ends up, and the `direction` in which it's driven. If the tool comes in another way, that's its `approach` |
-| `tools` | By id, up to 100: a `name`, a `length`, and the `width` that it sweeps as it turns |
+| `tools` | By id, up to 100: a `name`, a `length`, the `width` that it sweeps as it turns, and optionally `on_top` |
 | `bag` | By id, up to 200: a `name`, `length` and `diameter`, the `count` that's packed, and how many of those are `spares` |
 | `steps` | The ids of the parts and fasteners, in order. Leave it out to have an order suggested |
 
@@ -69,14 +69,29 @@ A design gets 400, which names the field, for any of these:
 - A nut with `joins`, `receives` or `barrel_nut`, or a `direction` that isn't opposite to its bolt's.
 - A part that a fastener both joins and `receives`, or receives twice.
 
+### Tools that work on top of the head
+
+Give a tool `"on_top": true` if it sits on top of the head, like a hex key or a screwdriver. Its space
+then stops at the top of the head, so it swings clear of whatever stands no higher, such as the next
+bolt's head. So when two bolts block each other's key, use this, and keep their head sizes.
+
+    "hex-key": {"name": "4 mm hex key", "length": 30, "width": 140, "on_top": true}
+
+Leave it out, or make it `false`, for a tool that grips the head's sides, like a spanner. Any other
+value gets 400, even `null`. It changes nothing for hardware that has no head sizes.
+
+The fastener still needs room under the tool for its own head, shaft and washers. If it has an
+`approach` from the side, its tip needs a clear way in too, so put in the farther of two bolts first.
+What's in the way there gives `fastener_blocked`.
+
 ### Reports
 
 A report has `can_release` and a list of `problems`, each with a `message` and one of these kinds:
-`part_blocked`, `tool_blocked`, `fastener_blocked` (it or a washer would hit something that it may not
-go into), `too_early` (a part that it joins, its barrel nut or its bolt isn't in place), `misses` (it
-doesn't reach one of those, or a part that it receives), `left_out`, `bag_mismatch` and `same_name`. If
-the order is at fault, it also has `suggested_steps`, or else a `deadlock` that names pieces which block
-each other in any order.
+`part_blocked`, `tool_blocked`, `fastener_blocked` (it, its head or a washer would hit something that
+it may not go into), `too_early` (a part that it joins, its barrel nut or its bolt isn't in place),
+`misses` (it doesn't reach one of those, or a part that it receives), `left_out`, `bag_mismatch` and
+`same_name`. If the order is at fault, it also has `suggested_steps`, or else a `deadlock` that names
+pieces which block each other in any order.
 
 `same_name` is for kinds of hardware whose names match, and for tools whose names do, whether or not a
 step uses them. The id that sorts first, byte by byte, is `other`, and each of the rest is the `subject`
@@ -99,6 +114,7 @@ bolt's, and a part's gives those of its dowels.
 The leaflet's JSON keeps the design's own coordinates. A fastener's `blocks` has its shaft, or the nut
 itself. Where they apply, its `fastening` has the block of its `head`, its `barrel_nut`, `onto` and
 `receives`, and `washers`, each with its `hardware`, the `block` where it ends up and its `path` there.
+For an `on_top` tool, its `tool_space` stops at the top of that head.
 
 ## Routes
 
@@ -128,7 +144,8 @@ Lists of products, revisions and batches take `?limit=`, and `?from=` with the l
 - A design is approved exactly when all of these hold, as it's written:
   - No part, tool space or washer shares any space with an earlier part, fastener, head or washer, at
     any point on its way in. The only exceptions are a bolt's shaft in its nut's step, and a dowel's
-    for a part that it receives and that slides the way it was driven.
+    for a part that it receives and that slides the way it was driven. The same goes for the room that
+    a fastener needs under an `on_top` tool, as NOTES.md gives it.
   - A fastener goes into each part that it joins or receives, crosses its barrel nut's axis, and lies
     on its bolt if it's a nut. All of those but the parts that it receives are in place first, and it's
     driven into nothing else. Any overlap with its round shaft counts as going in, however shallow.
@@ -145,6 +162,9 @@ Lists of products, revisions and batches take `?limit=`, and `?from=` with the l
   shaft, head, washers and tool space are the ones that the writer's points and sizes call for. So at
   any depth as it's driven, the tool, the head and the washers meet nothing, and the shaft meets only
   what it joins and its barrel nut's shaft. In a nut's step, that leaves out its bolt's shaft.
+  None of them meets anything as it's brought to the hole, either. All of that holds with `on_top`.
+- A bolt's `on_top` tool isn't blocked by another of the same hardware and direction whose head is level
+  with its own, or by that one's washers, unless its `approach` is opposite to that direction.
 - In the writer's own points and sizes, a leaflet's bolts cross their barrel nuts at a right angle,
   inside both shafts. Each nut faces its bolt on the same axis, and every nut and washer lies wholly
   on its shaft. Each dowel enters every part that it receives, and goes in before it.
@@ -201,5 +221,6 @@ revision's report always uses today's rules, so read it to check a leaflet that 
 - That a removed admin is shut out, even in a write that's under way or after a restart, and that of
   two who remove each other at once, one stays. Changes among admins are compared with a plain model.
 - That an earlier build's data keeps its codes and leaflets, that its pages gain sizes and places, and
-  that a page and JSON from just before washers, nuts and dowels stay the same, byte for byte.
+  that a page and JSON from just before washers, nuts and dowels stay the same, byte for byte. So do
+  those from just before `on_top`.
 - That the routes take the largest design. Timed by hand, each takes under a second.
