@@ -161,8 +161,8 @@ Lists of products, revisions and batches take `?limit=`, and `?from=` with the l
 - Its leaflet has the writer's title, bag, order, names, notes, blocks and directions. A fastener's
   shaft, head, washers and tool space are the ones that the writer's points and sizes call for. So at
   any depth as it's driven, the tool, the head and the washers meet nothing, and the shaft meets only
-  what it joins and its barrel nut's shaft. In a nut's step, that leaves out its bolt's shaft.
-  None of them meets anything as it's brought to the hole, either. All of that holds with `on_top`.
+  what it joins and its barrel nut's shaft. None of them meets anything as it's brought to the hole.
+  In a nut's step, all of that leaves out its bolt's shaft. It holds with an `on_top` tool too.
 - A bolt's `on_top` tool isn't blocked by another of the same hardware and direction whose head is level
   with its own, or by that one's washers, unless its `approach` is opposite to that direction.
 - In the writer's own points and sizes, a leaflet's bolts cross their barrel nuts at a right angle,
