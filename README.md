@@ -141,30 +141,27 @@ Lists of products, revisions and batches take `?limit=`, and `?from=` with the l
 ## How sure it is
 
 **Proved,** for every design:
-- A design is approved exactly when all of these hold, as it's written:
-  - No part, tool space or washer shares any space with an earlier part, fastener, head or washer, at
-    any point on its way in. The only exceptions are a bolt's shaft in its nut's step, and a dowel's
-    for a part that it receives and that slides the way it was driven. The same goes for the room that
-    a fastener needs under an `on_top` tool, as NOTES.md gives it.
-  - A fastener goes into each part that it joins or receives, crosses its barrel nut's axis, and lies
-    on its bolt if it's a nut. All of those but the parts that it receives are in place first, and it's
-    driven into nothing else. Any overlap with its round shaft counts as going in, however shallow.
+- A design is approved exactly when all of these hold, with its steps as they're written:
+  - No part, tool space or washer meets an earlier part, fastener, head or washer on its way in. Nor
+    does the room that a fastener needs under an `on_top` tool. There are two exceptions: a nut's step
+    ignores its bolt's shaft, and a part may slide onto its dowel's shaft in the direction in which
+    the dowel was driven.
+  - A fastener goes into each part that it joins or receives, and crosses its barrel nut's axis. A nut
+    lies on its bolt. What it joins, its barrel nut and its bolt are in place first, and it's driven
+    into nothing else.
   - For each kind of hardware, the steps' fasteners and washers plus the spares equal the count in the
     bag, and no step uses hardware that isn't in the bag.
   - The steps add every part and fastener once.
   - No two kinds of hardware have matching names, and no two tools do. So the name in a step leads to
-    the one that was checked. Which names match is only tested.
-
-  To find what's in the way, here and below, a tool, a fastener, a head or a washer is taken to fill
-  the square around it. So a design can be refused, or called a deadlock, although a round tool would
-  just fit.
+    the one that was checked. Which names match is only tested. Look-alike letters don't match.
 - Its leaflet has the writer's title, bag, order, names, notes, blocks and directions. A fastener's
-  shaft, head, washers and tool space are the ones that the writer's points and sizes call for. So at
-  any depth as it's driven, the tool, the head and the washers meet nothing, and the shaft meets only
-  what it joins and its barrel nut's shaft. None of them meets anything as it's brought to the hole.
-  In a nut's step, all of that leaves out its bolt's shaft. It holds with an `on_top` tool too.
-- A bolt's `on_top` tool isn't blocked by another of the same hardware and direction whose head is level
-  with its own, or by that one's washers, unless its `approach` is opposite to that direction.
+  shaft, head, washers and tool space are the ones that the writer's points and sizes call for.
+- A fastener, its washers and its tool meet nothing as they're brought to the hole, or at any depth as
+  it's driven, even with an `on_top` tool. But its shaft goes into what it joins and its barrel nut's
+  shaft, and a nut's step ignores its bolt's shaft.
+- Two like bolts with level heads, driven the same way, don't block each other's `on_top` tool, unless
+  that comes from their tips' end. This is about the tool alone. A bolt that's brought in from the
+  side can still be blocked by the other's head.
 - In the writer's own points and sizes, a leaflet's bolts cross their barrel nuts at a right angle,
   inside both shafts. Each nut faces its bolt on the same axis, and every nut and washer lies wholly
   on its shaft. Each dowel enters every part that it receives, and goes in before it.
@@ -176,11 +173,22 @@ Lists of products, revisions and batches take `?limit=`, and `?from=` with the l
   suggestion has every piece once, with no obstruction and no early fastener. There's a deadlock only
   if no order works, with the directions that the writer chose.
 - Approving and reporting end, and don't panic. They refuse a design as invalid exactly when it names
-  something that it doesn't have, gives two pieces one id, repeats a step or is in the list of 400s
-  above. A part that's received twice is refused earlier, as the JSON is read.
+  something that it doesn't have, gives two pieces one id, repeats a step, has a fastener with neither
+  `joins` nor `onto`, or is in the list of 400s above. A part that's received twice is refused earlier,
+  as the JSON is read.
+
+Those proofs are about the spaces that NOTES.md describes, which leave some things out:
+- A tool is taken to stay behind the `head` point. For a nut that's its outer face, so **room for a
+  spanner beside a nut isn't checked**, and a nut in a tight pocket is approved.
+- Hardware with no head sizes is taken to have no head, so a later part may slide through the real one.
+- A tool, a fastener, a head or a washer is taken to fill the square around it. So a design can be
+  refused, or called a deadlock, although a round tool would fit.
+- Any overlap with a fastener's round shaft counts as going in, however shallow. Whether it's tight,
+  or holds, isn't checked.
 
 **Proved,** for every route that saves:
-- A leaflet that's saved can be built, in the sense of the first three points above.
+- A saved leaflet is its own revision's, and meets the rules for approval above: nothing is in the way,
+  each fastener reaches what it should, the bag adds up, and every piece is added once.
 - A saved revision, release or leaflet is never changed or removed, and every release has a leaflet.
   So a code that leads to a leaflet always leads to that same one.
 - Only an engineer or an admin adds a release.
