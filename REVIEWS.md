@@ -1,5 +1,51 @@
 # Reviews
 
+## 2027-01-09, of commit 76f3e0b
+No new bug. This looked where the review below didn't, in the built server. That review's bug, a code
+pasted with minus signs, is still there.
+
+### For the owner to decide
+These follow NOTES.md, or are the server library's way, but each could hurt a user. The worst is first.
+
+1. **A screw whose point comes out through the seat is released.** As the bench's last step, drive a
+   4 × 120 screw up through rail and seat from (600, 200, 340). Its point stands 10 mm above where people
+   sit, and the report has no problem. Should a tip that ends in the open, with no nut, be reported?
+2. **The page doesn't say which way up a part goes.** Give right-end a foot at x 1060 to 1160, y 0 to 400,
+   z 0 to 80. It's released. Upside down, that part fits every word and number of its step, but it hits
+   the rail. With the foot at z 100 to 180, the page is the same but for its code. Only a `note` can tell
+   the shopper, and nothing asks the writer for one.
+3. **The page doesn't give head sizes.** Take off the seat's right lip. Give left-bolt a head 13 wide and
+   4 high, as "Bolt A", and right-bolt one 40 wide and 35 high, as "Bolt B". It's released, and the page
+   lists both as 6 × 70 mm. If the shopper swaps them, the seat can't go on.
+4. **Full memory takes a released leaflet away, even after a restart** (see 8 below). With
+   `STET_MEMORY=512M`, release the largest design, and save drafts until they're refused: about 42 of the
+   largest and 170 of 200 KB. That leaflet's page got 503, and did again after a restart. The bench's
+   leaflet, logging in and disabling the writer still worked. README.md doesn't name that setting.
+5. **Behind a proxy, a stranger can keep the admin from logging in.** While six callers guessed at
+   `admin`, the right password got 429 from their address in 10 of 11 tries, and 200 from another. Behind
+   a proxy everyone has one address, unless `STET_BEHIND_PROXY` is set. README.md doesn't name it, and
+   NOTES.md says that there's no rate limit.
+6. **A code typed in full-width letters gets 404,** as a Japanese or Chinese keyboard can type it
+   (ＭＨＦＧ－Ｑ６２Ｎ－…). No wrong leaflet is given.
+
+### What found nothing
+- Four earlier builds (ac56bb5, 0263cbc, 530afa6 and 0585cd6) each saved over 1,500 random revisions, and
+  released about half. Today's build gave the same revisions, reports and leaflets, byte for byte, and the
+  same pages for the last two builds. Killing it at 14 moments as it started on that data lost none of the
+  leaflets sampled. The build before `on_top` refused data that has it, and did no harm.
+- The words of over 5,000 released pages, read back and compared with their designs: places, sizes,
+  directions, tools, washers, and the step numbers of bolts, barrel nuts and dowels.
+- Designs of up to 8 MB whose names and notes are all quotes, emoji or control characters, with pages of
+  up to 28 MB. With 12 of the largest checks at once, the bench's page took under a second.
+- A limit on file size, standing in for a full disk: writes got 507, even logging in and disabling an
+  account, but leaflets were served, and every save that got 201 was there after a kill.
+- Five kinds of write, held half sent while their caller was disabled, demoted or logged out. Idempotency
+  keys, repeated and reused. Other spellings of an admin's own id. Vietnamese names and passwords.
+- Paging through 4,000 revisions while more were saved, and nearly as many batches. Shoppers with tracking
+  parameters, stale tokens or cookies. Bodies that were cut short, doubled or compressed.
+
+There was no browser to use, so neither review has seen the page drawn or printed.
+
 ## 2027-01-09, of commit 04a1fad
 One small bug. "The bench" is examples/bench.json. All of this was seen in the built server.
 
