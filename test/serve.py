@@ -249,6 +249,29 @@ def check_headed_bench():
     assert call(f"/?code={new_code}") == page.replace(code, new_code)
 
 
+def check_four_benches():
+    """The build of commit a447bb9 released revisions 1 to 4 as lot-1 to lot-4: the bench with a
+    screw through its seat, with a nut on a brace, with that nut in a tight pocket, and with bolts
+    whose heads differ. The digests are of that build's JSON."""
+    cartons = {
+        "0ZFM-0YH2-AZAH": "3dc3a00d47df67b29bd4e8bcb2ba42f7233dbc32d50cdbf5101adf47277cf6f7",
+        "JR1H-JF4Z-MEM9": "5575a0c9254597834025de7816f2bbf6bb4a6c309ed81a6685c3a9606275c744",
+        "KN7M-BE5V-HRD7": "a8444364e6fa651bcb0badf1cf72553e9a150eabbabfc1c74043ee03c2f2d702",
+        "YMM4-QBSY-YY04": "fb73375d1ca5dac1d2a5e6b24f7e02f34a33a5b20e5e07552325dea969458adf",
+    }
+    token = json.loads(call("/login", ADMIN))["token"]
+
+    def release(batch, revision, status):
+        path = f"/products/bench/batches/{batch}"
+        return json.loads(call(path, {"revision": revision}, token, status, "PUT"))
+
+    release("new-4", 4, 201)
+
+    for revision, (code, as_it_was) in enumerate(cartons.items(), 1):
+        assert release(f"lot-{revision}", revision, 200)["carton_code"] == code
+        assert digest(call(f"/leaflets/{code}")) == as_it_was
+
+
 server = start()
 try:
     token = json.loads(call("/login", ADMIN))["token"]
@@ -276,5 +299,7 @@ try:
     check_plain_bench()
     server = restart_on(server, "headed-bench-data")
     check_headed_bench()
+    server = restart_on(server, "four-benches-data")
+    check_four_benches()
 finally:
     server.kill()
