@@ -8,7 +8,7 @@ import server/two_worlds
 import ./design { Design, Fastener }
 import ./samples {
   bench, bench_json, bench_with_all_hardware, bench_with_early_seat, bench_with_same_names,
-  with_bolt_heads, with_key_on_top, with_upper_bolt,
+  with_bolt_heads, with_key_on_top, with_up_screw, with_upper_bolt,
 }
 import ./names
 
@@ -382,6 +382,20 @@ test "a design whose hardware or tools share a name is saved, but isn't released
     refusal = release(lan, "lot-1", 3)
     expect refusal.status() == 409 and refusal.text_at("error") == "has_problems"
     expect lan.get("/products/bench/batches").int_at("items.size") == 0
+  })
+}
+
+test "a design with a screw through its seat is saved, but isn't released" with scenarios {
+  with_server(() => {
+    lan = set_up_bench()
+    expect save(lan, with_up_screw(bench(), 120)).json_at("report")
+      == `{"can_release":false,"problems":[{"kind":"sticks_out","subject":"up-screw",`
+        + `"message":"The tip of up-screw ends outside every part."}]}`
+
+    refusal = release(lan, "lot-1", 3)
+    expect refusal.status() == 409 and refusal.text_at("error") == "has_problems"
+    _ = save(lan, with_up_screw(bench(), 110))
+    expect release(lan, "lot-1", 4).status() == 201
   })
 }
 

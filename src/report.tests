@@ -1,8 +1,9 @@
 import ./design { Fastener, Hardware, Part, Point, Tool }
 import ./geometry { Block, Span }
 import ./samples {
-  bench, bench_with_early_seat, bench_with_same_names, with_barrel_nut, with_bolt_heads, with_dowel,
-  with_key_on_top, with_nut, with_upper_bolt, with_washers,
+  bench, bench_with_early_seat, bench_with_same_names, with_bare_nut, with_barrel_nut,
+  with_bolt_heads, with_dowel, with_key_on_top, with_nut, with_up_screw, with_upper_bolt,
+  with_washers,
 }
 
 expect Report.on(bench()) == Report { can_release: true, problems: [] }
@@ -418,4 +419,19 @@ test "a cap nut goes over its bolt's tip under an on_top tool, with a way in for
   expect outline(design) == []
   design.parts["ledge"].blocks[0].x = (559, 600)
   expect outline(design) == ["9 fastener_blocked nut ledge", "reorder"]
+}
+
+test "a screw's point may be flush with the seat, but may not stand out of it" {
+  expect outline(with_up_screw(bench(), each(120, 111))) == ["0 sticks_out up-screw -"]
+  expect outline(with_up_screw(bench(), 110)) == []
+}
+
+test "a bolt may stick out only if it has a nut" {
+  var design = with_bare_nut(bench())
+  expect outline(design) == []
+
+  _ = design.fasteners.swap_remove("nut")
+  design.steps.retain(id => id != "nut")
+  design.bag["m6-nut"].count = 0
+  expect outline(design) == ["0 sticks_out brace-bolt -"]
 }

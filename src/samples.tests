@@ -109,6 +109,30 @@ pub fn with_nut(take design: Design) -> Design {
   design
 }
 
+// The same, with the nut straight on the brace.
+pub fn with_bare_nut(take design: Design) -> Design {
+  var fitted = with_nut(design)
+  fitted.fasteners["nut"].washers = none
+  fitted.fasteners["nut"].head.y = 245
+  fitted.bag["washer"].count -= 1
+  fitted
+}
+
+// The last step drives a screw up through the rail. The top of the seat is 110 mm above its head.
+pub fn with_up_screw(take design: Design, length: Length) -> Design {
+  design.bag["long"] = Hardware { name: "Long screw", length, diameter: 4, count: 1 }
+  design.fasteners["up-screw"] = Fastener {
+    hardware: "long",
+    tool: "screwdriver",
+    joins: ["rail", "seat"],
+    head: Point { x: 600, y: 200, z: 340 },
+    direction: :up,
+  }
+
+  design.steps.push("up-screw")
+  design
+}
+
 // The right end slides onto a dowel that's hidden in the end of the rail.
 pub fn with_dowel(take design: Design) -> Design {
   design.tools["mallet"] = Tool { name: "Mallet", length: 100, width: 50 }

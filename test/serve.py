@@ -265,6 +265,7 @@ def check_four_benches():
         path = f"/products/bench/batches/{batch}"
         return json.loads(call(path, {"revision": revision}, token, status, "PUT"))
 
+    assert release("new-1", 1, 409)["error"] == "has_problems"
     release("new-4", 4, 201)
 
     for revision, (code, as_it_was) in enumerate(cartons.items(), 1):
