@@ -1,5 +1,5 @@
-// What can't go wrong with washers, nuts, dowels and `on_top` tools. These are in terms of the
-// writer's own points and sizes, and not of the blocks that the checks compare.
+// What can't go wrong with points, washers, nuts, dowels and tools. Each is in other terms than its
+// check, which mostly means the writer's own points and sizes in place of blocks.
 part of leaflet
 
 // A washer meets no earlier piece, even one that its fastener joins, as it's brought to the hole or
@@ -281,4 +281,67 @@ pub proof fn level_heads_leave_the_tool_room(design: Design, piece: Piece, place
   prove every at in 0..ids.size {
     not own.tool_space.is_blocked_by(own.approach, other.washers[at].block)
   }
+}
+
+// Nobody meets a bare point on the finished piece. The end of each shaft in the leaflet is against
+// a part that one of its steps adds, or else a step really puts a nut or a barrel nut on that
+// shaft.
+pub proof fn points_are_covered(leaflet: Leaflet, design: Design, at: Int) {
+  require is_sound(leaflet) and is_leaflet_of(leaflet, design) and has_no_bare_points(design)
+  require 0 <= at < leaflet.steps.size
+
+  spec piece = leaflet.steps[at]
+  claim if piece.fastening is some(own) and own.onto is none {
+    any other in leaflet.steps { covers_point(other, piece) }
+  }
+
+  own = piece.fastening else return
+  if own.onto is not none { return }
+  prove design.describes(piece)
+  bolt = design.fasteners.get(piece.id) else return
+  size = design.bag.get(bolt.hardware) else return
+  prove design.is_valid_fastener(piece.id, bolt)
+  if bolt.barrel_nut is some(id) {
+    barrel = leaflet.steps.first_where(other => other.id == id) else return
+    prove reaches(piece, size.diameter, barrel)
+    prove covers_point(barrel, piece)
+    return
+  }
+
+  prove every id, nut in design.fasteners {
+    if nut.onto == piece.id {
+      any other in leaflet.steps { covers_point(other, piece) }
+    }
+  } by {
+    if leaflet.steps.first_where(other => other.id == id) is some(other) {
+      prove design.describes(other)
+      prove covers_point(other, piece)
+    }
+  }
+}
+
+spec fn covers_point(other: Piece, fastener: Piece) -> Bool {
+  if other.fastening is some(nut) {
+    (fastener.fastening?.barrel_nut == other.id and shafts_cross(fastener, other))
+      or (nut.onto == fastener.id and is_on_bolt(other, nut.washers, fastener))
+  } else {
+    fastener.blocks.first() is some(shaft) and any block in other.blocks {
+      has_tip(block.x, shaft.x, fastener.direction.x)
+        and has_tip(block.y, shaft.y, fastener.direction.y)
+        and has_tip(block.z, shaft.z, fastener.direction.z)
+    }
+  }
+}
+
+// Along one axis, whether the span has the middle of the shaft's leading end.
+spec fn has_tip(span: Span, shaft: Span, heading: Int) -> Bool {
+  halves = if heading > 0 {
+    2 * shaft.1
+  } else if heading < 0 {
+    2 * shaft.0
+  } else {
+    shaft.0 + shaft.1
+  }
+
+  2 * span.0 <= halves <= 2 * span.1
 }

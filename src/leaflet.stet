@@ -14,7 +14,9 @@ import ./names { Id, Name, names_match }
 import ./pieces {
   Clearance, Piece, collides, depends_on, goes_into, is_on_bolt, reaches, shafts_cross,
 }
-import ./problems { can_be_followed, faultless_in_parts, has_distinct_names, is_faultless }
+import ./problems {
+  can_be_followed, faultless_in_parts, has_distinct_names, has_no_bare_points, is_faultless,
+}
 
 // It has its own copy of everything, so it doesn't depend on how a later build reads a design.
 pub data Leaflet is Json { title: Name, bag: Bag, steps: List<Piece> }
@@ -38,6 +40,7 @@ pub spec fn is_leaflet_of(leaflet: Leaflet, design: Design) -> Bool {
 // Only `approve` makes one.
 pub type Approved { pub readonly design: Design, pub readonly leaflet: Leaflet }
   claim is_sound(@leaflet) and is_leaflet_of(@leaflet, @design) and has_distinct_names(@design)
+  claim has_no_bare_points(@design)
 
 // Returns none if the design has any problem. Its report says which.
 pub fn approve(design: Design) -> Approved? {

@@ -3,7 +3,8 @@
 part proofs/problems
 
 import json { Json }
-import ./design { Bag, Design, one_way_as_written, same_pieces }
+import ./design { Bag, Design, Fastener, Point, one_way_as_written, same_pieces }
+import ./geometry { Block }
 import ./names { Id, match_key, names_match }
 import ./pieces { Miss, Obstruction, Piece, collides, depends_on, reaches }
 
@@ -177,6 +178,41 @@ pub spec fn fasteners_hold(steps: [Piece], bag: Bag) -> Bool {
       }
     }
   }
+}
+
+// Whether no point ends in the open, unless its bolt has a nut or a barrel nut. A nut has no point.
+pub spec fn has_no_bare_points(design: Design) -> Bool {
+  opaque
+
+  every id, fastener in design.fasteners {
+    fastener.onto is not none
+      or fastener.barrel_nut is not none
+      or (any _, nut in design.fasteners { nut.onto == id })
+      or ends_in_a_part(fastener, design)
+  }
+}
+
+spec fn ends_in_a_part(fastener: Fastener, design: Design) -> Bool {
+  design.bag.get(fastener.hardware) is some(hardware) and any _, part in design.parts {
+    any block in part.blocks { ends_in(fastener, hardware.length, block) }
+  }
+}
+
+// Whether the middle of the tip is inside the block, or on its surface.
+spec fn ends_in(fastener: Fastener, length: Int, block: Block) -> Bool {
+  Point { x, y, z } = fastener.head
+  match fastener.direction {
+    :right => has_point(block, x + length, y, z)
+    :left => has_point(block, x - length, y, z)
+    :backward => has_point(block, x, y + length, z)
+    :forward => has_point(block, x, y - length, z)
+    :up => has_point(block, x, y, z + length)
+    :down => has_point(block, x, y, z - length)
+  }
+}
+
+spec fn has_point(block: Block, x: Int, y: Int, z: Int) -> Bool {
+  block.x.0 <= x <= block.x.1 and block.y.0 <= y <= block.y.1 and block.z.0 <= z <= block.z.1
 }
 
 pub fn left_out(steps: [Id], all: Map<Id, Piece>) -> List<Problem> {

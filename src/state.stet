@@ -5,7 +5,9 @@ import ./carton_codes { Code }
 import ./design { Design }
 import ./leaflet { Approved, Leaflet, equal_designs_share_leaflets, is_leaflet_of, is_sound }
 import ./names { Id, Name }
-import ./problems { equal_designs_share_names, has_distinct_names }
+import ./problems {
+  equal_designs_share_names, equal_designs_share_points, has_distinct_names, has_no_bare_points,
+}
 import ./roles { Role }
 
 pub data Product { name: Name }
@@ -46,6 +48,7 @@ pub fn State.publish(edit self, release: Release, approved: Approved) -> Code {
   saved = @revisions.get(key) else panic("only a saved revision is released")
   if saved.design != approved.design { panic("the approved design is the released revision's") }
   proof equal_designs_share_names(approved.design, saved.design)
+  proof equal_designs_share_points(approved.design, saved.design)
   if not @leaflets.has(key) {
     proof equal_designs_share_leaflets(approved.leaflet, approved.design, saved.design)
     @leaflets.insert(key, approved.leaflet)
@@ -62,9 +65,10 @@ pub spec fn State.is_right_leaflet(self, key: (Id, Int), leaflet: Leaflet) -> Bo
   is_sound(leaflet) and @revisions.row(key) is some(saved) and is_leaflet_of(leaflet, saved.design)
 }
 
-spec fn State.has_distinct_names_for(self, release: Release) -> Bool {
+spec fn State.has_fit_design_for(self, release: Release) -> Bool {
   @revisions.row((release.product, release.revision)) is some(saved)
     and has_distinct_names(saved.design)
+    and has_no_bare_points(saved.design)
 }
 
 // The leaflet for the cartons that have this code.
@@ -133,7 +137,7 @@ pub State is saved_state.Stored {
       // This is about the release, since an earlier build may have saved its revision's leaflet.
       proved require every code: Code {
         if releases.row(code) is some(added) and before.releases.row(code) is none {
-          after.has_distinct_names_for(added)
+          after.has_fit_design_for(added)
         }
       }
 

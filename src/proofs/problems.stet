@@ -36,6 +36,11 @@ pub proof fn equal_designs_share_names(design: Design, other: Design) {
   claim has_distinct_names(other)
 }
 
+pub proof fn equal_designs_share_points(design: Design, other: Design) {
+  require has_no_bare_points(design) and other == design
+  claim has_no_bare_points(other)
+}
+
 proof fn items_add_up(steps: [Piece], id: Id) {
   claim steps.sum(piece => piece.items_used(id))
     == steps.count(piece => piece.fastening is some(fastening) and fastening.hardware == id)
