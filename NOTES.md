@@ -19,13 +19,14 @@
 5. Only an engineer or an admin releases a leaflet, and shoppers see nothing that hasn't been released.
 6. A suggested order works, and a writer is told that no order works only when that's true, given the
    spaces below for tools and fasteners.
-7. A design that can be built as it's written, with those spaces, can be released, unless two kinds of
-   hardware or two tools share a name.
+7. A design that can be built as it's written, with those spaces, can be released, unless a point ends
+   in the open, or two kinds of hardware or two tools share a name.
 8. In a newly released leaflet, a name means one kind of hardware, or one tool.
 9. Each size and place on the page is the one that was checked.
 10. There's always an admin who isn't disabled, and a removed admin can do nothing that needs that role.
 11. Two like bolts side by side, with level heads, don't block each other's `on_top` tool. The exception
     is an `approach` from the tips' end, which would take the tool through the furniture.
+12. In a newly released leaflet, no point ends in the open, unless its bolt has a nut or a barrel nut.
 
 ## Other rules
 - Each step adds one part, in one straight line, or one fastener. Sub-assemblies and parts that turn
@@ -52,6 +53,8 @@
 - A bolt may have several nuts, and each is in the way of the next. Holding the bolt steady isn't checked.
 - How far a fastener goes into a part is the engineer's business. It may go in by 1 mm, graze a part's
   side, or end with its head standing clear of the wood.
+- For `sticks_out`, a fastener, a part or a nut counts even if no step adds it. A barrel nut's own tip
+  isn't exempt, and nor is a dowel's.
 - Kinds of hardware that share a name get `same_name`, and so do tools, whether or not a step uses
   them. Case, extra spaces and how an accent is encoded don't tell names apart. Parts may share a
   name, and a tool may share one with hardware.

@@ -89,9 +89,14 @@ What's in the way there gives `fastener_blocked`.
 A report has `can_release` and a list of `problems`, each with a `message` and one of these kinds:
 `part_blocked`, `tool_blocked`, `fastener_blocked` (it, its head or a washer would hit something that
 it may not go into), `too_early` (a part that it joins, its barrel nut or its bolt isn't in place),
-`misses` (it doesn't reach one of those, or a part that it receives), `left_out`, `bag_mismatch` and
-`same_name`. If the order is at fault, it also has `suggested_steps`, or else a `deadlock` that names
-pieces which block each other in any order.
+`misses` (it doesn't reach one of those, or a part that it receives), `sticks_out`, `left_out`,
+`bag_mismatch` and `same_name`. If the order is at fault, it also has `suggested_steps`, or else a
+`deadlock` that names pieces which block each other in any order.
+
+`sticks_out` is for a fastener whose point ends in the open. The middle of its tip has to end inside a
+part, any part, or on its surface. Nuts are exempt, and so is a bolt that has a nut or a `barrel_nut`.
+The problem has no `step` or `other`. The check has two limits: a point inside a hollow part is reported
+too, and an exempt bolt may stick out by any length.
 
 `same_name` is for kinds of hardware whose names match, and for tools whose names do, whether or not a
 step uses them. The id that sorts first, byte by byte, is `other`, and each of the rest is the `subject`
@@ -149,6 +154,8 @@ Lists of products, revisions and batches take `?limit=`, and `?from=` with the l
   - A fastener goes into each part that it joins or receives, and crosses its barrel nut's axis. A nut
     lies on its bolt. What it joins, its barrel nut and its bolt are in place first, and it's driven
     into nothing else.
+  - The middle of each fastener's tip ends in or on a part, unless it's a nut, or a bolt that has a nut
+    or a barrel nut. In the leaflet, a step then puts that nut or barrel nut on its shaft.
   - For each kind of hardware, the steps' fasteners and washers plus the spares equal the count in the
     bag, and no step uses hardware that isn't in the bag.
   - The steps add every part and fastener once.
@@ -192,8 +199,8 @@ Those proofs are about the spaces that NOTES.md describes, which leave some thin
 - A saved revision, release or leaflet is never changed or removed, and every release has a leaflet.
   So a code that leads to a leaflet always leads to that same one.
 - Only an engineer or an admin adds a release.
-- A new release's revision has no matching names among its hardware, or among its tools, even if an
-  earlier build released that revision for another batch.
+- A new release's revision has no matching names among its hardware, or among its tools, and no
+  point that ends in the open, even if an earlier build released that revision for another batch.
 
 **Proved,** of the functions that the routes call, for each call that doesn't panic:
 - A release records the product, batch and revision that were asked for, under the code that it

@@ -124,6 +124,11 @@ spec fn has_same_middle(a: Span, b: Span) -> Bool { a.0 + a.1 == b.0 + b.1 }
 
 pub spec fn is_within(span: Span, outer: Span) -> Bool { outer.0 <= span.0 and span.1 <= outer.1 }
 
+// A point on the surface counts.
+pub fn Block.contains(self, x: Int, y: Int, z: Int) -> Bool {
+  @x.0 <= x <= @x.1 and @y.0 <= y <= @y.1 and @z.0 <= z <= @z.1
+}
+
 pub fn Block.overlaps(self, other: Block) -> Bool {
   claim result == shares_space(self, other)
 

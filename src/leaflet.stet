@@ -44,7 +44,8 @@ pub type Approved { pub readonly design: Design, pub readonly leaflet: Leaflet }
 
 // Returns none if the design has any problem. Its report says which.
 pub fn approve(design: Design) -> Approved? {
-  // A design is approved exactly when it can be built as it's written, and its names are distinct.
+  // A design is approved exactly when it can be built as it's written, its names are distinct
+  // and no point is bare.
   claim (succeeds and result is not none) == is_faultless(design)
   claim succeeds == (design.has_valid_fasteners() and design.has_valid_steps())
   claim never panics

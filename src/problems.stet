@@ -14,13 +14,14 @@ pub type Kind =
   | fastener_blocked
   | too_early
   | misses
+  | sticks_out
   | left_out
   | bag_mismatch
   | same_name
 
 pub table is_about_order(kind: Kind) -> Bool {
   :part_blocked or :tool_blocked or :fastener_blocked or :too_early or :left_out => true
-  :misses or :bag_mismatch or :same_name                                         => false
+  :misses or :sticks_out or :bag_mismatch or :same_name                          => false
 }
 
 // `subject` is the piece, hardware or tool that's at fault, and `other` is the one that it meets,
@@ -215,6 +216,34 @@ spec fn has_point(block: Block, x: Int, y: Int, z: Int) -> Bool {
   block.x.0 <= x <= block.x.1 and block.y.0 <= y <= block.y.1 and block.z.0 <= z <= block.z.1
 }
 
+fn bare_points(design: Design) -> List<Problem> {
+  proved require design.has_valid_fasteners()
+  claim result.is_empty() == has_no_bare_points(design)
+  claim every problem in result { not is_about_order(problem.kind) }
+
+  var found = List<Problem>()
+  for id, fastener in design.fasteners {
+    if fastener.onto is not none or fastener.barrel_nut is not none { continue }
+    if is_tip_in_a_part(fastener, design) or design.fasteners.any((_, nut) => nut.onto == id) {
+      continue
+    }
+
+    message = "The tip of {id} ends outside every part."
+    found.push(Problem { kind: :sticks_out, subject: id, message })
+  }
+
+  found
+}
+
+fn is_tip_in_a_part(fastener: Fastener, design: Design) -> Bool {
+  proved require design.bag.has(fastener.hardware)
+  claim result == ends_in_a_part(fastener, design)
+
+  (head, way, length) = (fastener.head, fastener.direction, design.bag[fastener.hardware].length)
+  (x, y, z) = (head.x + way.x * length, head.y + way.y * length, head.z + way.z * length)
+  design.parts.any((_, part) => part.blocks.any(block => block.contains(x, y, z)))
+}
+
 pub fn left_out(steps: [Id], all: Map<Id, Piece>) -> List<Problem> {
   claim result.is_empty() == every id, _ in all { steps.has(id) }
   claim every problem in result { is_about_order(problem.kind) }
@@ -318,9 +347,10 @@ pub spec fn can_be_followed(steps: [Piece], bag: Bag) -> Bool {
   order_works(steps) and fasteners_hold(steps, bag) and counts_match(steps, bag)
 }
 
-// Whether the design can be built just as it's written, with no guess at what a name means.
+// Whether the design can be built just as it's written, with no guess at what a name means, and
+// leaves no point bare.
 pub spec fn is_faultless(design: Design) -> Bool {
-  has_distinct_names(design) and any steps: List<Piece> {
+  has_distinct_names(design) and has_no_bare_points(design) and any steps: List<Piece> {
     design.is_built_as_written(steps) and can_be_followed(steps, design.bag)
   }
 }
@@ -343,6 +373,7 @@ pub fn find_all(design: Design) -> List<Problem> {
   found = obstructions(steps)
     + early_fasteners(steps)
     + misses(all, design.bag)
+    + bare_points(design)
     + left_out(design.steps, all)
     + bag_mismatches(steps, design.bag)
     + same_names(design)

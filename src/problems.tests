@@ -97,7 +97,8 @@ test "a bolt that passes by the edge of a part doesn't hold it" {
   design.bag["m6x70"].diameter = diameter
   design.fasteners["left-bolt"].head.y = y
   design.fasteners["left-bolt"].head.z = z
-  expect messages(design) == if reaches_rail { [] } else { ["left-bolt doesn't go into rail."] }
+  miss: List<Text> = if reaches_rail { [] } else { ["left-bolt doesn't go into rail."] }
+  expect messages(design) == miss + ["The tip of left-bolt ends outside every part."]
 }
 
 test "a fastener that no step adds isn't counted as used" {

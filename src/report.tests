@@ -1,5 +1,5 @@
 import ./design { Fastener, Hardware, Part, Point, Tool }
-import ./geometry { Block, Span }
+import ./geometry { Block, Direction, Span }
 import ./samples {
   bench, bench_with_early_seat, bench_with_same_names, with_bare_nut, with_barrel_nut,
   with_bolt_heads, with_dowel, with_key_on_top, with_nut, with_up_screw, with_upper_bolt,
@@ -434,4 +434,63 @@ test "a bolt may stick out only if it has a nut" {
   design.steps.retain(id => id != "nut")
   design.bag["m6-nut"].count = 0
   expect outline(design) == ["0 sticks_out brace-bolt -"]
+}
+
+test "a point may end on any face, edge or corner of a part that it doesn't join" {
+  (x, y, z, is_bare) = each(
+    (600, 200, 460, false),
+    (601, 200, 460, true),
+    (590, 200, 460, false),
+    (589, 200, 460, true),
+    (600, 201, 460, true),
+    (600, 190, 460, false),
+    (600, 189, 460, true),
+    (600, 200, 461, true),
+  )
+
+  var design = with_up_screw(bench(), 120)
+  add_part(edit design, 10, "cap", (x, x + 10), (y, y + 10), (z, z + 10))
+  expect outline(design) == if is_bare { ["0 sticks_out up-screw -"] } else { [] }
+}
+
+test "a point is found whichever way its screw is driven" {
+  (way, length) = (each(Direction.all), each(20, 21))
+  cube = Block { x: (-10, 10), y: (-10, 10), z: (-10, 10) }
+  var design = Design { title: "Cube", parts: Map.of_pairs([("cube", bench().parts["seat"])]) }
+  design.parts["cube"].blocks = [cube]
+  design.tools = bench().tools
+  design.bag["long"] = Hardware { name: "Long screw", length, diameter: 4, count: 1 }
+  design.fasteners["screw"] = Fastener {
+    hardware: "long",
+    tool: "screwdriver",
+    joins: ["cube"],
+    head: Point { x: -10 * way.x, y: -10 * way.y, z: -10 * way.z },
+    direction: way,
+  }
+
+  design.steps = ["cube", "screw"]
+  expect outline(design) == if length == 21 { ["0 sticks_out screw -"] } else { [] }
+}
+
+test "a point in a part's hollow is reported, besides any other problem" {
+  var design = with_up_screw(bench_with_early_seat(), 70)  // It ends between the seat's skirts.
+  expect outline(design) == [
+    "6 tool_blocked right-bolt seat",
+    "0 misses up-screw seat",
+    "0 sticks_out up-screw -",
+    "reorder",
+  ]
+}
+
+test "a bolt with a barrel nut may stick out, but the barrel nut itself may not" {
+  var design = with_barrel_nut(bench())
+  design.parts["rail"].blocks = [
+    Block { x: (40, 68), y: (180, 220), z: (340, 400) },
+    Block { x: (68, 1160), y: (180, 220), z: (340, 360) },
+    Block { x: (1100, 1160), y: (180, 220), z: (360, 400) },
+  ]
+
+  expect outline(design) == []
+  design.bag["barrel"].length = 41
+  expect outline(design) == ["0 sticks_out left-barrel -"]
 }

@@ -8,6 +8,7 @@ pub proof fn faultless_in_parts(design: Design, all: Map<Id, Piece>, steps: List
     and design.has_sequence(all, steps)
   claim is_faultless(design)
     == (has_distinct_names(design)
+      and has_no_bare_points(design)
       and design.is_built_as_written(steps)
       and can_be_followed(steps, design.bag))
   claim works_as_written(design) == (design.is_built_as_written(steps) and order_works(steps))
