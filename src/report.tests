@@ -1,5 +1,5 @@
 import ./design { Fastener, Hardware, Part, Point, Tool }
-import ./geometry { Block, Direction, Span }
+import ./geometry { Block, Coordinate, Direction, Span }
 import ./samples {
   bench, bench_with_early_seat, bench_with_same_names, with_bare_nut, with_barrel_nut,
   with_bolt_heads, with_dowel, with_key_on_top, with_nut, with_up_screw, with_upper_bolt,
@@ -493,4 +493,55 @@ test "a bolt with a barrel nut may stick out, but the barrel nut itself may not"
   expect outline(design) == []
   design.bag["barrel"].length = 41
   expect outline(design) == ["0 sticks_out left-barrel -"]
+}
+
+// Four more blocks thicken the brace as far as `y`, except for a square pocket around the nut.
+fn with_pocket(take design: Design, y: Coordinate, width: Int) -> Design {
+  (left, right) = (550 - width / 2, 550 + width / 2)
+  (bottom, top) = (370 - width / 2, 370 + width / 2)
+  design.parts["brace"].blocks.extend([
+    Block { x: (500, left), y: (240, y), z: (340, 400) },
+    Block { x: (right, 600), y: (240, y), z: (340, 400) },
+    Block { x: (left, right), y: (240, y), z: (340, bottom) },
+    Block { x: (left, right), y: (240, y), z: (top, 400) },
+  ])
+
+  design
+}
+
+fn nut_space(design: Design) -> Block? { design.pieces()["nut"].fastening?.tool_space }
+
+test "a spanner's space goes on to its nut's inner face" {
+  expect nut_space(with_bare_nut(bench())) == Block { x: (520, 580), y: (240, 265), z: (340, 400) }
+}
+
+test "a nut in a tight pocket needs a tool that works on top of it" {
+  var design = with_pocket(with_bare_nut(bench()), y: 245, width: 12)
+  design.tools["spanner"].on_top = each<Bool?>(none, false)
+  expect outline(design) == ["8 tool_blocked nut brace", "deadlock"]
+
+  design.tools["spanner"].on_top = true
+  expect outline(design) == [] and nut_space(design)?.y == (245, 265)
+}
+
+test "a spanner may be as wide as its nut's pocket" {
+  var design = with_pocket(with_bare_nut(bench()), y: 245, width: 20)
+  design.tools["spanner"].width = 20
+  expect outline(design) == []
+  design.tools["spanner"].width = 21
+  expect outline(design) == ["8 tool_blocked nut brace", "deadlock"]
+}
+
+test "a spanner needs no room beside its nut's washer" {
+  design = with_pocket(with_nut(bench()), y: 242, width: 12)
+  expect outline(design) == [] and nut_space(design)?.y == (242, 267)
+  expect outline(with_pocket(with_nut(bench()), y: 243, width: 12))
+    == ["8 tool_blocked nut brace", "deadlock"]
+}
+
+test "a part that would stand beside a nut is suggested after it" {
+  var design = with_bare_nut(bench())
+  add_part(edit design, 8, "strip", (560, 600), (240, 245), (340, 400))
+  expect outline(design) == ["9 tool_blocked nut strip", "reorder"]
+  expect Report.on(design).suggested_steps.map(steps => copy steps[7..9]) == ["nut", "strip"]
 }

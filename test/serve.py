@@ -265,7 +265,9 @@ def check_four_benches():
         path = f"/products/bench/batches/{batch}"
         return json.loads(call(path, {"revision": revision}, token, status, "PUT"))
 
-    assert release("new-1", 1, 409)["error"] == "has_problems"
+    for revision in [1, 3]:
+        assert release(f"new-{revision}", revision, 409)["error"] == "has_problems"
+    release("new-2", 2, 201)
     release("new-4", 4, 201)
 
     for revision, (code, as_it_was) in enumerate(cartons.items(), 1):
