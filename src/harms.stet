@@ -51,6 +51,38 @@ pub proof fn washers_meet_nothing(
   split_block_is_clear(now, fastener, fastening.tool_space, room, obstacle)
 }
 
+// A tool that isn't `on_top` has room beside all that it grips, which is any head and the whole of
+// a nut. That holds as it's brought in, and while the fastener has `to_go` left to be driven.
+pub proof fn spanners_have_room(
+  design: Design,
+  piece: Piece,
+  placed: Piece,
+  obstacle: Block,
+  to_go: Int,
+  jaws: Block,
+) {
+  require design.describes(piece) and not collides(piece, placed) and piece.fastening is not none
+
+  claim if design.fasteners.get(piece.id) is some(fastener)
+      and design.bag.get(fastener.hardware) is some(hardware)
+      and design.tools.get(fastener.tool) is some(tool)
+      and tool.on_top != true
+      and 0 <= to_go <= hardware.length + design.room_for_tip(fastener)
+      and is_obstacle(obstacle, placed, fastener) {
+    top = -to_go - (hardware.head_height else 0)
+    bottom = if fastener.onto is none { -to_go } else { hardware.length - to_go }
+    if is_shaft(jaws, fastener, top - tool.length, bottom, tool.width) {
+      not shares_space(jaws, obstacle)
+        and not moves_through(jaws, fastener.approach else fastener.direction, obstacle)
+    }
+  }
+
+  fastening = piece.fastening else return
+  fastener = design.fasteners.get(piece.id) else return
+  if not is_obstacle(obstacle, placed, fastener) { return }
+  inner_block_is_clear(jaws, fastening.tool_space, fastening.approach, obstacle)
+}
+
 // The two axes meet at a right angle, at a point that's strictly between the ends of each shaft.
 pub proof fn bolts_cross_their_barrel_nuts(leaflet: Leaflet, design: Design, id: Id) {
   require is_sound(leaflet) and is_leaflet_of(leaflet, design)
