@@ -26,7 +26,8 @@
 10. There's always an admin who isn't disabled, and a removed admin can do nothing that needs that role.
 11. Two like bolts side by side, with level heads, don't block each other's `on_top` tool. The exception
     is an `approach` from the tips' end, which would take the tool through the furniture.
-12. In a newly released leaflet, no point ends in the open, unless its bolt has a nut or a barrel nut.
+12. In a newly released leaflet, no point ends in the open, unless its bolt has a nut or a barrel nut,
+    and a spanner has room beside its nut.
 
 ## Other rules
 - Each step adds one part, in one straight line, or one fastener. Sub-assemblies and parts that turn
@@ -36,6 +37,8 @@
   fastener, its head and its washers. It's as long as the tool, the fastener and its head together. A
   nut's is longer by its washers, and by how far its bolt's tip is past its outer face. An odd width is
   rounded up to an even one.
+- Unless a nut's tool is `on_top`, that space also goes on past the `head` point to the nut's inner face,
+  and stops short of its washers.
 - An `on_top` tool's space stops at the top of the head, if the hardware has one, even a nut's cap. Its
   far end, width and `approach` are the same.
 - From there to the `head` point, the fastener still needs room as wide as the widest of itself, its

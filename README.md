@@ -77,8 +77,10 @@ bolt's head. So when two bolts block each other's key, use this, and keep their 
 
     "hex-key": {"name": "4 mm hex key", "length": 30, "width": 140, "on_top": true}
 
-Leave it out, or make it `false`, for a tool that grips the head's sides, like a spanner. Any other
-value gets 400, even `null`. It changes nothing for hardware that has no head sizes.
+Leave it out, or make it `false`, for a tool that grips the sides, like a spanner. That needs its whole
+width beside a head, and beside a nut as far as the nut's inner face. So a nut in a tight pocket needs a
+tool that's `on_top`. Any other value gets 400, even `null`. It changes nothing for a bolt or a screw
+that has no head sizes.
 
 The fastener still needs room under the tool for its own head, shaft and washers. If it has an
 `approach` from the side, its tip needs a clear way in too, so put in the farther of two bolts first.
@@ -119,7 +121,8 @@ bolt's, and a part's gives those of its dowels.
 The leaflet's JSON keeps the design's own coordinates. A fastener's `blocks` has its shaft, or the nut
 itself. Where they apply, its `fastening` has the block of its `head`, its `barrel_nut`, `onto` and
 `receives`, and `washers`, each with its `hardware`, the `block` where it ends up and its `path` there.
-For an `on_top` tool, its `tool_space` stops at the top of that head.
+For an `on_top` tool, its `tool_space` stops at the top of that head. Any other tool's goes on to a
+nut's inner face.
 
 ## Routes
 
@@ -166,6 +169,8 @@ Lists of products, revisions and batches take `?limit=`, and `?from=` with the l
 - A fastener, its washers and its tool meet nothing as they're brought to the hole, or at any depth as
   it's driven, even with an `on_top` tool. But its shaft goes into what it joins and its barrel nut's
   shaft, and a nut's step ignores its bolt's shaft.
+- A tool that isn't `on_top` has room beside the head and the whole of the nut that it grips, on its way
+  in and at any depth.
 - Two like bolts with level heads, driven the same way, don't block each other's `on_top` tool, unless
   that comes from their tips' end. This is about the tool alone. A bolt that's brought in from the
   side can still be blocked by the other's head.
@@ -185,8 +190,7 @@ Lists of products, revisions and batches take `?limit=`, and `?from=` with the l
   as the JSON is read.
 
 Those proofs are about the spaces that NOTES.md describes, which leave some things out:
-- A tool is taken to stay behind the `head` point. For a nut that's its outer face, so **room for a
-  spanner beside a nut isn't checked**, and a nut in a tight pocket is approved.
+- An `on_top` tool is taken at the writer's word, so it's given no room beside a head or a nut.
 - Hardware with no head sizes is taken to have no head, so a later part may slide through the real one.
 - A tool, a fastener, a head or a washer is taken to fill the square around it. So a design can be
   refused, or called a deadlock, although a round tool would fit.

@@ -55,8 +55,8 @@ pub type Joins = List<Id>
   where 1 <= it.size <= 8 and Set.of(it).size == it.size, "must name 1 to 8 different parts"
 
 // `width` is the diameter of the circle that the tool sweeps as it turns. One that's `on_top` works
-// on top of the head, and any other grips its sides. That's optional, and not false by default, so
-// that a revision's JSON has it only if the writer sent it.
+// on top of the head, and any other grips its sides, or a nut's. That's optional, and not false by
+// default, so that a revision's JSON has it only if the writer sent it.
 pub data Tool { name: Name, length: Length, width: Length, on_top: Bool? = none }
 pub Tool is Json { null_is_none = false }
 
@@ -126,7 +126,12 @@ pub spec fn Design.is_tool_space(
 
   length = hardware.length + (hardware.head_height else 0) + tool.length + @room_for_tip(fastener)
   widest_fitting = max(hardware.head_diameter else 0, @widest(fastener.washers else []))
-  near_end = if tool.on_top == true { -(hardware.head_height else 0) } else { 0 }
+  near_end = if tool.on_top == true {
+    -(hardware.head_height else 0)
+  } else {
+    washers_start(fastener, hardware)
+  }
+
   is_shaft(
     space,
     fastener,
@@ -353,7 +358,8 @@ fn Design.fastener_piece(self, id: Id, fastener: Fastener) -> Piece {
   Piece { id, name: hardware.name, note, blocks: [shaft], direction, fastening }
 }
 
-// At the start the whole fastener stands outside its hole, with the tool behind it.
+// At the start the whole fastener stands outside its hole, with the tool behind it. A tool that
+// grips a nut's sides ends at its inner face.
 fn Design.tool_space(self, id: Id, fastener: Fastener, hardware: Hardware, tool: Tool) -> Block {
   proved require @is_valid_fastener(id, fastener)
   claim @is_tool_space(result, fastener, hardware, tool)
@@ -361,7 +367,9 @@ fn Design.tool_space(self, id: Id, fastener: Fastener, hardware: Hardware, tool:
 
   length = hardware.length + (hardware.head_height else 0) + tool.length + @run_up(id, fastener)
   width = max(tool.width, @full_width(fastener, hardware))
-  fastener.block(-length, -(tool.lift(hardware) else 0), width)
+  grips_nut = fastener.onto is not none and tool.on_top != true
+  near_end = if grips_nut { hardware.length } else { -(tool.lift(hardware) else 0) }
+  fastener.block(-length, near_end, width)
 }
 
 // How far short of the `head` point the tool's space stops, if it does.

@@ -103,7 +103,7 @@ test "an on_top tool's space is shorter at the head's end alone, whichever way i
   expect design.pieces()["left-bolt"].fastening?.tool_space == tool_space
 }
 
-test "on_top changes nothing if it's false, or for hardware with no head sizes" {
+test "on_top changes nothing if it's false, or for a bolt or a screw with no head sizes" {
   var headless = bench(), gripped = with_key_on_top(bench())
   for id in ["hex-key", "screwdriver"] { headless.tools[id].on_top = true }
   gripped.tools["hex-key"].on_top = false
@@ -161,7 +161,16 @@ test "a nut's washers lie ahead of it, and its tool's space gets them all over t
   fastening = nut.fastening else panic("it's a fastener")
   expect nut.blocks == [block((544, 556), (242, 247), (364, 376))]
   expect fastening.washers.map(it => (it.block.y, it.path.y)) == [((240, 242), (240, 247))]
-  expect fastening.tool_space == block((520, 580), (247, 267), (340, 400))
+  expect fastening.tool_space == block((520, 580), (242, 267), (340, 400))
+}
+
+test "a capped nut's spanner goes on to its inner face, or stops at the cap if it's on_top" {
+  (on_top, y) = each<(Bool, Span)>((false, (242, 271)), (true, (251, 271)))
+  var design = with_nut(bench())
+  design.bag["m6-nut"].head_height = 4
+  design.bag["m6-nut"].head_diameter = 8
+  design.tools["spanner"].on_top = on_top
+  expect design.pieces()["nut"].fastening?.tool_space.y == y
 }
 
 test "the largest nut fits at one end of the space, with its bolt at the other" {

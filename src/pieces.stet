@@ -20,7 +20,7 @@ pub data Fastening {
   joins: List<Id>,
   tool: Name,
   // The room that the tool and the fastener need outside the hole, from start to finish. It stops
-  // at the top of the head if there's a `clearance`.
+  // at the top of the head if there's a `clearance`, and takes in a nut that the tool grips.
   tool_space: Block,
   // The way that they travel to get there.
   approach: Direction,
