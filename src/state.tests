@@ -1,9 +1,11 @@
 // These tests break each rule on purpose. The routes never do, so nothing else would notice if a
 // rule were weakened.
 
+import json
 import sim
 import tasks
 import ./samples { bench }
+import ./shoppers
 
 fn revision(design: Design) -> Revision {
   Revision { design, saved_by: "mai", saved_at: Moment.epoch() }
@@ -91,4 +93,17 @@ fn title_published(saved: Design, checked: Design) -> Text? {
   state.revisions.insert(("bench", 2), revision(saved))
   _ = state.publish(lot("lot-2", 2), try leaflet.approve(checked))
   state.leaflets.get(("bench", 2))?.title
+}
+
+test "a new batch gets the leaflet that was just approved, and an earlier one keeps its own" {
+  var state = with_bench()  // Its leaflet isn't what this build makes of the bench.
+  approved = leaflet.approve(bench()) else panic("the bench wasn't approved")
+  code = state.publish(lot("lot-2", 1), approved)
+  expect leaflet_title(state, code) == bench().title
+  expect leaflet_title(state, first_code) == empty_leaflet().title
+}
+
+fn leaflet_title(state: State, code: Code) -> Text {
+  reply = shoppers.json_reply(state, code)
+  json.parse(reply.bytes() else panic("it has a body")).at("leaflet").at("title").text()
 }

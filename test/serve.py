@@ -267,7 +267,10 @@ def check_four_benches():
 
     for revision in [1, 3]:
         assert release(f"new-{revision}", revision, 409)["error"] == "has_problems"
-    release("new-2", 2, 201)
+    new_code = release("new-2", 2, 201)["carton_code"]
+    for code, span in [(new_code, [240, 265]), ("JR1H-JF4Z-MEM9", [245, 265])]:
+        nut = json.loads(call(f"/leaflets/{code}"))["leaflet"]["steps"][7]
+        assert nut["fastening"]["tool_space"]["y"] == span
     release("new-4", 4, 201)
 
     for revision, (code, as_it_was) in enumerate(cartons.items(), 1):
