@@ -65,10 +65,14 @@ pub spec fn State.is_right_leaflet(self, key: (Id, Int), leaflet: Leaflet) -> Bo
   is_sound(leaflet) and @revisions.row(key) is some(saved) and is_leaflet_of(leaflet, saved.design)
 }
 
-spec fn State.has_fit_design_for(self, release: Release) -> Bool {
-  @revisions.row((release.product, release.revision)) is some(saved)
+// Whether the release's design, and the leaflet that its code leads to, meet today's rules.
+spec fn State.is_fit_release(self, code: Code, release: Release) -> Bool {
+  key = (release.product, release.revision)
+  @revisions.row(key) is some(saved)
     and has_distinct_names(saved.design)
     and has_no_bare_points(saved.design)
+    and @leaflet_for(code) is some(leaflet)
+    and @is_right_leaflet(key, leaflet)
 }
 
 // The leaflet for the cartons that have this code.
@@ -137,7 +141,7 @@ pub State is saved_state.Stored {
       // This is about the release, since an earlier build may have saved its revision's leaflet.
       proved require every code: Code {
         if releases.row(code) is some(added) and before.releases.row(code) is none {
-          after.has_fit_design_for(added)
+          after.is_fit_release(code, added)
         }
       }
 
