@@ -71,6 +71,8 @@
 - Releasing a batch again with the same revision gets 200 and the same code, even if a later build
   finds a problem in that revision. A new batch of such a revision gets 409. Any revision may be
   released, not just the newest, and an engineer may release their own.
+- A new batch gets its leaflet as today's build works it out. So its `tool_space` may differ from that of
+  an earlier batch of the same revision, which keeps its own.
 - A released leaflet isn't corrected, even for a typing mistake. Release a new revision under a new
   batch name, and print the new code.
 - The service makes each batch's code. Shoppers may type it in either case, with O for 0 and I or

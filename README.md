@@ -204,7 +204,8 @@ Those proofs are about the spaces that NOTES.md describes, which leave some thin
   So a code that leads to a leaflet always leads to that same one.
 - Only an engineer or an admin adds a release.
 - A new release's revision has no matching names among its hardware, or among its tools, and no
-  point that ends in the open, even if an earlier build released that revision for another batch.
+  point that ends in the open. Its code leads to a leaflet that meets today's rules, such as room for a
+  spanner. All that holds even if an earlier build released that revision for another batch.
 
 **Proved,** of the functions that the routes call, for each call that doesn't panic:
 - A release records the product, batch and revision that were asked for, under the code that it

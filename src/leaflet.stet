@@ -230,3 +230,9 @@ pub proof fn equal_designs_share_leaflets(leaflet: Leaflet, design: Design, othe
 
   equal_designs_are_valid(design, other)
 }
+
+// The same goes for a leaflet, whose bag may be in another order.
+pub proof fn equal_leaflets_are_alike(leaflet: Leaflet, other: Leaflet, design: Design) {
+  require is_sound(leaflet) and is_leaflet_of(leaflet, design) and other == leaflet
+  claim is_sound(other) and is_leaflet_of(other, design)
+}

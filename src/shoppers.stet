@@ -53,7 +53,8 @@ fn find(state: State, typed: Str) -> Published? {
     product: release.product,
     batch: release.batch,
     revision: release.revision,
-    leaflet: state.leaflets.get((release.product, release.revision))
+    leaflet: state.own_leaflets.get(code)
+      else state.leaflets.get((release.product, release.revision))
       else panic("every release has a leaflet"),
   }
 }

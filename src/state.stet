@@ -3,7 +3,10 @@ import server/saved_state { Tx }
 import server/store
 import ./carton_codes { Code }
 import ./design { Design }
-import ./leaflet { Approved, Leaflet, equal_designs_share_leaflets, is_leaflet_of, is_sound }
+import ./leaflet {
+  Approved, Leaflet, equal_designs_share_leaflets, equal_leaflets_are_alike, is_leaflet_of,
+  is_sound,
+}
 import ./names { Id, Name }
 import ./problems {
   equal_designs_share_names, equal_designs_share_points, has_distinct_names, has_no_bare_points,
@@ -31,6 +34,8 @@ pub type State {
   pub revisions: store.Table<(Id, Int), Revision> = store.Table(),
   // By product and revision. The batches that were built to one revision share its leaflet.
   pub readonly leaflets: store.Table<(Id, Int), Leaflet> = store.Table(),
+  // A batch has its own instead, if an earlier build saved its revision's, and made it differently.
+  pub readonly own_leaflets: store.Table<Code, Leaflet> = store.Table(),
   pub readonly releases: store.Table<Code, Release, store.InMemory, ReleaseIndexes> = store.Table(),
 }
 
@@ -49,13 +54,18 @@ pub fn State.publish(edit self, release: Release, approved: Approved) -> Code {
   if saved.design != approved.design { panic("the approved design is the released revision's") }
   proof equal_designs_share_names(approved.design, saved.design)
   proof equal_designs_share_points(approved.design, saved.design)
-  if not @leaflets.has(key) {
-    proof equal_designs_share_leaflets(approved.leaflet, approved.design, saved.design)
-    @leaflets.insert(key, approved.leaflet)
-  }
+  proof equal_designs_share_leaflets(approved.leaflet, approved.design, saved.design)
 
   var code = carton_codes.draw()
-  while @releases.has(code) { code = carton_codes.draw() }
+  while @releases.has(code) or @own_leaflets.has(code) { code = carton_codes.draw() }
+  match @leaflets.get(key) {
+    none => @leaflets.insert(key, approved.leaflet)
+    some(shared) if shared == approved.leaflet => {
+      proof equal_leaflets_are_alike(approved.leaflet, shared, saved.design)
+    }
+    some(_) => @own_leaflets.insert(code, approved.leaflet)
+  }
+
   @releases.insert(code, release)
   code
 }
@@ -78,7 +88,7 @@ spec fn State.is_fit_release(self, code: Code, release: Release) -> Bool {
 // The leaflet for the cartons that have this code.
 pub spec fn State.leaflet_for(self, code: Code) -> Leaflet? {
   release = try @releases.row(code)
-  @leaflets.row((release.product, release.revision))
+  @own_leaflets.row(code) else @leaflets.row((release.product, release.revision))
 }
 
 // What's true of all the rows, and not just of those that one change adds.
@@ -87,7 +97,10 @@ pub spec fn State.is_valid(self) -> Bool {
     if @leaflets.row(key) is some(leaflet) { @is_right_leaflet(key, leaflet) }
   })
     and every code: Code {
-      if @releases.row(code) is not none { @leaflet_for(code) is not none }
+      if @releases.row(code) is some(release) {
+        @leaflet_for(code) is some(leaflet)
+          and @is_right_leaflet((release.product, release.revision), leaflet)
+      }
     }
 }
 
@@ -97,7 +110,7 @@ pub State is saved_state.Stored {
   keeps_members = true
 
   fn rules(before: State, after: State, edit tx: Tx) {
-    State { products, revisions, leaflets, releases } = after
+    State { products, revisions, leaflets, own_leaflets, releases } = after
 
     products_stay = products.all_changes(before.products, (_, _, product) => product is not none)
     kept_products_stay = tx.keeps_rule("a product is never removed", products_stay)
@@ -114,7 +127,12 @@ pub State is saved_state.Stored {
     proved require kept_releases_stay
 
     leaflets_stay = leaflets.all_old_rows(before.leaflets, _ => false)
-    kept_leaflets_stay = tx.keeps_rule("a leaflet is never changed or removed", leaflets_stay)
+      and own_leaflets.all_changes(
+        before.own_leaflets,
+        (code, was, _) => was is none and releases.has(code) and not before.releases.has(code),
+      )
+    kept_leaflets_stay =
+      tx.keeps_rule("a leaflet is never changed, replaced or removed", leaflets_stay)
     proved require kept_leaflets_stay
 
     has_leaflet = releases.all_new_values(

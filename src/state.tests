@@ -68,6 +68,22 @@ test "a leaflet is never changed or removed" {
   expect not is_allowed(with_bench(), state => state.leaflets.remove(("bench", 1)))
 }
 
+test "a batch gets a leaflet of its own only as it's released, and keeps it" {
+  (code, changed) = (Code("000000000002"), Leaflet { ..empty_leaflet(), title: "Wider bench" })
+  expect is_allowed(with_bench(), state => {
+    state.releases.put(code, lot("lot-2", 1))
+    state.own_leaflets.put(code, changed)
+  })
+
+  expect not is_allowed(with_bench(), state => state.own_leaflets.put(code, changed))
+  expect not is_allowed(with_bench(), state => state.own_leaflets.put(first_code, changed))
+
+  var before = with_bench()
+  before.own_leaflets.put(first_code, empty_leaflet())
+  expect not is_allowed(before, state => state.own_leaflets.put(first_code, changed))
+  expect not is_allowed(before, state => state.own_leaflets.remove(first_code))
+}
+
 test "a release needs a leaflet and an engineer" {
   role = each(Role.all)
   number = each(1, 2)
@@ -101,6 +117,15 @@ test "a new batch gets the leaflet that was just approved, and an earlier one ke
   code = state.publish(lot("lot-2", 1), approved)
   expect leaflet_title(state, code) == bench().title
   expect leaflet_title(state, first_code) == empty_leaflet().title
+}
+
+test "batches whose leaflets are the same share one" {
+  var state = State {}
+  state.revisions.insert(("bench", 1), revision(bench()))
+  approved = leaflet.approve(bench()) else panic("the bench wasn't approved")
+  _ = state.publish(lot("lot-1", 1), approved)
+  _ = state.publish(lot("lot-2", 1), approved)
+  expect state.leaflets.size() == 1 and state.own_leaflets.size() == 0
 }
 
 fn leaflet_title(state: State, code: Code) -> Text {
