@@ -1,5 +1,5 @@
 import ./design { Design, Hardware, Part, Point }
-import ./geometry { Block }
+import ./geometry { Block, Span }
 import ./samples { bench, with_barrel_nut, with_bolt_heads, with_dowel, with_nut, with_washers }
 
 fn page_for(design: Design) -> Text {
@@ -148,4 +148,41 @@ test "a part's step points to those of its dowels" {
   design.steps.insert(2, "top-dowel")
   expect steps_on(page_for(design))[5].contains("It goes onto the dowels of step 3 and step 5.")
   expect page_for(design).count("It goes onto") == 1
+}
+
+// For each step, the lines under it.
+fn lists_on(page: Str) -> List<List<Text>> {
+  page.split_text("<li>").list()[1..].map(item => {
+    item.cut_text("</li>").0.split_text(" <br>").list()[1..].map(line => copy line)
+  })
+}
+
+test "a part of several blocks lists them, so the page shows which way up it goes" {
+  (z, place) =
+    each<(Span, Str)>(((0, 80), "1060 mm right"), ((100, 180), "1060 mm right, 100 mm up"))
+  var design = bench()
+  design.parts["right-end"].blocks.push(Block { x: (1060, 1160), y: (0, 400), z })
+  page = page_for(design)
+  expect steps_on(page)[3]
+    == "Right end.</b> Slide it into place from the right. "
+      + "It measures 140 × 400 × 420 mm, and its corner ends up 1060 mm right."
+  expect lists_on(page).map(lines => lines.size) == [0, 0, 0, 2, 0, 3, 0, 0]
+  expect lists_on(page)[3] == [
+    "Block 1 measures 40 × 400 × 420 mm, and its corner ends up 1160 mm right.",
+    "Block 2 measures 100 × 400 × 80 mm, and its corner ends up {place}.",
+  ]
+
+  expect lists_on(page)[5] == [
+    "Block 1 measures 1320 × 400 × 30 mm, and its corner ends up 60 mm left, 420 mm up.",
+    "Block 2 measures 30 × 400 × 90 mm, and its corner ends up 60 mm left, 330 mm up.",
+    "Block 3 measures 30 × 400 × 90 mm, and its corner ends up 1230 mm right, 330 mm up.",
+  ]
+
+  expect page.count("several blocks") == 1
+}
+
+test "a page whose parts have one block each says nothing of blocks" {
+  var design = bench()
+  design.parts["seat"].blocks.truncate(1)
+  expect not page_for(design).lower_ascii().contains("block")
 }
