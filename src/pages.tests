@@ -186,3 +186,67 @@ test "a page whose parts have one block each says nothing of blocks" {
   design.parts["seat"].blocks.truncate(1)
   expect not page_for(design).lower_ascii().contains("block")
 }
+
+type Near = Int where -40 <= it <= 40
+type Extent = Int where 1 <= it <= 40
+data DrawnBlock { corner: (Near, Near, Near), size: (Extent, Extent, Extent) }
+type DrawnPart = List<DrawnBlock> where 1 <= it.size <= 16
+type DrawnParts = List<DrawnPart> where 1 <= it.size <= 4
+
+// The parts stand in a row, so that none is in another's way.
+fn design_of(parts: DrawnParts) -> Design {
+  var all = Map<Id, Part>()
+  for at, part in parts {
+    blocks = part.map(block => {
+      ((x, y, z), (width, depth, height)) = (block.corner, block.size)
+      left = x + at * 200
+      Block { x: (left, left + width), y: (y, y + depth), z: (z, z + height) }
+    })
+
+    all["part-{at}"] = Part { name: "Part", blocks, direction: :down }
+  }
+
+  Design { title: "Row", parts: all, steps: all.keys() }
+}
+
+// Reads words like "30 × 400 × 90 mm, and its corner ends up 60 mm left, 330 mm up." as a shopper
+// would, from the starting corner.
+fn read_block(words: Str, start: Offset) -> Block? {
+  (size, place) = words.cut('.').0.cut_text(" mm, and its corner ends up ")
+  [width, depth, height] =
+    size.split_text(" × ").list().filter_map(side => side.to_int()) else return none
+  var x = start.x, y = start.y, z = start.z
+  for move in (try place).split_text(", ") {
+    if move == "at the starting corner" { continue }
+    (number, way) = move.cut_text(" mm ")
+    distance = try number.to_int()
+    match try way {
+      "right" => x += distance
+      "left" => x -= distance
+      "back" => y += distance
+      "forward" => y -= distance
+      "up" => z += distance
+      "down" => z -= distance
+      else => return none
+    }
+  }
+
+  Block { x: (x, x + width), y: (y, y + depth), z: (z, z + height) }
+}
+
+test "the page's words give back every block that was checked, in order" (parts: DrawnParts) {
+  design = design_of(parts)
+  first = design.parts["part-0"].blocks
+  start = Offset {
+    x: first.map(block => block.x.0).sorted()[0],
+    y: first.map(block => block.y.0).sorted()[0],
+    z: first.map(block => block.z.0).sorted()[0],
+  }
+
+  shapes = page_for(design).split_text("<li>").list()[1..].map(step => {
+    boxes = step.split_text(" measures ").list()[1..].filter_map(words => read_block(words, start))
+    if boxes.size == 1 { boxes } else { copy boxes[1..] }  // The first is around the others.
+  })
+
+  expect shapes == design.parts.values().map(part => part.blocks)
+}
