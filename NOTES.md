@@ -22,7 +22,7 @@
 7. A design that can be built as it's written, with those spaces, can be released, unless a point ends
    in the open, or two kinds of hardware or two tools share a name.
 8. In a newly released leaflet, a name means one kind of hardware, or one tool.
-9. Each size and place on the page is the one that was checked.
+9. The page gives each block's size and place, and each size and place on it is the one that was checked.
 10. There's always an admin who isn't disabled, and a removed admin can do nothing that needs that role.
 11. Two like bolts side by side, with level heads, don't block each other's `on_top` tool. The exception
     is an `approach` from the tips' end, which would take the tool through the furniture.
@@ -78,8 +78,8 @@
 - The service makes each batch's code. Shoppers may type it in either case, with O for 0 and I or
   L for 1. Spaces and dashes of any kind are skipped, and so are invisible formatting marks.
 - The page's own words are in English, and it has no drawings. Names and notes may be in any language.
-- The page gives each size in the bag, and where each piece ends up. Places are measured from the
-  left, front, bottom corner of the box around the first step's part. Earlier releases' pages do too.
+- The page gives each size in the bag, and where each piece and block ends up. Places are measured from
+  the left, front, bottom corner of the box around the first step's part. Earlier releases' pages do too.
 - The page lists a nut's washers as the design does, from the nut onward, so the last goes on first.
 - A title or a name has up to 120 characters, a note 500, an id 64, and a design's JSON 8 MiB. A block
   lies within 1 km of the origin and a head within 900 m. A tool or a fastener measures up to 10 m.

@@ -115,6 +115,8 @@ Each row of the bag gives a size, as diameter × length. A part's step gives the
 it (x × y × z), and where that box's left, front, bottom corner ends up. A fastener's step gives where
 its `head` point ends up. Places are measured from the *starting corner*, which is that corner
 of the first step's part, and read like "40 mm right, 180 mm back, 340 mm up". Zeros are left out.
+If a part has several blocks, its step also lists each one's size and corner, in the design's order, so
+the shopper can tell which way up it goes. The page then explains that list once.
 A step names its washers in order. A bolt's gives its barrel nut's step number, a nut's gives its
 bolt's, and a part's gives those of its dowels.
 
@@ -178,8 +180,8 @@ Lists of products, revisions and batches take `?limit=`, and `?from=` with the l
   inside both shafts. Each nut faces its bolt on the same axis, and every nut and washer lies wholly
   on its shaft. Each dowel enters every part that it receives, and goes in before it.
 - The numbers that are worked out for a step are the writer's own: the size and corner of the smallest
-  box around a part, or a fastener's head, measured from the first step's corner. That step is always
-  a part. Putting those numbers and the bag's sizes on the page is only tested.
+  box around a part and of each of its blocks, or a fastener's head, measured from the first step's
+  corner. That step is always a part. Putting those numbers and the bag's sizes on the page is only tested.
 - A report's `can_release` agrees with that approval, and it lists a problem whenever that's false.
 - A report has `suggested_steps` or a `deadlock` exactly when the writer's order doesn't work. The
   suggestion has every piece once, with no obstruction and no early fastener. There's a deadlock only
@@ -235,12 +237,13 @@ revision's report always uses today's rules, so read it to check a leaflet that 
   keeps as much of the writer's order as NOTES.md says.
 - That new codes are random, and that a printed one reads back as itself, typed as NOTES.md allows.
 - Writing a leaflet or a release as JSON, and the page's words, with its washers and step numbers.
+  Generated parts are read back from the page, block by block.
 - That the routes pass the right values to the proved functions, and send their answers. The server
   is compared with a plain list of revisions and cartons, and tried with a draft and without it.
 - Who may call each route, and releases that race, meet a crash or meet a change of role.
 - That a removed admin is shut out, even in a write that's under way or after a restart, and that of
   two who remove each other at once, one stays. Changes among admins are compared with a plain model.
-- That an earlier build's data keeps its codes and leaflets, that its pages gain sizes and places, and
-  that a page and JSON from just before washers, nuts and dowels stay the same, byte for byte. So do
-  those from just before `on_top`.
+- That an earlier build's data keeps its codes and leaflets, and that its pages gain sizes, places and
+  blocks. The JSON from three earlier builds stays the same, byte for byte, and so does the rest of the
+  page from two of them.
 - That the routes take the largest design. Timed by hand, each takes under a second.

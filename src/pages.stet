@@ -46,7 +46,17 @@ pub fn show_leaflet(carton_code: Str, leaflet: Leaflet) -> Html {
     }
 
     words = "{action} {measurements(piece, first)}"
-    steps.push("<li><b>{piece.name}.</b> {words} <i>{piece.note}</i></li>")
+    blocks = block_lines(piece, first)
+    steps.push("<li><b>{piece.name}.</b> {words} <i>{piece.note}</i>{blocks}</li>")
+  }
+
+  about_blocks: Html = if leaflet.steps.any(piece => piece.blocks.size > 1) {
+    """
+      <p>Where a part is shaped like several blocks joined together, its step lists them. Each block's
+      size and corner are given as a part's are. Turn the part so that every block ends up in its place.</p>
+      """
+  } else {
+    ""
   }
 
   document(leaflet.title, """
@@ -59,7 +69,7 @@ pub fn show_leaflet(carton_code: Str, leaflet: Leaflet) -> Html {
     <p>Left, right, front and back are as you face the front of the furniture.</p>
     <p>Picture the smallest box around each part, once it's in place. A part's size is that box's
     width × depth × height, and its corner is the box's left, front, bottom corner. Every place is
-    measured from the <b>starting corner</b>, which is the corner of {first.name} in step 1.</p>
+    measured from the <b>starting corner</b>, which is the corner of {first.name} in step 1.</p>{about_blocks}
     <ol>{steps}</ol>
     """)
 }
@@ -128,8 +138,23 @@ fn measurements(piece: Piece, first: Piece) -> Text {
     return "The middle of its head ends up {place}.{hint}"
   }
 
-  Offset { x, y, z } = places.size_of(piece)
-  "It measures {x} × {y} × {z} mm, and its corner ends up {place}."
+  "It {size_and_corner(places.size_of(piece), place)}"
+}
+
+// The box around a part of several blocks doesn't show which way up it goes.
+fn block_lines(piece: Piece, first: Piece) -> List<Html> {
+  if piece.blocks.size == 1 { return [] }
+  var lines = List<Html>()
+  for at, block in piece.blocks {
+    place = in_words(places.place_of_block(block, first))
+    lines.push(" <br>Block {at + 1} {size_and_corner(places.size_of_block(block), place)}")
+  }
+
+  lines
+}
+
+fn size_and_corner(size: Offset, place: Str) -> Text {
+  "measures {size.x} × {size.y} × {size.z} mm, and its corner ends up {place}."
 }
 
 fn in_words(place: Offset) -> Text {

@@ -37,24 +37,29 @@ fn box_around(blocks: [Block]) -> Block {
 fn cover(a: Span, b: Span) -> Span { (min(a.0, b.0), max(a.1, b.1)) }
 
 // From the left, front, bottom corner of the box around the piece to the opposite one.
-pub fn size_of(piece: Piece) -> Offset {
-  Block { x, y, z } = box_around(piece.blocks)
+pub fn size_of(piece: Piece) -> Offset { size_of_block(box_around(piece.blocks)) }
+
+pub fn size_of_block(block: Block) -> Offset {
+  Block { x, y, z } = block
   Offset { x: x.1 - x.0, y: y.1 - y.0, z: z.1 - z.0 }
 }
 
 // Where a part's left, front, bottom corner ends up, or the middle of a fastener's head. It's
 // measured from the starting corner, which is that corner of the first step's part.
 pub fn place_of(piece: Piece, first: Piece) -> Offset {
-  start = corner_of(first)
-  end = if piece.fastening is none { corner_of(piece) } else { head_of(piece) }
+  end = if piece.fastening is none { corner_of(box_around(piece.blocks)) } else { head_of(piece) }
+  from_start(end, first)
+}
+
+pub fn place_of_block(block: Block, first: Piece) -> Offset { from_start(corner_of(block), first) }
+
+fn from_start(end: Offset, first: Piece) -> Offset {
+  start = corner_of(box_around(first.blocks))
   Offset { x: end.x - start.x, y: end.y - start.y, z: end.z - start.z }
 }
 
 // This and the next are measured from the design's origin.
-fn corner_of(part: Piece) -> Offset {
-  Block { x, y, z } = box_around(part.blocks)
-  Offset { x: x.0, y: y.0, z: z.0 }
-}
+fn corner_of(block: Block) -> Offset { Offset { x: block.x.0, y: block.y.0, z: block.z.0 } }
 
 fn head_of(fastener: Piece) -> Offset {
   (Block { x, y, z }, direction) = (fastener.blocks[0], fastener.direction)
@@ -96,6 +101,17 @@ pub proof fn measures_match_design(design: Design, piece: Piece, first: Piece, s
   } else {
     design.fasteners.get(piece.id) is some(fastener)
       and is_at(place_of(piece, first), start, fastener.head.x, fastener.head.y, fastener.head.z)
+  }
+
+  // A block's size and place lead back to the writer's block at the same position in the list.
+  claim if design.parts.get(piece.id) is some(part) {
+    piece.blocks.size == part.blocks.size and every at, block in part.blocks {
+      size = size_of_block(piece.blocks[at])
+      is_at(place_of_block(piece.blocks[at], first), start, block.x.0, block.y.0, block.z.0)
+        and block.x.0 + size.x == block.x.1
+        and block.y.0 + size.y == block.y.1
+        and block.z.0 + size.z == block.z.1
+    }
   }
 }
 

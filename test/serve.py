@@ -4,6 +4,7 @@ and with data that an earlier build saved."""
 import hashlib
 import json
 import os
+import re
 import subprocess
 import tarfile
 import time
@@ -208,6 +209,20 @@ def check_earlier_data():
     assert call("/products/bench/revisions/1/report", token=token).count("same_name") == 2
 
 
+SEAT_BLOCKS = (
+    " <br>Block 1 measures 1320 × 400 × 30 mm, and its corner ends up 60 mm left, 420 mm up."
+    " <br>Block 2 measures 30 × 400 × 90 mm, and its corner ends up 60 mm left, 330 mm up."
+)
+RIGHT_SKIRT = " <br>Block 3 measures 30 × 400 × 90 mm, and its corner ends up 1230 mm right, 330 mm up."
+
+
+def without_blocks(page):
+    """Takes the seat's blocks, and the paragraph about them, out of a bench's page."""
+    rest, count = re.subn(r"<p>Where a part is shaped like several blocks[^<]*</p>", "", page)
+    assert count == 1 and rest.count(SEAT_BLOCKS + RIGHT_SKIRT) == 1
+    return rest.replace(SEAT_BLOCKS + RIGHT_SKIRT, "")
+
+
 def check_plain_bench():
     """The build of commit 530afa6, which knew no washers, nuts or dowels, released the example
     bench as lot-1. The digests are of that build's replies."""
@@ -216,7 +231,7 @@ def check_plain_bench():
     leaflet, page = call(f"/leaflets/{code}"), call(f"/?code={code}")
     revision = call("/products/bench/revisions/1", token=token)
     assert digest(leaflet) == "7b87fc7eeb6fab9a81341604a62ea6e4e5a11b99aa90313bd3b32ee1f872b352"
-    assert digest(page) == "59a5206bf614a395274950c3bb473e9cfd625aeabf9cabf0f95c9d2f35819cb4"
+    assert digest(without_blocks(page)) == "59a5206bf614a395274950c3bb473e9cfd625aeabf9cabf0f95c9d2f35819cb4"
     assert digest(revision) == "eb2334fd4189d5a0e45bedc64caae2d0f2bbccc57802f1e8747cfab6b5573c68"
 
     report = json.loads(call("/products/bench/revisions/1/report", token=token))
@@ -234,7 +249,7 @@ def check_headed_bench():
     leaflet, page = call(f"/leaflets/{code}"), call(f"/?code={code}")
     revision = call("/products/bench/revisions/1", token=token)
     assert digest(leaflet) == "e38585518f745f9905087e44723f6c2263eae514a0d488866c0638aa252d77c9"
-    assert digest(page) == "6b95e3f990eb11eaeb0fd70af546ef4d7be5528d4f4f84919a3b5deb253a45c7"
+    assert digest(without_blocks(page)) == "6b95e3f990eb11eaeb0fd70af546ef4d7be5528d4f4f84919a3b5deb253a45c7"
     assert digest(revision) == "e41083cb334b420f35de68f0ae46d33d7f559c07bf074365e0ee8d3fdce09aa3"
 
     design = json.loads(revision)["design"]
@@ -276,6 +291,7 @@ def check_four_benches():
     for revision, (code, as_it_was) in enumerate(cartons.items(), 1):
         assert release(f"lot-{revision}", revision, 200)["carton_code"] == code
         assert digest(call(f"/leaflets/{code}")) == as_it_was
+        assert SEAT_BLOCKS in call(f"/?code={code}")
 
 
 server = start()
@@ -295,7 +311,8 @@ try:
     server.wait()
     server = start()
     assert call(f"/leaflets/{code}") == leaflet
-    assert call(f"/?code={code}").count("<li>") == 2500
+    page = call(f"/?code={code}")
+    assert page.count("<li>") == 2500 and page.count("<br>Block ") == 500 * 16
     assert json.loads(call("/products/bench/revisions/1", token=token))["design"] == largest_design()
     assert len(json.loads(call("/products/bench/revisions", token=token))["items"]) == 3
 
