@@ -250,3 +250,17 @@ test "the page's words give back every block that was checked, in order" (parts:
 
   expect shapes == design.parts.values().map(part => part.blocks)
 }
+
+test "the bag tells apart bolts that differ only in their heads" {
+  var design = with_bolt_heads(bench(), diameter: 13, height: 4)
+  design.parts["seat"].blocks.truncate(2)
+  bolt = Hardware { ..design.bag["m6x70"], name: "Bolt A", count: 1 }
+  design.bag["m6x70"] = bolt
+  design.bag["bolt-b"] = Hardware { ..bolt, name: "Bolt B", head_diameter: 40, head_height: 35 }
+  design.fasteners["right-bolt"].hardware = "bolt-b"
+
+  page = page_for(design)
+  expect page.contains("<td>Bolt A</td><td>6 × 70 mm, head 13 × 4 mm</td>")
+  expect page.contains("<td>Bolt B</td><td>6 × 70 mm, head 40 × 35 mm</td>")
+  expect page.contains("<td>4 × 50 screw</td><td>4 × 50 mm</td>")
+}

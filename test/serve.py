@@ -293,6 +293,9 @@ def check_four_benches():
         assert digest(call(f"/leaflets/{code}")) == as_it_was
         assert SEAT_BLOCKS in call(f"/?code={code}")
 
+    page = call("/?code=YMM4-QBSY-YY04")
+    assert "6 × 70 mm, head 13 × 4 mm" in page and "6 × 70 mm, head 40 × 35 mm" in page
+
 
 server = start()
 try:
