@@ -1,4 +1,4 @@
-import ./design { Design, Hardware, Part, Point }
+import ./design { Count, Design, Hardware, Length, Part, Point }
 import ./geometry { Block, Span }
 import ./samples { bench, with_barrel_nut, with_bolt_heads, with_dowel, with_nut, with_washers }
 
@@ -263,4 +263,44 @@ test "the bag tells apart bolts that differ only in their heads" {
   expect page.contains("<td>Bolt A</td><td>6 × 70 mm, head 13 × 4 mm</td>")
   expect page.contains("<td>Bolt B</td><td>6 × 70 mm, head 40 × 35 mm</td>")
   expect page.contains("<td>4 × 50 screw</td><td>4 × 50 mm</td>")
+}
+
+// Reads words like "6 × 70 mm".
+fn read_sizes(words: Str) -> (Length, Length)? {
+  (across, along) = (try words.strip_suffix(" mm")).cut_text(" × ")
+  (try Length.of(try across.to_int()), try Length.of(try (try along).to_int()))
+}
+
+fn read_last_row(page: Str) -> Hardware? {
+  row = try page.cut_text("</td></tr></table>").0.split_text("<tr><td>").last()
+  [name, sizes, count, spares] = row.split_text("</td><td>").list() else return none
+  (shaft, head) = sizes.cut_text(", head ")
+  (diameter, length) = try read_sizes(shaft)
+  head_sizes = read_sizes(head else "")
+  Hardware {
+    name: try Name.of(name),
+    length,
+    diameter,
+    count: try Count.of(try count.to_int()),
+    spares: try Count.of(try spares.to_int()),
+    head_diameter: head_sizes?.0,
+    head_height: head_sizes?.1,
+  }
+}
+
+// A field that's added to Hardware is drawn too, so this fails until the page gives it.
+test "a row of the bag gives back all that was checked of its hardware" (
+  drawn: Hardware,
+  head: (Length, Length)?,
+) {
+  var design = bench()
+  design.bag["spare"] = Hardware {
+    ..drawn,
+    name: "Spare",
+    spares: drawn.count,
+    head_diameter: head?.0,
+    head_height: head?.1,
+  }
+
+  expect read_last_row(page_for(design)) == design.bag["spare"]
 }
