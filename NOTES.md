@@ -22,7 +22,8 @@
 7. A design that can be built as it's written, with those spaces, can be released, unless a point ends
    in the open, or two kinds of hardware or two tools share a name.
 8. In a newly released leaflet, a name means one kind of hardware, or one tool.
-9. The page gives each block's size and place, and each size and place on it is the one that was checked.
+9. The page gives each block's size and place, and each head's size. Each size and place on it is the
+   one that was checked.
 10. There's always an admin who isn't disabled, and a removed admin can do nothing that needs that role.
 11. Two like bolts side by side, with level heads, don't block each other's `on_top` tool. The exception
     is an `approach` from the tips' end, which would take the tool through the furniture.

@@ -111,14 +111,16 @@ they're equal after these changes, and no others:
 
 ## The shopper's page
 
-Each row of the bag gives a size, as diameter × length. A part's step gives the size of the box around
-it (x × y × z), and where that box's left, front, bottom corner ends up. A fastener's step gives where
-its `head` point ends up. Places are measured from the *starting corner*, which is that corner
-of the first step's part, and read like "40 mm right, 180 mm back, 340 mm up". Zeros are left out.
-If a part has several blocks, its step also lists each one's size and corner, in the design's order, so
-the shopper can tell which way up it goes. The page then explains that list once.
-A step names its washers in order. A bolt's gives its barrel nut's step number, a nut's gives its
-bolt's, and a part's gives those of its dowels.
+Each row of the bag gives a size, as diameter × length, and any head's as diameter × height, like
+"6 × 70 mm, head 13 × 4 mm". A part's step gives the size of the box around it (x × y × z), and where
+that box's left, front, bottom corner ends up. If a part has several blocks, its step also lists each
+one's size and corner, in the design's order, so the shopper can tell which way up it goes. The page
+then explains that list once.
+
+A fastener's step gives where its `head` point ends up. Places are measured from the *starting corner*,
+which is the corner of the first step's part, and read like "40 mm right, 180 mm back, 340 mm up". Zeros
+are left out. A step names its washers in order. A bolt's gives its barrel nut's step number, a nut's
+gives its bolt's, and a part's gives those of its dowels.
 
 The leaflet's JSON keeps the design's own coordinates. A fastener's `blocks` has its shaft, or the nut
 itself. Where they apply, its `fastening` has the block of its `head`, its `barrel_nut`, `onto` and
@@ -237,13 +239,13 @@ revision's report always uses today's rules, so read it to check a leaflet that 
   keeps as much of the writer's order as NOTES.md says.
 - That new codes are random, and that a printed one reads back as itself, typed as NOTES.md allows.
 - Writing a leaflet or a release as JSON, and the page's words, with its washers and step numbers.
-  Generated parts are read back from the page, block by block.
+  Generated parts and hardware are read back from the page, with every block and head.
 - That the routes pass the right values to the proved functions, and send their answers. The server
   is compared with a plain list of revisions and cartons, and tried with a draft and without it.
 - Who may call each route, and releases that race, meet a crash or meet a change of role.
 - That a removed admin is shut out, even in a write that's under way or after a restart, and that of
   two who remove each other at once, one stays. Changes among admins are compared with a plain model.
-- That an earlier build's data keeps its codes and leaflets, and that its pages gain sizes, places and
-  blocks. The JSON from three earlier builds stays the same, byte for byte, and so does the rest of the
-  page from two of them.
+- That an earlier build's data keeps its codes and leaflets, and that its pages gain sizes, places,
+  blocks and head sizes. The JSON from four earlier builds stays the same, byte for byte, and so does
+  the rest of the page from two of them.
 - That the routes take the largest design. Timed by hand, each takes under a second.

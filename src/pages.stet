@@ -29,8 +29,8 @@ pub fn ask_for_code(was_not_found: Bool) -> Html {
 pub fn show_leaflet(carton_code: Str, leaflet: Leaflet) -> Html {
   var bag = List<Html>(), tools = Set<Text>(), steps = List<Html>()
   for _, hardware in leaflet.bag {
-    Hardware { name, diameter, length, count, spares, .. } = hardware
-    size = "{diameter} × {length} mm"
+    Hardware { name, count, spares, .. } = hardware
+    size = hardware_size(hardware)
     bag.push("<tr><td>{name}</td><td>{size}</td><td>{count}</td><td>{spares}</td></tr>")
   }
 
@@ -72,6 +72,12 @@ pub fn show_leaflet(carton_code: Str, leaflet: Leaflet) -> Html {
     measured from the <b>starting corner</b>, which is the corner of {first.name} in step 1.</p>{about_blocks}
     <ol>{steps}</ol>
     """)
+}
+
+fn hardware_size(hardware: Hardware) -> Text {
+  size = "{hardware.diameter} × {hardware.length} mm"
+  (some(diameter), some(height)) = (hardware.head_diameter, hardware.head_height) else return size
+  "{size}, head {diameter} × {height} mm"
 }
 
 fn step_numbers(steps: [Piece]) -> Map<Id, Int> {

@@ -249,7 +249,9 @@ def check_headed_bench():
     leaflet, page = call(f"/leaflets/{code}"), call(f"/?code={code}")
     revision = call("/products/bench/revisions/1", token=token)
     assert digest(leaflet) == "e38585518f745f9905087e44723f6c2263eae514a0d488866c0638aa252d77c9"
-    assert digest(without_blocks(page)) == "6b95e3f990eb11eaeb0fd70af546ef4d7be5528d4f4f84919a3b5deb253a45c7"
+    assert page.count(", head 13 × 4 mm") == 1
+    rest = without_blocks(page).replace(", head 13 × 4 mm", "")
+    assert digest(rest) == "6b95e3f990eb11eaeb0fd70af546ef4d7be5528d4f4f84919a3b5deb253a45c7"
     assert digest(revision) == "e41083cb334b420f35de68f0ae46d33d7f559c07bf074365e0ee8d3fdce09aa3"
 
     design = json.loads(revision)["design"]
