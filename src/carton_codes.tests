@@ -27,6 +27,19 @@ test "a code reads back, whatever separates its symbols" (symbols: [u8; 12], gap
   expect read(typed) == code
 }
 
+// Every character that has the Dash property in Unicode 17.
+const dashes = "-\u{58a}\u{5be}\u{1400}\u{1806}\u{2010}\u{2011}\u{2012}\u{2013}\u{2014}\u{2015}"
+  + "\u{2053}\u{207b}\u{208b}\u{2212}\u{2e17}\u{2e1a}\u{2e3a}\u{2e3b}\u{2e40}\u{2e5d}\u{301c}"
+  + "\u{3030}\u{30a0}\u{fe31}\u{fe32}\u{fe58}\u{fe63}\u{ff0d}\u{10d6e}\u{10ead}"
+
+test "every dash is skipped, and nothing else is but spaces and formatting marks" {
+  for number in 0..0x20000 {
+    c = Char.of(u32(number)) else continue
+    is_skipped = dashes.contains("{c}") or c.is_space() or unicode.category(c) == :format
+    expect read("7K3M{c}9QXA{c}2TRD") == if is_skipped { "7K3M9QXA2TRD" } else { none }
+  }
+}
+
 // Skipping one could turn a mistyped code into another batch's.
 test "no letter or digit is skipped, in any language" (extra: Char) {
   if unicode.is_letter(extra) or unicode.is_digit(extra) {

@@ -602,6 +602,21 @@ test "a code that's pasted with other spaces or dashes still finds its leaflet" 
   })
 }
 
+test "a code that's pasted with minus signs finds its page and its JSON, but not with stars"
+    with scenarios {
+  with_server(() => {
+    code = release(set_up_bench(), "lot-1", 1).text_at("carton_code")
+    for route in ["/?code=", "/leaflets/"] {
+      for dash in ["\u{2212}", "\u{2053}", "\u{207b}", "\u{208b}"] {
+        shown = anonymous().get(route + code.replace("-", dash).percent_encode())
+        expect shown.status() == 200 and shown.body == anonymous().get(route + code).body
+      }
+
+      expect anonymous().get(route + code.replace("-", "*")).status() == 404
+    }
+  })
+}
+
 type Furniture = bench | stool
 type Lot = first | second
 type RevisionNumber = Int where 1 <= it <= 3
