@@ -77,7 +77,8 @@
 - A released leaflet isn't corrected, even for a typing mistake. Release a new revision under a new
   batch name, and print the new code.
 - The service makes each batch's code. Shoppers may type it in either case, with O for 0 and I or
-  L for 1. Spaces and dashes of any kind are skipped, and so are invisible formatting marks.
+  L for 1. Spaces of any kind are skipped, and so are invisible formatting marks and every character
+  that has Unicode's Dash property, such as a minus sign.
 - The page's own words are in English, and it has no drawings. Names and notes may be in any language.
 - The page gives each size in the bag, and where each piece and block ends up. Places are measured from
   the left, front, bottom corner of the box around the first step's part. Earlier releases' pages do too.

@@ -32,6 +32,11 @@ pub fn read(typed: Str) -> Code? {
 }
 
 // A pasted code can have any kind of space or dash, and marks that can't be seen.
-fn is_separator(c: Char) -> Bool {
-  c.is_space() or unicode.category(c) is :dash_punctuation | :format
+fn is_separator(c: Char) -> Bool { c.is_space() or unicode.category(c) == :format or is_dash(c) }
+
+// The first and last code point of each run of dashes.
+const dash_ranges: List<Int> = unicode.property_ranges("Dash") else panic("it's a Unicode property")
+
+fn is_dash(c: Char) -> Bool {
+  dash_ranges.chunks(2).any(run => run is [first, last] and first <= Int(c) <= last)
 }
