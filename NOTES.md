@@ -1,10 +1,7 @@
 # Notes
 
 ## Open questions
-- **May a bolt that's brought in from the side pass over something low?** An `on_top` tool does, but its
-  space is only long enough for the bolt to arrive with its tip at the hole. So by rule 1, the tip needs a
-  clear way in along the `approach`, and a moulding or another bolt's head on that line gives
-  `fastener_blocked`. If a shopper can be trusted to put the bolt in first, that check could go.
+None.
 
 ## What must always hold
 1. No published step moves anything through what's already assembled, heads and washers included. But a
@@ -44,7 +41,7 @@
   far end, width and `approach` are the same.
 - From there to the `head` point, the fastener still needs room as wide as the widest of itself, its
   head and its washers. Its tip starts at the `head` point, so that much of its shaft needs a clear way
-  in along the `approach`. A nut needs the whole width on that way in, and so does a fastener whose
+  in along the `approach`, even from the side. A nut needs the whole width on that way in, and so does a fastener whose
   shaft, past its washers, is shorter than its head is high. What's in the way gives `fastener_blocked`.
 - A washer needs its own width all the way from the `head` point to its place. So one that's wider than
   the nut or washer behind it can be `fastener_blocked` by a lip that those would clear.
