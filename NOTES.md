@@ -41,8 +41,9 @@ None.
   far end, width and `approach` are the same.
 - From there to the `head` point, the fastener still needs room as wide as the widest of itself, its
   head and its washers. Its tip starts at the `head` point, so that much of its shaft needs a clear way
-  in along the `approach`, even from the side. A nut needs the whole width on that way in, and so does a fastener whose
-  shaft, past its washers, is shorter than its head is high. What's in the way gives `fastener_blocked`.
+  in along the `approach`, even from the side. A nut needs the whole width on that way in, and so does a
+  fastener whose shaft, past its washers, is shorter than its head is high. What's in the way gives
+  `fastener_blocked`.
 - A washer needs its own width all the way from the `head` point to its place. So one that's wider than
   the nut or washer behind it can be `fastener_blocked` by a lip that those would clear.
 - A bolt may go into its barrel nut's shaft, but not its head or washers.

@@ -174,7 +174,7 @@ Lists of products, revisions and batches take `?limit=`, and `?from=` with the l
   it's driven, even with an `on_top` tool. But its shaft goes into what it joins and its barrel nut's
   shaft, and a nut's step ignores its bolt's shaft.
 - A tool that isn't `on_top` has room beside the head and the whole of the nut that it grips, on its way
-  in and at any depth.
+  in and at any depth. That too ignores the nut's own bolt's shaft.
 - Two like bolts with level heads, driven the same way, don't block each other's `on_top` tool, unless
   that comes from their tips' end. This is about the tool alone. A bolt that's brought in from the
   side can still be blocked by the other's head.
@@ -182,8 +182,9 @@ Lists of products, revisions and batches take `?limit=`, and `?from=` with the l
   inside both shafts. Each nut faces its bolt on the same axis, and every nut and washer lies wholly
   on its shaft. Each dowel enters every part that it receives, and goes in before it.
 - The numbers that are worked out for a step are the writer's own: the size and corner of the smallest
-  box around a part and of each of its blocks, or a fastener's head, measured from the first step's
-  corner. That step is always a part. Putting those numbers and the bag's sizes on the page is only tested.
+  box around a part, those of each of its blocks, or a fastener's head, measured from the first step's
+  corner. That step is always a part. Putting those numbers and the bag's sizes on the page is only
+  tested.
 - A report's `can_release` agrees with that approval, and it lists a problem whenever that's false.
 - A report has `suggested_steps` or a `deadlock` exactly when the writer's order doesn't work. The
   suggestion has every piece once, with no obstruction and no early fastener. There's a deadlock only
@@ -198,6 +199,7 @@ Those proofs are about the spaces that NOTES.md describes, which leave some thin
 - Hardware with no head sizes is taken to have no head, so a later part may slide through the real one.
 - A tool, a fastener, a head or a washer is taken to fill the square around it. So a design can be
   refused, or called a deadlock, although a round tool would fit.
+- Only the middle of a tip is checked, so the side of a shaft may break out of a part.
 - Any overlap with a fastener's round shaft counts as going in, however shallow. Whether it's tight,
   or holds, isn't checked.
 
