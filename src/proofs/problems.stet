@@ -24,7 +24,17 @@ pub proof fn faultless_in_parts(design: Design, all: Map<Id, Piece>, steps: List
     one_way_as_written(design, all, steps, other)
   }
 
-  if design.is_built_as_written(steps) { same_pieces(design, steps, all) }
+  if not design.is_built_as_written(steps) { return }
+  same_pieces(design, steps, all)
+
+  // Without this, the claim about `fasteners_hold` takes a long search.
+  prove every piece in steps {
+    every other in steps {
+      if piece.fastening is some(own) and (own.joins.has(other.id) or own.receives.has(other.id)) {
+        other.fastening is none
+      }
+    }
+  }
 }
 
 proof fn valid_names_are_known(design: Design, all: Map<Id, Piece>, piece: Piece) {
