@@ -5,10 +5,10 @@ import server/access_test { Customer }
 import server/request_search
 import server/scenarios { Reply, TestClient, anonymous, as_user, kill, power_loss, start, wait }
 import server/two_worlds
-import ./design { Design, Fastener }
+import ./design { Design, Fastener, Hardware }
 import ./samples {
   bench, bench_json, bench_with_all_hardware, bench_with_early_seat, bench_with_same_names,
-  with_bolt_heads, with_key_on_top, with_up_screw, with_upper_bolt,
+  with_bolt_heads, with_bare_nut, with_key_on_top, with_up_screw, with_upper_bolt,
 }
 import ./names
 
@@ -173,6 +173,10 @@ fn leaflet_for(released: Reply) -> Reply {
   anonymous().get("/leaflets/{released.text_at("carton_code")}")
 }
 
+fn page_for(released: Reply) -> Reply {
+  anonymous().get("/?code={released.text_at("carton_code")}")
+}
+
 // Returns an engineer, who has saved revisions 1 and 2 of the bench. The second has two spares.
 fn set_up_bench() -> TestClient {
   lan = hire("lan", :engineer)
@@ -261,6 +265,71 @@ test "a leaflet's JSON has each head, washer, nut and dowel that was checked" wi
         + `"path":{"x":[-2,0],"y":[194,206],"z":[364,376]}}],"barrel_nut":"left-barrel"}`
     expect shown.json_at("leaflet.steps.4.fastening.receives") == `["right-end"]`
     expect shown.text_at("leaflet.steps.9.fastening.onto") == "brace-bolt"
+  })
+}
+
+test "a nut's washers lie in order from the nut inward, in the JSON and on the page"
+    with scenarios {
+  var design = with_bare_nut(bench())
+  design.bag["spring"] = Hardware { name: "Spring washer", length: 1, diameter: 10, count: 1 }
+  design.bag["flat"] = Hardware { name: "Flat washer", length: 2, diameter: 12, count: 1 }
+  design.fasteners["nut"].washers = ["spring", "flat"]
+  design.fasteners["nut"].head.y = 248
+  with_server(() => {
+    lan = set_up_bench()
+    expect save(lan, design).json_at("report.problems") == "[]"
+    released = release(lan, "lot-1", 3)
+    (shown, nut) = (leaflet_for(released), "leaflet.steps.7.fastening")
+    expect shown.json_at("{nut}.washers.0.block.y") == "[242,243]"
+    expect shown.json_at("{nut}.washers.1.block.y") == "[240,242]"
+    expect shown.json_at("{nut}.tool_space.y") == "[243,268]"
+    expect page_for(released).body
+      .contains("Washers, in order from the nut inward: Spring washer, then Flat washer.")
+  })
+}
+
+test "a design of parts alone is released, and its page has an empty bag and no tools"
+    with scenarios {
+  steps: List<names.Id> = ["rail", "left-end", "right-end", "seat"]
+  with_server(() => {
+    lan = set_up_bench()
+    saved = save(lan, Design { title: "Bench", parts: bench().parts, steps })
+    expect saved.json_at("report.problems") == "[]"
+    page = page_for(release(lan, "lot-1", 3)).body
+    expect page.contains(
+      "<table><tr><th>Item</th><th>Diameter × length</th><th>Packed</th><th>Left over</th></tr></table>"
+    )
+    expect page.contains("<h2>Tools</h2>\n<p>None</p>")
+  })
+}
+
+type Limited = title | note | blocks | tool_length
+
+// The bench's JSON, with this much in one field.
+fn bench_with_size(limited: Limited, size: Int) -> Text {
+  rail = `{"x": [40, 1160], "y": [180, 220], "z": [340, 400]}`
+  match limited {
+    :title => bench_json.replace("Hội An garden bench", "\u{1ebf}".repeat(size))
+    :note => bench_json.replace("The oiled side faces up.", "\u{1ebf}".repeat(size))
+    :blocks => bench_json.replace(rail, "{rail}, ".repeat(size - 1) + rail)
+    :tool_length => bench_json.replace(`"length": 200`, `"length": ` + "{size}")
+  }
+}
+
+test "a design at a limit is released, and one more is refused by its field" with scenarios {
+  (limited, limit, field) = each<(Limited, Int, Str)>(
+    (:title, 120, "title"),
+    (:note, 500, "parts.seat.note"),
+    (:blocks, 16, "parts.rail.blocks"),
+    (:tool_length, 10_000, "tools.screwdriver.length"),
+  )
+
+  with_server(() => {
+    lan = set_up_bench()
+    saved = lan.post("/products/bench/revisions", bench_with_size(limited, limit))
+    expect saved.json_at("report.problems") == "[]" and release(lan, "lot-1", 3).status() == 201
+    refusal = lan.post("/products/bench/revisions", bench_with_size(limited, limit + 1))
+    expect refusal.status() == 400 and refusal.text_at("field") == field
   })
 }
 
@@ -469,6 +538,24 @@ test "an admin who has left is shut out, and what they released stays" with scen
     start([])
     expect release(bo, "lot-2", 1).status() == 401
     expect leaflet_for(released).status() == 200 and leaflet_for(released).body == original.body
+  })
+}
+
+test "a disabled admin keeps their name and stays disabled, and those whom they added still work"
+    with scenarios {
+  with_server(() => {
+    _ = set_up_bench()
+    (admin, bo, bo_id) = (log_in("admin"), hire("bo", :admin), id_of("bo"))
+    new = `{"name":"mai","password":"mai password","role":"engineer"}`
+    expect bo.post("/staff", new).status() == 201
+    expect remove(admin, bo_id, :disable).status() == 204
+    expect release(log_in("mai"), "lot-1", 1).status() == 201
+
+    again = admin.post("/staff", `{"name":"bo","password":"a long password","role":"writer"}`)
+    expect again.status() == 409 and again.text_at("error") == "taken"
+    expect admin.put("/staff/{bo_id}/role", `{"role":"engineer"}`).status() == 204
+    expect admin.get("/staff").contains(`"name":"bo","role":"engineer","is_disabled":true`)
+    expect anonymous().post("/login", "name=bo&password=bo+password", :form).status() == 403
   })
 }
 

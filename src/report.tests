@@ -545,3 +545,51 @@ test "a part that would stand beside a nut is suggested after it" {
   expect outline(design) == ["9 tool_blocked nut strip", "reorder"]
   expect Report.on(design).suggested_steps.map(steps => copy steps[7..9]) == ["nut", "strip"]
 }
+
+test "a screw that no step adds still sticks out, and is suggested as soon as it can go in" {
+  var design = with_up_screw(bench(), 120)
+  design.steps.retain(id => id != "up-screw")
+  expect outline(design)
+    == ["0 sticks_out up-screw -", "0 left_out up-screw -", "0 bag_mismatch long -", "reorder"]
+  expect Report.on(design).suggested_steps
+    == bench().steps[..6] + ["up-screw", "left-screw", "right-screw"]
+}
+
+test "a nut that no step adds still lets its bolt stick out, and is suggested just after it" {
+  var design = with_bare_nut(bench())
+  design.steps.retain(id => id != "nut")
+  expect outline(design) == ["0 left_out nut -", "0 bag_mismatch m6-nut -", "reorder"]
+  expect Report.on(design).suggested_steps
+    == bench().steps[..5] + ["brace", "brace-bolt", "nut"] + bench().steps[5..]
+}
+
+test "a dowel may be flush with the far side of the part that it joins, but may not stick out" {
+  var design = bench()
+  design.tools["mallet"] = Tool { name: "Mallet", length: 100, width: 50 }
+  design.bag["8x50"] = Hardware { name: "Dowel", length: 50, diameter: 8, count: 1 }
+  design.fasteners["dowel"] = Fastener {
+    hardware: "8x50",
+    tool: "mallet",
+    joins: ["rail"],
+    receives: ["trim"],
+    head: Point { x: 600, y: 170, z: 370 },
+    direction: :backward,
+  }
+
+  design.steps.insert(5, "dowel")
+  add_part(edit design, 7, "trim", (500, 700), (160, 180), (340, 400))
+  design.parts["trim"].direction = :backward
+  expect outline(design) == []
+
+  design.bag["8x50"].length = 51
+  expect outline(design) == ["0 sticks_out dowel -"]
+}
+
+test "a zero-width space tells two names apart, but a no-break space doesn't" {
+  var design = bench()
+  design.bag["m6x70"].name = "Screw"
+  design.bag["4x50"].name = "Screw\u{200b}"
+  expect outline(design) == []
+  design.bag["4x50"].name = "Screw\u{a0}"
+  expect outline(design) == ["0 same_name m6x70 4x50"]
+}
