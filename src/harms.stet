@@ -23,8 +23,8 @@ pub proof fn washers_meet_nothing(
       and design.bag.get(washers[at]) is some(washer)
       and 0 <= to_go <= hardware.length + design.room_for_tip(fastener)
       and is_obstacle(obstacle, placed, fastener) {
-    depth = washers_start(fastener, hardware) + design.thickness(washers[..at]) - to_go
-    if is_shaft(now, fastener, depth, depth + washer.length, washer.diameter) {
+    depth = bearing_face_depth(fastener, hardware) + design.thickness(washers[..at]) - to_go
+    if is_around_axis(now, fastener, depth, depth + washer.length, washer.diameter) {
       not shares_space(now, obstacle)
         and if depth + washer.length <= 0 and has_way_in(fastener, hardware, tool, to_go) {
           not moves_through(now, fastener.approach else fastener.direction, obstacle)
@@ -39,10 +39,16 @@ pub proof fn washers_meet_nothing(
   kind = washers.get(at) else return
   washer = design.bag.get(kind) else return
   if not is_obstacle(obstacle, placed, fastener) { return }
-  depth = washers_start(fastener, hardware) + design.thickness(washers[..at])
+  depth = bearing_face_depth(fastener, hardware) + design.thickness(washers[..at])
   prove design.thickness(washers[..at]) >= 0
   prove fastening.washers.size == washers.size
-  prove is_shaft(fastening.washers[at].path, fastener, 0, depth + washer.length, washer.diameter)
+  prove is_around_axis(
+    fastening.washers[at].path,
+    fastener,
+    0,
+    depth + washer.length,
+    washer.diameter,
+  )
   prove not shares_space(fastening.washers[at].path, obstacle)
   prove washer.diameter <= design.widest(washers)
   inner_block_is_clear(now, fastening.tool_space, fastening.approach, obstacle)
@@ -71,7 +77,7 @@ pub proof fn spanners_have_room(
       and is_obstacle(obstacle, placed, fastener) {
     top = -to_go - (hardware.head_height else 0)
     bottom = if fastener.onto is none { -to_go } else { hardware.length - to_go }
-    if is_shaft(jaws, fastener, top - tool.length, bottom, tool.width) {
+    if is_around_axis(jaws, fastener, top - tool.length, bottom, tool.width) {
       not shares_space(jaws, obstacle)
         and not moves_through(jaws, fastener.approach else fastener.direction, obstacle)
     }
@@ -133,8 +139,8 @@ proof fn crossing_shafts(
   b: Fastener,
   b_size: Hardware,
 ) {
-  require is_shaft(a_shaft, a, 0, a_size.length, a_size.diameter)
-  require is_shaft(b_shaft, b, 0, b_size.length, b_size.diameter)
+  require is_around_axis(a_shaft, a, 0, a_size.length, a_size.diameter)
+  require is_around_axis(b_shaft, b, 0, b_size.length, b_size.diameter)
   claim axes_cross(a_shaft, a.direction, b_shaft, b.direction)
     == cross_within(a, a_size.length, b, b_size.length)
 
@@ -208,8 +214,8 @@ proof fn block_on_shaft(
   bolt: Fastener,
   size: Hardware,
 ) {
-  require is_shaft(block, nut, from, to, width)
-    and is_shaft(shaft, bolt, 0, size.length, size.diameter)
+  require is_around_axis(block, nut, from, to, width)
+    and is_around_axis(shaft, bolt, 0, size.length, size.diameter)
   require nut.direction.is_opposite(bolt.direction)
 
   spec depth = depth_of(nut.head, bolt)
@@ -227,7 +233,7 @@ pub proof fn dowels_enter_their_parts(leaflet: Leaflet, design: Design, at: Int,
     design.bag.get(dowel.hardware) is some(size)
       and design.parts.get(part_id) is some(part)
       and piece.blocks.first() is some(shaft)
-      and is_shaft(shaft, dowel, 0, size.length, size.diameter)
+      and is_around_axis(shaft, dowel, 0, size.length, size.diameter)
       and (any block in part.blocks { shaft_meets(shaft, dowel.direction, size.diameter, block) })
       and not design.steps[..at].has(part_id)
   }
@@ -270,7 +276,7 @@ pub proof fn washers_are_on_their_shafts(leaflet: Leaflet, design: Design, at: I
   last = design.bag.get(kind) else return
   prove design.thickness(washers) == design.thickness(washers[..washers.size - 1]) + last.length
   path = fastening.washers[washers.size - 1].path
-  prove is_shaft(path, fastener, 0, design.thickness(washers), last.diameter)
+  prove is_around_axis(path, fastener, 0, design.thickness(washers), last.diameter)
     and last.diameter > size.diameter
   prove every block in part.blocks { not shares_space(path, block) }
   prove any block in part.blocks { shares_space(piece.blocks[0], block) }

@@ -4,7 +4,7 @@ part harms
 import json { Json }
 import ./design {
   Bag, Design, Fastener, Hardware, Tool, depth_of, equal_designs_are_valid,
-  equal_designs_share_pieces, is_shaft, washers_start,
+  equal_designs_share_pieces, is_around_axis, bearing_face_depth,
 }
 import ./geometry {
   Block, Direction, Span, axes_cross, is_on_shaft, is_within, moves_through, shaft_meets,
@@ -120,9 +120,10 @@ pub proof fn driving_meets_nothing(
       and 0 <= to_go <= hardware.length + design.room_for_tip(fastener)
       and is_obstacle(obstacle, placed, fastener) {
     top = -to_go - (hardware.head_height else 0)
-    is_tool = is_shaft(now, fastener, top - tool.length, top, tool.width)
-    is_head = hardware.head_diameter is some(width) and is_shaft(now, fastener, top, -to_go, width)
-    is_body = is_shaft(now, fastener, -to_go, hardware.length - to_go, hardware.diameter)
+    is_tool = is_around_axis(now, fastener, top - tool.length, top, tool.width)
+    is_head =
+      hardware.head_diameter is some(width) and is_around_axis(now, fastener, top, -to_go, width)
+    is_body = is_around_axis(now, fastener, -to_go, hardware.length - to_go, hardware.diameter)
     may_enter = ((fastener.joins else []).has(placed.id) or fastener.barrel_nut == placed.id)
       and not is_head_or_washer(obstacle, placed)
     is_brought_in = is_tool

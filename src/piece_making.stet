@@ -77,7 +77,10 @@ fn Design.tool_space(self, id: Id, fastener: Fastener, hardware: Hardware, tool:
   claim @is_tool_space(result, fastener, hardware, tool)
   claim never panics
 
-  length = hardware.length + (hardware.head_height else 0) + tool.length + @run_up(id, fastener)
+  length = hardware.length
+    + (hardware.head_height else 0)
+    + tool.length
+    + @measure_room_for_tip(id, fastener)
   width = max(tool.width, @full_width(fastener, hardware))
   grips_nut = fastener.onto is not none and tool.on_top != true
   near_end = if grips_nut { hardware.length } else { -(tool.lift(hardware) else 0) }
@@ -105,10 +108,10 @@ fn Design.clearance(
   height = try tool.lift(hardware)
   path = fastener.block(-height, 0, @full_width(fastener, hardware))
   thickness = (fastener.washers else []).sum(washer => @bag[washer].length)
-  is_bare = fastener.onto is none and hardware.length - thickness >= height
+  starts_with_shaft_alone = fastener.onto is none and hardware.length - thickness >= height
   Clearance {
     path,
-    tip: if is_bare { fastener.block(-height, 0, hardware.diameter) } else { path },
+    tip: if starts_with_shaft_alone { fastener.block(-height, 0, hardware.diameter) } else { path },
   }
 }
 
@@ -119,8 +122,9 @@ fn Design.full_width(self, fastener: Fastener, hardware: Hardware) -> Length {
   max(hardware.diameter, max(hardware.head_diameter else 0, widest_washer))
 }
 
-// A nut starts further back than other fasteners, with its washers clear of its bolt's tip.
-fn Design.run_up(self, id: Id, nut: Fastener) -> Int {
+// A nut starts further back than other fasteners, with its washers clear of its bolt's tip. Returns
+// how much further.
+fn Design.measure_room_for_tip(self, id: Id, nut: Fastener) -> Int {
   proved require @is_valid_fastener(id, nut)
   claim result == @room_for_tip(nut) and result >= 0
   claim nut.has_room_at(-result - 30_000)
@@ -130,10 +134,10 @@ fn Design.run_up(self, id: Id, nut: Fastener) -> Int {
   depth = bolt.direction.x * (nut.head.x - bolt.head.x)
     + bolt.direction.y * (nut.head.y - bolt.head.y)
     + bolt.direction.z * (nut.head.z - bolt.head.z)
-  sticks_out = max(@bag[bolt.hardware].length - depth, 0)
+  tip_past_nut = max(@bag[bolt.hardware].length - depth, 0)
   thickness = (nut.washers else []).sum(washer => @bag[washer].length)
   prove thickness == @thickness(nut.washers else [])
-  sticks_out + thickness
+  tip_past_nut + thickness
 }
 
 fn Fastener.head_block(self, hardware: Hardware) -> Block? {
@@ -173,7 +177,7 @@ fn Design.washers_on(self, fastener: Fastener, start: Int) -> List<Washer> {
 // `head` point. An odd diameter is rounded up, so the block never leaves any of it out.
 fn Fastener.block(self, from: Int, to: Int, diameter: Length) -> Block {
   proved require from < to and @has_room_at(from) and @has_room_at(to)
-  claim is_shaft(result, self, from, to, diameter)
+  claim is_around_axis(result, self, from, to, diameter)
   claim never panics
 
   radius = diameter.ceil_div(2)

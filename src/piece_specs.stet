@@ -17,7 +17,7 @@ pub spec fn Design.describes(self, piece: Piece) -> Bool {
       and piece.note == fastener.note
       and piece.direction == fastener.direction
       and piece.blocks.size == 1
-      and is_shaft(piece.blocks[0], fastener, 0, hardware.length, hardware.diameter)
+      and is_around_axis(piece.blocks[0], fastener, 0, hardware.length, hardware.diameter)
       and fastening.hardware == fastener.hardware
       and fastening.joins == (fastener.joins else [])
       and fastening.onto == fastener.onto
@@ -26,7 +26,7 @@ pub spec fn Design.describes(self, piece: Piece) -> Bool {
       and fastening.tool == tool.name
       and fastening.approach == (fastener.approach else fastener.direction)
       and is_head(fastening.head, fastener, hardware)
-      and @are_washers(fastening.washers, fastener, washers_start(fastener, hardware))
+      and @are_washers(fastening.washers, fastener, bearing_face_depth(fastener, hardware))
       and @is_tool_space(fastening.tool_space, fastener, hardware, tool)
       and @is_clearance(fastening.clearance, fastener, hardware, tool)
   } else {
@@ -52,10 +52,10 @@ pub spec fn Design.is_tool_space(
   near_end = if tool.on_top == true {
     -(hardware.head_height else 0)
   } else {
-    washers_start(fastener, hardware)
+    bearing_face_depth(fastener, hardware)
   }
 
-  is_shaft(
+  is_around_axis(
     space,
     fastener,
     -length,
@@ -76,10 +76,17 @@ pub spec fn Design.is_clearance(
   if tool.on_top == true and hardware.head_height is some(height) {
     washers = fastener.washers else []
     width = max(hardware.diameter, max(hardware.head_diameter else 0, @widest(washers)))
-    is_bare = fastener.onto is none and @thickness(washers) + height <= hardware.length
+    starts_with_shaft_alone =
+      fastener.onto is none and @thickness(washers) + height <= hardware.length
     clearance is some(room)
-      and is_shaft(room.path, fastener, -height, 0, width)
-      and is_shaft(room.tip, fastener, -height, 0, if is_bare { hardware.diameter } else { width })
+      and is_around_axis(room.path, fastener, -height, 0, width)
+      and is_around_axis(
+        room.tip,
+        fastener,
+        -height,
+        0,
+        if starts_with_shaft_alone { hardware.diameter } else { width },
+      )
   } else {
     clearance is none
   }
@@ -87,13 +94,15 @@ pub spec fn Design.is_clearance(
 
 spec fn is_head(head: Block?, fastener: Fastener, hardware: Hardware) -> Bool {
   if hardware.head_height is some(height) and hardware.head_diameter is some(diameter) {
-    head is some(block) and is_shaft(block, fastener, -height, 0, diameter)
+    head is some(block) and is_around_axis(block, fastener, -height, 0, diameter)
   } else {
     head is none
   }
 }
 
-pub spec fn washers_start(fastener: Fastener, hardware: Hardware) -> Int {
+// The depth of the face that presses down as the fastener is tightened. That's the underside of a
+// head, or a nut's inner face. Washers start there, and a tool that grips the sides ends there.
+pub spec fn bearing_face_depth(fastener: Fastener, hardware: Hardware) -> Int {
   if fastener.onto is none { 0 } else { hardware.length }
 }
 
@@ -110,8 +119,8 @@ spec fn Design.are_washers(self, washers: [Washer], fastener: Fastener, start: I
 spec fn Design.is_washer(self, washer: Washer, fastener: Fastener, id: Id, depth: Int) -> Bool {
   washer.hardware == id
     and @bag.get(id) is some(kind)
-    and is_shaft(washer.block, fastener, depth, depth + kind.length, kind.diameter)
-    and is_shaft(washer.path, fastener, 0, depth + kind.length, kind.diameter)
+    and is_around_axis(washer.block, fastener, depth, depth + kind.length, kind.diameter)
+    and is_around_axis(washer.path, fastener, 0, depth + kind.length, kind.diameter)
 }
 
 pub spec fn Design.thickness(self, washers: [Id]) -> Int {
@@ -148,11 +157,17 @@ pub spec fn depth_of(point: Point, fastener: Fastener) -> Int {
   }
 }
 
-// Whether the block is the square space around something round that lies on the fastener's axis.
-// `from` and `to` are depths, measured from where its head ends up in the way that it's driven.
-// This doesn't use Direction's columns or `Fastener.block`, so that a slip in those can't change
-// it.
-pub spec fn is_shaft(block: Block, fastener: Fastener, from: Int, to: Int, width: Int) -> Bool {
+// Whether the block is the square space around something round that lies on the fastener's axis,
+// such as its shaft, its head, a washer or the sweep of its tool. `from` and `to` are depths,
+// measured from where its head ends up in the way that it's driven. This doesn't use Direction's
+// columns or `Fastener.block`, so that a slip in those can't change it.
+pub spec fn is_around_axis(
+  block: Block,
+  fastener: Fastener,
+  from: Int,
+  to: Int,
+  width: Int,
+) -> Bool {
   Point { x, y, z } = fastener.head
   is_along_x = is_centered(block.y, y, width) and is_centered(block.z, z, width)
   is_along_y = is_centered(block.x, x, width) and is_centered(block.z, z, width)

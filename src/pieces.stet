@@ -55,7 +55,7 @@ pub data Clearance {
 pub data Washer is Json {
   hardware: Id,
   block: Block,  // where it ends up
-  // The room that it needs from the end of the tool's space, up to and including that block.
+  // The room that it needs from its fastener's `head` point, up to and including that block.
   path: Block,
 }
 

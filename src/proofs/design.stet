@@ -52,7 +52,7 @@ pub proof fn equal_designs_share_pieces(design: Design, other: Design, piece: Pi
   equal_designs_share_sizes(design, other, ids)
   prove other.room_for_tip(fastener) == design.room_for_tip(fastener)
   prove other.is_tool_space(fastening.tool_space, fastener, hardware, tool)
-  prove other.are_washers(fastening.washers, fastener, washers_start(fastener, hardware))
+  prove other.are_washers(fastening.washers, fastener, bearing_face_depth(fastener, hardware))
 }
 
 proof fn equal_designs_share_sizes(design: Design, other: Design, washers: [Id]) {
