@@ -59,7 +59,7 @@ fn Design.fastener_piece(self, id: Id, fastener: Fastener) -> Piece {
     tool_space: @tool_space(id, fastener, hardware, tool),
     approach: fastener.approach else direction,
     head: fastener.head_block(hardware),
-    washers: @washers_on(fastener, if onto is none { 0 } else { hardware.length }),
+    washers: @washers_on(fastener, fastener.measure_bearing_face(hardware)),
     barrel_nut: fastener.barrel_nut,
     onto,
     receives: fastener.receives else [],
@@ -70,8 +70,7 @@ fn Design.fastener_piece(self, id: Id, fastener: Fastener) -> Piece {
   Piece { id, name: hardware.name, note, blocks: [shaft], direction, fastening }
 }
 
-// At the start the whole fastener stands outside its hole, with the tool behind it. A tool that
-// grips a nut's sides ends at its inner face.
+// At the start the whole fastener stands outside its hole, with the tool behind it.
 fn Design.tool_space(self, id: Id, fastener: Fastener, hardware: Hardware, tool: Tool) -> Block {
   proved require @is_valid_fastener(id, fastener)
   claim @is_tool_space(result, fastener, hardware, tool)
@@ -82,18 +81,26 @@ fn Design.tool_space(self, id: Id, fastener: Fastener, hardware: Hardware, tool:
     + tool.length
     + @measure_room_for_tip(id, fastener)
   width = max(tool.width, @full_width(fastener, hardware))
-  grips_nut = fastener.onto is not none and tool.on_top != true
-  near_end = if grips_nut { hardware.length } else { -(tool.lift(hardware) else 0) }
-  fastener.block(-length, near_end, width)
+  fastener.block(-length, tool.near_end(fastener, hardware), width)
 }
 
-// How far short of the `head` point the tool's space stops, if it does.
-fn Tool.lift(self, hardware: Hardware) -> Length? {
-  if @on_top == true { hardware.head_height } else { none }
+// The depth at which the tool's space ends. A tool either works on top of any head, or grips the
+// sides all the way down.
+fn Tool.near_end(self, fastener: Fastener, hardware: Hardware) -> Int {
+  if @on_top == true {
+    -(hardware.head_height else 0)
+  } else {
+    fastener.measure_bearing_face(hardware)
+  }
 }
 
-// Where the tool's space stops short, the fastener still has to get through the rest. It starts
-// with only its shaft there, unless it's a nut or is very short.
+// The depth of a head's underside, or of a nut's inner face.
+fn Fastener.measure_bearing_face(self, hardware: Hardware) -> Int {
+  if @onto is none { 0 } else { hardware.length }
+}
+
+// An `on_top` tool's space stops short by the height of the head, and the fastener still has to get
+// through that gap. It starts with only its shaft there, unless it's a nut or is very short.
 fn Design.clearance(
   self,
   id: Id,
@@ -105,7 +112,8 @@ fn Design.clearance(
   claim @is_clearance(result, fastener, hardware, tool)
   claim never panics
 
-  height = try tool.lift(hardware)
+  if tool.on_top != true { return none }
+  height = try hardware.head_height
   path = fastener.block(-height, 0, @full_width(fastener, hardware))
   thickness = (fastener.washers else []).sum(washer => @bag[washer].length)
   starts_with_shaft_alone = fastener.onto is none and hardware.length - thickness >= height
@@ -127,7 +135,10 @@ fn Design.full_width(self, fastener: Fastener, hardware: Hardware) -> Length {
 fn Design.measure_room_for_tip(self, id: Id, nut: Fastener) -> Int {
   proved require @is_valid_fastener(id, nut)
   claim result == @room_for_tip(nut) and result >= 0
-  claim nut.has_room_at(-result - 30_000)
+
+  // So the tool's space still fits in a block. It goes back by three more Lengths, of up to 10,000
+  // each: the nut's, its cap's and the tool's.
+  claim nut.has_room_at(-result - 3 * 10_000)
   claim never panics
 
   bolt = @fasteners[nut.onto else return 0]
