@@ -1,6 +1,6 @@
 import ./samples {
   bench, bench_json, washer, with_barrel_nut, with_bolt_heads, with_dowel, with_key_on_top,
-  with_nut, with_washers,
+  with_nut_and_washer, with_washers,
 }
 
 test "a part keeps its blocks and its direction" {
@@ -157,7 +157,7 @@ test "a barrel nut is another fastener, and only one bolt's" {
 }
 
 test "a nut's washers lie ahead of it, and its tool's space gets them all over the tip" {
-  nut = with_nut(bench()).pieces()["nut"]
+  nut = with_nut_and_washer(bench()).pieces()["nut"]
   fastening = nut.fastening else panic("it's a fastener")
   expect nut.blocks == [block((544, 556), (242, 247), (364, 376))]
   expect fastening.washers.map(it => (it.block.y, it.path.y)) == [((240, 242), (240, 247))]
@@ -166,7 +166,7 @@ test "a nut's washers lie ahead of it, and its tool's space gets them all over t
 
 test "a capped nut's spanner goes on to its inner face, or stops at the cap if it's on_top" {
   (on_top, y) = each<(Bool, Span)>((false, (242, 271)), (true, (251, 271)))
-  var design = with_nut(bench())
+  var design = with_nut_and_washer(bench())
   design.bag["m6-nut"].head_height = 4
   design.bag["m6-nut"].head_diameter = 8
   design.tools["spanner"].on_top = on_top
@@ -174,7 +174,7 @@ test "a capped nut's spanner goes on to its inner face, or stops at the cap if i
 }
 
 test "the largest nut fits at one end of the space, with its bolt at the other" {
-  var design = with_nut(bench())
+  var design = with_nut_and_washer(bench())
   at = each(-900_000, 900_000)
   largest = Hardware { ..washer, length: 10_000, diameter: 10_000 }
   design.bag["m6x70"].length = 10_000
@@ -188,7 +188,7 @@ test "the largest nut fits at one end of the space, with its bolt at the other" 
 }
 
 test "a nut goes onto another fastener that isn't a nut, against it, and does nothing else" {
-  var design = with_nut(bench())
+  var design = with_nut_and_washer(bench())
   nut = design.fasteners["nut"]
   (changed, field) = each<(Fastener, Str)>(
     (Fastener { ..nut, onto: "nothing" }, "onto"),
@@ -210,7 +210,7 @@ test "a nut goes onto another fastener that isn't a nut, against it, and does no
 
 test "a nut and its washer are wider than the bolt, though the washer may be narrower than the nut" {
   (kind, field) = each<(Id, Str)>(("m6-nut", "hardware"), ("washer", "washers"))
-  var design = with_nut(bench())
+  var design = with_nut_and_washer(bench())
   design.bag[kind].diameter = 7
   expect refused_field(design) is none
   design.bag[kind].diameter = 6

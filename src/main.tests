@@ -8,7 +8,7 @@ import server/two_worlds
 import ./design { Design, Fastener, Hardware }
 import ./samples {
   bench, bench_json, bench_with_all_hardware, bench_with_early_seat, bench_with_same_names,
-  with_bolt_heads, with_bare_nut, with_key_on_top, with_up_screw, with_upper_bolt,
+  with_bolt_heads, with_nut, with_key_on_top, with_up_screw, bench_with_two_bolts,
 }
 import ./names
 
@@ -270,7 +270,7 @@ test "a leaflet's JSON has each head, washer, nut and dowel that was checked" wi
 
 test "a nut's washers lie in order from the nut inward, in the JSON and on the page"
     with scenarios {
-  var design = with_bare_nut(bench())
+  var design = with_nut(bench())
   design.bag["spring"] = Hardware { name: "Spring washer", length: 1, diameter: 10, count: 1 }
   design.bag["flat"] = Hardware { name: "Flat washer", length: 2, diameter: 12, count: 1 }
   design.fasteners["nut"].washers = ["spring", "flat"]
@@ -364,7 +364,7 @@ test "two bolts under an on_top key are released, and the JSON has its shorter s
     with scenarios {
   with_server(() => {
     lan = set_up_bench()
-    _ = save(lan, with_upper_bolt(with_key_on_top(bench())))
+    _ = save(lan, bench_with_two_bolts())
     released = release(lan, "lot-1", 3)
 
     power_loss()

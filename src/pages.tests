@@ -1,6 +1,8 @@
 import ./design { Count, Design, Hardware, Length, Part, Point }
 import ./geometry { Block, Span }
-import ./samples { bench, with_barrel_nut, with_bolt_heads, with_dowel, with_nut, with_washers }
+import ./samples {
+  bench, with_barrel_nut, with_bolt_heads, with_dowel, with_nut_and_washer, with_washers,
+}
 
 fn page_for(design: Design) -> Text {
   approved = leaflet.approve(design) else panic("the design wasn't approved")
@@ -128,7 +130,7 @@ test "a bolt's step points to its barrel nut's" {
 }
 
 test "a nut's step names its washer, and points to its bolt's" {
-  expect steps_on(page_for(with_nut(bench())))[7]
+  expect steps_on(page_for(with_nut_and_washer(bench())))[7]
     == "M6 nut.</b> "
       + "Washers, in order from the nut inward: M6 washer. "
       + "Drive it onto the bolt of step 7 from the back, with the 10 mm spanner. "

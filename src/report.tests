@@ -1,9 +1,9 @@
 import ./design { Fastener, Hardware, Part, Point, Tool }
 import ./geometry { Block, Coordinate, Direction, Span }
 import ./samples {
-  bench, bench_with_early_seat, bench_with_same_names, with_bare_nut, with_barrel_nut,
-  with_bolt_heads, with_dowel, with_key_on_top, with_nut, with_up_screw, with_upper_bolt,
-  with_washers,
+  bench, bench_with_early_seat, bench_with_same_names, with_nut, with_barrel_nut, with_bolt_heads,
+  with_dowel, with_key_on_top, with_nut_and_washer, with_up_screw, add_part, bench_with_two_bolts,
+  with_moulding, with_pocket, with_washers,
 }
 
 expect Report.on(bench()) == Report { can_release: true, problems: [] }
@@ -69,11 +69,6 @@ fn outline(design: Design) -> List<Text> {
   if report.deadlock is not none { lines.push("deadlock") }
   if report.suggested_steps is not none { lines.push("reorder") }
   lines
-}
-
-fn add_part(edit design: Design, step: Int, id: Id, x: Span, y: Span, z: Span) {
-  design.parts[id] = Part { name: "Part", blocks: [Block { x, y, z }], direction: :down }
-  design.steps.insert(step - 1, id)
 }
 
 test "each washer uses one item from the bag" {
@@ -174,13 +169,13 @@ test "a nut has to be on its bolt's axis, and no further out than flush with the
     (550, 246, ["8 fastener_blocked nut brace", "deadlock"]),
   )
 
-  var design = with_nut(bench())
+  var design = with_nut_and_washer(bench())
   design.fasteners["nut"].head = Point { x, y, z: 370 }
   expect outline(design) == lines
 }
 
 test "a nut's washer can't go past the other end of the shaft" {
-  var design = with_nut(bench())
+  var design = with_nut_and_washer(bench())
   design.bag["m6x70"].length = 100
   design.bag["washer"].length = each(10, 11)
   design.fasteners["brace-bolt"].head.y = 150
@@ -189,15 +184,15 @@ test "a nut's washer can't go past the other end of the shaft" {
 }
 
 test "a nut waits for its bolt" {
-  var design = with_nut(bench())
+  var design = with_nut_and_washer(bench())
   design.steps.swap(6, 7)
   expect outline(design)
     == ["8 fastener_blocked brace-bolt nut", "7 too_early nut brace-bolt", "reorder"]
-  expect Report.on(design).suggested_steps == with_nut(bench()).steps
+  expect Report.on(design).suggested_steps == with_nut_and_washer(bench()).steps
 }
 
 test "a nut that's brought in from the side needs room to get over the tip" {
-  var design = with_nut(bench())
+  var design = with_nut_and_washer(bench())
   design.fasteners["nut"].approach = :down
   add_part(edit design, 8, "shelf", (500, 600), (267, 300), (340, 400))
   expect outline(design) == []
@@ -213,7 +208,7 @@ test "a nut that's brought in from the side needs room to get over the tip" {
 }
 
 test "a bolt's own washer is in its nut's way" {
-  var design = with_nut(bench())
+  var design = with_nut_and_washer(bench())
   design.bag["sleeve"] = Hardware { name: "Sleeve", length: 61, diameter: 8, count: 1 }
   design.fasteners["brace-bolt"].washers = ["sleeve"]
   expect outline(design).has("8 fastener_blocked nut brace-bolt")
@@ -222,7 +217,7 @@ test "a bolt's own washer is in its nut's way" {
 }
 
 test "a second nut goes on after the first" {
-  var design = with_nut(bench())
+  var design = with_nut_and_washer(bench())
   design.bag["thin-nut"] = Hardware { name: "Lock nut", length: 3, diameter: 11, count: 1 }
   design.fasteners["lock"] = Fastener {
     ..design.fasteners["nut"],
@@ -285,8 +280,6 @@ test "a dowel can't be driven through a part that it's meant to receive" {
   expect outline(design) == ["5 fastener_blocked dowel right-end", "reorder"]
 }
 
-fn two_bolts() -> Design { with_upper_bolt(with_key_on_top(bench())) }
-
 // The writer's steps, with the third and the fourth swapped.
 fn swapped_steps(design: Design) -> List<Id> {
   var steps = copy design.steps
@@ -295,14 +288,14 @@ fn swapped_steps(design: Design) -> List<Id> {
 }
 
 test "a hex key turns above the next bolt's head only if it's on_top" {
-  var design = two_bolts()
+  var design = bench_with_two_bolts()
   expect outline(design) == []
   design.tools["hex-key"].on_top = each<Bool?>(false, none)
   expect outline(design) == ["4 tool_blocked upper-bolt left-bolt", "deadlock"]
 }
 
 test "a head that a washer raises is in the way of a key on a lower one" {
-  var design = two_bolts()
+  var design = bench_with_two_bolts()
   design.bag["washer"] = Hardware { name: "Washer", length: 2, diameter: 16, count: 1 }
   design.fasteners["left-bolt"].washers = ["washer"]
   design.fasteners["left-bolt"].head.x = -2
@@ -316,17 +309,11 @@ test "a head that a washer raises is in the way of a key on a lower one" {
 }
 
 test "a spanner goes before the key that can turn above its bolt" {
-  var design = two_bolts()
+  var design = bench_with_two_bolts()
   design.tools["spanner"] = Tool { name: "Spanner", length: 30, width: 140 }
   design.fasteners["upper-bolt"].tool = "spanner"
   expect outline(design) == ["4 tool_blocked upper-bolt left-bolt", "reorder"]
   expect Report.on(design).suggested_steps == swapped_steps(design)
-}
-
-// The left end has a moulding that's as high as the bolt's head.
-fn with_moulding(take design: Design, y: Span, z: Span) -> Design {
-  design.parts["left-end"].blocks.push(Block { x: (-4, 0), y, z })
-  design
 }
 
 test "a key turns above a moulding that's no higher than the head" {
@@ -364,7 +351,7 @@ test "a head can't go into a moulding that its key clears, even on a part that i
 }
 
 test "two heads can't share a place under an on_top key" {
-  var design = two_bolts()
+  var design = bench_with_two_bolts()
   design.fasteners["upper-bolt"].head.z = 369
   expect outline(design) == []
   design.fasteners["upper-bolt"].head.z = 368
@@ -389,7 +376,7 @@ test "a bolt that's brought in from the side needs a way in for its tip, and not
 }
 
 test "bolts that are brought in from above go in from the lowest up" {
-  var design = two_bolts()
+  var design = bench_with_two_bolts()
   for id in ["left-bolt", "upper-bolt"] { design.fasteners[id].approach = :down }
   expect outline(design) == []
   design.steps.swap(2, 3)
@@ -409,7 +396,7 @@ test "a screw that's shorter than its head is high needs a way in for that too" 
 }
 
 test "a cap nut goes over its bolt's tip under an on_top tool, with a way in for its washer" {
-  var design = with_nut(bench())
+  var design = with_nut_and_washer(bench())
   design.bag["m6-nut"].head_height = 4
   design.bag["m6-nut"].head_diameter = 8
   design.bag["washer"].diameter = 20
@@ -427,7 +414,7 @@ test "a screw's point may be flush with the seat, but may not stand out of it" {
 }
 
 test "a bolt may stick out only if it has a nut" {
-  var design = with_bare_nut(bench())
+  var design = with_nut(bench())
   expect outline(design) == []
 
   _ = design.fasteners.swap_remove("nut")
@@ -495,28 +482,14 @@ test "a bolt with a barrel nut may stick out, but the barrel nut itself may not"
   expect outline(design) == ["0 sticks_out left-barrel -"]
 }
 
-// Four more blocks thicken the brace as far as `y`, except for a square pocket around the nut.
-fn with_pocket(take design: Design, y: Coordinate, width: Int) -> Design {
-  (left, right) = (550 - width / 2, 550 + width / 2)
-  (bottom, top) = (370 - width / 2, 370 + width / 2)
-  design.parts["brace"].blocks.extend([
-    Block { x: (500, left), y: (240, y), z: (340, 400) },
-    Block { x: (right, 600), y: (240, y), z: (340, 400) },
-    Block { x: (left, right), y: (240, y), z: (340, bottom) },
-    Block { x: (left, right), y: (240, y), z: (top, 400) },
-  ])
-
-  design
-}
-
 fn nut_space(design: Design) -> Block? { design.pieces()["nut"].fastening?.tool_space }
 
 test "a spanner's space goes on to its nut's inner face" {
-  expect nut_space(with_bare_nut(bench())) == Block { x: (520, 580), y: (240, 265), z: (340, 400) }
+  expect nut_space(with_nut(bench())) == Block { x: (520, 580), y: (240, 265), z: (340, 400) }
 }
 
 test "a nut in a tight pocket needs a tool that works on top of it" {
-  var design = with_pocket(with_bare_nut(bench()), y: 245, width: 12)
+  var design = with_pocket(with_nut(bench()), y: 245, width: 12)
   design.tools["spanner"].on_top = each<Bool?>(none, false)
   expect outline(design) == ["8 tool_blocked nut brace", "deadlock"]
 
@@ -525,7 +498,7 @@ test "a nut in a tight pocket needs a tool that works on top of it" {
 }
 
 test "a spanner may be as wide as its nut's pocket" {
-  var design = with_pocket(with_bare_nut(bench()), y: 245, width: 20)
+  var design = with_pocket(with_nut(bench()), y: 245, width: 20)
   design.tools["spanner"].width = 20
   expect outline(design) == []
   design.tools["spanner"].width = 21
@@ -533,14 +506,14 @@ test "a spanner may be as wide as its nut's pocket" {
 }
 
 test "a spanner needs no room beside its nut's washer" {
-  design = with_pocket(with_nut(bench()), y: 242, width: 12)
+  design = with_pocket(with_nut_and_washer(bench()), y: 242, width: 12)
   expect outline(design) == [] and nut_space(design)?.y == (242, 267)
-  expect outline(with_pocket(with_nut(bench()), y: 243, width: 12))
+  expect outline(with_pocket(with_nut_and_washer(bench()), y: 243, width: 12))
     == ["8 tool_blocked nut brace", "deadlock"]
 }
 
 test "a part that would stand beside a nut is suggested after it" {
-  var design = with_bare_nut(bench())
+  var design = with_nut(bench())
   add_part(edit design, 8, "strip", (560, 600), (240, 245), (340, 400))
   expect outline(design) == ["9 tool_blocked nut strip", "reorder"]
   expect Report.on(design).suggested_steps.map(steps => copy steps[7..9]) == ["nut", "strip"]
@@ -556,7 +529,7 @@ test "a screw that no step adds still sticks out, and is suggested as soon as it
 }
 
 test "a nut that no step adds still lets its bolt stick out, and is suggested just after it" {
-  var design = with_bare_nut(bench())
+  var design = with_nut(bench())
   design.steps.retain(id => id != "nut")
   expect outline(design) == ["0 left_out nut -", "0 bag_mismatch m6-nut -", "reorder"]
   expect Report.on(design).suggested_steps

@@ -1,7 +1,8 @@
-// Designs that several tests share.
+// The example bench, and the changes that tests make to it. Each `with_…` adds one thing to a
+// design.
 import json
 import ./design { Design, Fastener, Hardware, Length, Part, Point, Tool }
-import ./geometry { Block }
+import ./geometry { Block, Coordinate, Span }
 import ./names { Id }
 
 pub const bench_json: Str = embed "../examples/bench.json"
@@ -51,18 +52,32 @@ pub fn with_washers(take design: Design) -> Design {
   design
 }
 
+// Adds a part of one block, which slides down as this step. Steps count from 1.
+pub fn add_part(edit design: Design, step: Int, id: Id, x: Span, y: Span, z: Span) {
+  design.parts[id] = Part { name: "Part", blocks: [Block { x, y, z }], direction: :down }
+  design.steps.insert(step - 1, id)
+}
+
+// Adds a fastener as the step before `next`, and packs one more of its hardware.
 fn add_before(edit design: Design, next: Id, id: Id, take fastener: Fastener) {
   design.bag[fastener.hardware].count += 1
   design.fasteners[id] = fastener
   design.steps.insert(design.steps.find(next) else panic("there's no such step"), id)
 }
 
-// The left bolt moves down, and a second goes in next, 30 mm above it.
-pub fn with_upper_bolt(take design: Design) -> Design {
+// The left bolt moves down, and a second goes in next, 30 mm above it. Their key is `on_top`.
+pub fn bench_with_two_bolts() -> Design {
+  var design = with_key_on_top(bench())
   design.fasteners["left-bolt"].head.z = 355
   var upper = design.fasteners["left-bolt"]
   upper.head.z = 385
   add_before(edit design, "right-end", "upper-bolt", upper)
+  design
+}
+
+// The left end has a moulding that's as high as the bolt's head.
+pub fn with_moulding(take design: Design, y: Span, z: Span) -> Design {
+  design.parts["left-end"].blocks.push(Block { x: (-4, 0), y, z })
   design
 }
 
@@ -81,7 +96,7 @@ pub fn with_barrel_nut(take design: Design) -> Design {
   design
 }
 
-// A brace behind the rail is held by a bolt through both, with a washer and a nut.
+// A brace behind the rail is held by a bolt through both, with a nut straight on the brace.
 pub fn with_nut(take design: Design) -> Design {
   block = Block { x: (500, 600), y: (220, 240), z: (340, 400) }
   design.parts["brace"] = Part { name: "Brace", blocks: [block], direction: :down }
@@ -96,26 +111,38 @@ pub fn with_nut(take design: Design) -> Design {
 
   design.tools["spanner"] = Tool { name: "10 mm spanner", length: 10, width: 60 }
   design.bag["m6-nut"] = Hardware { name: "M6 nut", length: 5, diameter: 11, count: 0 }
-  design.bag.get_or_insert("washer", washer).count += 1
   add_before(edit design, "seat", "nut", Fastener {
     hardware: "m6-nut",
     tool: "spanner",
     onto: "brace-bolt",
-    washers: ["washer"],
-    head: Point { x: 550, y: 247, z: 370 },
+    head: Point { x: 550, y: 245, z: 370 },
     direction: :forward,
   })
 
   design
 }
 
-// The same, with the nut straight on the brace.
-pub fn with_bare_nut(take design: Design) -> Design {
+// A washer goes under that nut, which stands out by that much more.
+pub fn with_nut_and_washer(take design: Design) -> Design {
   var fitted = with_nut(design)
-  fitted.fasteners["nut"].washers = none
-  fitted.fasteners["nut"].head.y = 245
-  fitted.bag["washer"].count -= 1
+  fitted.bag.get_or_insert("washer", washer).count += 1
+  fitted.fasteners["nut"].washers = ["washer"]
+  fitted.fasteners["nut"].head.y += washer.length
   fitted
+}
+
+// Four more blocks thicken the brace as far as `y`, except for a square pocket around the nut.
+pub fn with_pocket(take design: Design, y: Coordinate, width: Int) -> Design {
+  (left, right) = (550 - width / 2, 550 + width / 2)
+  (bottom, top) = (370 - width / 2, 370 + width / 2)
+  design.parts["brace"].blocks.extend([
+    Block { x: (500, left), y: (240, y), z: (340, 400) },
+    Block { x: (right, 600), y: (240, y), z: (340, 400) },
+    Block { x: (left, right), y: (240, y), z: (340, bottom) },
+    Block { x: (left, right), y: (240, y), z: (top, 400) },
+  ])
+
+  design
 }
 
 // The last step drives a screw up through the rail. The top of the seat is 110 mm above its head.
@@ -150,5 +177,5 @@ pub fn with_dowel(take design: Design) -> Design {
 }
 
 pub fn bench_with_all_hardware() -> Design {
-  with_dowel(with_nut(with_barrel_nut(with_washers(bench()))))
+  with_dowel(with_nut_and_washer(with_barrel_nut(with_washers(bench()))))
 }
