@@ -1,9 +1,7 @@
 import ./design { Hardware, Part, Tool }
-import ./geometry { Block }
 import ./names { Name }
-import ./samples { bench, bench_with_early_seat, with_bolt_heads }
-
-fn messages(design: Design) -> List<Text> { find_all(design).map(problem => problem.message) }
+import ./samples { bench, bench_with_early_seat }
+import ./problem_tests/readers { messages }
 
 expect messages(bench()) == []
 
@@ -74,31 +72,6 @@ test "a step's obstructions stop at ten" {
   }
 
   expect find_all(design).count(problem => problem.step == 12) == 10
-}
-
-test "a screw that only touches a part doesn't hold it" {
-  var design = bench()
-  design.bag["4x50"].length = 30
-  expect messages(design)
-    == ["left-screw doesn't go into left-end.", "right-screw doesn't go into right-end."]
-}
-
-test "a bolt that passes by the edge of a part doesn't hold it" {
-  // The rail's lower front edge is at y = 180, z = 340. It's inside the square around each bolt.
-  (diameter, y, z, reaches_rail) = each(
-    (10, 176, 336, false),
-    (10, 177, 336, false),  // It only touches.
-    (10, 177, 337, true),
-    (5, 178, 338, false),
-    (6, 178, 338, true),
-  )
-
-  var design = bench()
-  design.bag["m6x70"].diameter = diameter
-  design.fasteners["left-bolt"].head.y = y
-  design.fasteners["left-bolt"].head.z = z
-  miss: List<Text> = if reaches_rail { [] } else { ["left-bolt doesn't go into rail."] }
-  expect messages(design) == miss + ["The tip of left-bolt ends outside every part."]
 }
 
 test "a fastener that no step adds isn't counted as used" {
@@ -179,25 +152,4 @@ test "parts may share a name, and a tool may share one with hardware" {
   design.tools["hex-key"].name = "End"
   design.bag["m6x70"].name = "End"
   expect messages(design) == []
-}
-
-test "a part can't slide through a head" {
-  expect messages(with_bolt_heads(bench(), diameter: 30, height: 30)) == []
-  expect messages(with_bolt_heads(bench(), diameter: 30, height: 31))
-    == ["seat can't slide down past left-bolt.", "seat can't slide down past right-bolt."]
-}
-
-test "a head is in the way of a later tool" {
-  var design = with_bolt_heads(bench(), diameter: each(20, 21), height: 4)
-  design.tools["hex-key"].width = 2
-  design.bag["m6x70"].count = 3
-  design.fasteners["low-bolt"] = design.fasteners["left-bolt"]
-  design.fasteners["low-bolt"].head.z = 350
-  design.steps.insert(3, "low-bolt")
-  expect messages(design)
-    == if design.bag["m6x70"].head_diameter == 20 {
-      []
-    } else {
-      ["The tool can't reach low-bolt, as left-bolt is in the way."]
-    }
 }

@@ -1,10 +1,10 @@
-import ./design { Fastener, Hardware, Part, Point, Tool }
-import ./geometry { Block, Coordinate, Direction, Span }
+import ./design { Fastener, Hardware, Point }
+import ./geometry { Block }
 import ./samples {
-  bench, bench_with_early_seat, bench_with_same_names, with_nut, with_barrel_nut, with_bolt_heads,
-  with_dowel, with_key_on_top, with_nut_and_washer, with_up_screw, add_part, bench_with_two_bolts,
-  with_moulding, with_pocket, with_washers,
+  add_part, bench, bench_with_early_seat, bench_with_same_names, with_barrel_nut, with_bolt_heads,
+  with_dowel, with_nut, with_nut_and_washer, with_pocket, with_washers,
 }
+import ./problem_tests/readers { outline }
 
 expect Report.on(bench()) == Report { can_release: true, problems: [] }
 
@@ -57,18 +57,6 @@ test "a shared name doesn't keep an order from being suggested" {
   report = Report.on(Design { ..bench_with_same_names(), steps: bench_with_early_seat().steps })
   expect report.problems.map(problem => problem.kind) == [:tool_blocked, :same_name, :same_name]
   expect report.suggested_steps == bench().steps
-}
-
-// Each problem's step, kind, subject and other, and then "deadlock" or "reorder" if there's one.
-fn outline(design: Design) -> List<Text> {
-  report = Report.on(design)
-  var lines = report.problems.map(problem => {
-    "{problem.step else 0} {problem.kind.name} {problem.subject} {problem.other else "-"}"
-  })
-
-  if report.deadlock is not none { lines.push("deadlock") }
-  if report.suggested_steps is not none { lines.push("reorder") }
-  lines
 }
 
 test "each washer uses one item from the bag" {
@@ -280,121 +268,6 @@ test "a dowel can't be driven through a part that it's meant to receive" {
   expect outline(design) == ["5 fastener_blocked dowel right-end", "reorder"]
 }
 
-// The writer's steps, with the third and the fourth swapped.
-fn swapped_steps(design: Design) -> List<Id> {
-  var steps = copy design.steps
-  steps.swap(2, 3)
-  steps
-}
-
-test "a hex key turns above the next bolt's head only if it's on_top" {
-  var design = bench_with_two_bolts()
-  expect outline(design) == []
-  design.tools["hex-key"].on_top = each<Bool?>(false, none)
-  expect outline(design) == ["4 tool_blocked upper-bolt left-bolt", "deadlock"]
-}
-
-test "a head that a washer raises is in the way of a key on a lower one" {
-  var design = bench_with_two_bolts()
-  design.bag["washer"] = Hardware { name: "Washer", length: 2, diameter: 16, count: 1 }
-  design.fasteners["left-bolt"].washers = ["washer"]
-  design.fasteners["left-bolt"].head.x = -2
-  expect outline(design) == ["4 tool_blocked upper-bolt left-bolt", "reorder"]
-  expect Report.on(design).suggested_steps == swapped_steps(design)
-
-  design.bag["washer"].count = 2
-  design.fasteners["upper-bolt"].washers = ["washer"]
-  design.fasteners["upper-bolt"].head.x = -2
-  expect outline(design) == []
-}
-
-test "a spanner goes before the key that can turn above its bolt" {
-  var design = bench_with_two_bolts()
-  design.tools["spanner"] = Tool { name: "Spanner", length: 30, width: 140 }
-  design.fasteners["upper-bolt"].tool = "spanner"
-  expect outline(design) == ["4 tool_blocked upper-bolt left-bolt", "reorder"]
-  expect Report.on(design).suggested_steps == swapped_steps(design)
-}
-
-test "a key turns above a moulding that's no higher than the head" {
-  var design = with_moulding(with_key_on_top(bench()), y: (0, 400), z: (400, 420))
-  expect outline(design) == []
-  design.parts["left-end"].blocks[1].x = (-5, 0)
-  expect outline(design) == ["3 tool_blocked left-bolt left-end", "deadlock"]
-}
-
-test "an on_top key needs as much room behind it as any other" {
-  var design = with_key_on_top(bench())
-  design.fasteners["left-bolt"].approach = :down
-  add_part(edit design, 3, "post", (-200, -104), (0, 400), (0, 420))
-  expect outline(design) == []
-
-  design.parts["post"].blocks[0].x = (-200, -103)
-  expect outline(design) == ["4 tool_blocked left-bolt post", "reorder"]
-  expect Report.on(design).suggested_steps == swapped_steps(design)
-}
-
-test "on_top tools are still blocked by the seat, with no head sizes" {
-  var design = bench_with_early_seat()
-  for id in ["hex-key", "screwdriver"] { design.tools[id].on_top = true }
-  expect outline(design) == ["6 tool_blocked right-bolt seat", "reorder"]
-}
-
-test "a head can't go into a moulding that its key clears, even on a part that it joins" {
-  design = with_key_on_top(bench())
-  expect outline(with_moulding(design, y: (0, 400), z: (377, 420))) == []
-
-  too_close = with_moulding(design, y: (0, 400), z: (376, 420))
-  expect outline(too_close) == ["3 fastener_blocked left-bolt left-end", "deadlock"]
-  expect Report.on(too_close).problems[0].message
-    == "The tool clears left-end, but left-bolt can't get past it."
-}
-
-test "two heads can't share a place under an on_top key" {
-  var design = bench_with_two_bolts()
-  design.fasteners["upper-bolt"].head.z = 369
-  expect outline(design) == []
-  design.fasteners["upper-bolt"].head.z = 368
-  expect outline(design) == ["4 fastener_blocked upper-bolt left-bolt", "deadlock"]
-}
-
-test "a wide washer can't pass a lip that its head and key clear" {
-  var design = with_key_on_top(with_washers(bench()))
-  design.bag["washer"].diameter = 30
-  add_part(edit design, 3, "lip", (-6, -2), (0, 400), (385, 400))
-  expect outline(design) == []
-  design.parts["lip"].blocks[0].z = (384, 400)
-  expect outline(design) == ["4 fastener_blocked left-bolt lip", "reorder"]
-}
-
-test "a bolt that's brought in from the side needs a way in for its tip, and not for its head" {
-  var design = with_key_on_top(bench())
-  design.fasteners["left-bolt"].approach = :down
-  expect outline(with_moulding(design, y: (203, 400), z: (400, 420))) == []
-  expect outline(with_moulding(design, y: (202, 400), z: (400, 420)))
-    == ["3 fastener_blocked left-bolt left-end", "deadlock"]
-}
-
-test "bolts that are brought in from above go in from the lowest up" {
-  var design = bench_with_two_bolts()
-  for id in ["left-bolt", "upper-bolt"] { design.fasteners[id].approach = :down }
-  expect outline(design) == []
-  design.steps.swap(2, 3)
-  expect outline(design) == ["4 fastener_blocked left-bolt upper-bolt", "reorder"]
-}
-
-test "a screw that's shorter than its head is high needs a way in for that too" {
-  var design = with_moulding(with_key_on_top(bench()), y: (203, 400), z: (400, 420))
-  design.bag["stub"] = Hardware { ..design.bag["m6x70"], name: "Stub", length: 4, count: 1 }
-  design.bag["m6x70"].count = 1
-  design.fasteners["left-bolt"].hardware = "stub"
-  design.fasteners["left-bolt"].joins = ["left-end"]
-  design.fasteners["left-bolt"].approach = :down
-  expect outline(design) == []
-  design.bag["stub"].length = 3
-  expect outline(design) == ["3 fastener_blocked left-bolt left-end", "deadlock"]
-}
-
 test "a cap nut goes over its bolt's tip under an on_top tool, with a way in for its washer" {
   var design = with_nut_and_washer(bench())
   design.bag["m6-nut"].head_height = 4
@@ -406,80 +279,6 @@ test "a cap nut goes over its bolt's tip under an on_top tool, with a way in for
   expect outline(design) == []
   design.parts["ledge"].blocks[0].x = (559, 600)
   expect outline(design) == ["9 fastener_blocked nut ledge", "reorder"]
-}
-
-test "a screw's point may be flush with the seat, but may not stand out of it" {
-  expect outline(with_up_screw(bench(), each(120, 111))) == ["0 sticks_out up-screw -"]
-  expect outline(with_up_screw(bench(), 110)) == []
-}
-
-test "a bolt may stick out only if it has a nut" {
-  var design = with_nut(bench())
-  expect outline(design) == []
-
-  _ = design.fasteners.swap_remove("nut")
-  design.steps.retain(id => id != "nut")
-  design.bag["m6-nut"].count = 0
-  expect outline(design) == ["0 sticks_out brace-bolt -"]
-}
-
-test "a point may end on any face, edge or corner of a part that it doesn't join" {
-  (x, y, z, is_bare) = each(
-    (600, 200, 460, false),
-    (601, 200, 460, true),
-    (590, 200, 460, false),
-    (589, 200, 460, true),
-    (600, 201, 460, true),
-    (600, 190, 460, false),
-    (600, 189, 460, true),
-    (600, 200, 461, true),
-  )
-
-  var design = with_up_screw(bench(), 120)
-  add_part(edit design, 10, "cap", (x, x + 10), (y, y + 10), (z, z + 10))
-  expect outline(design) == if is_bare { ["0 sticks_out up-screw -"] } else { [] }
-}
-
-test "a point is found whichever way its screw is driven" {
-  (way, length) = (each(Direction.all), each(20, 21))
-  cube = Block { x: (-10, 10), y: (-10, 10), z: (-10, 10) }
-  var design = Design { title: "Cube", parts: Map.of_pairs([("cube", bench().parts["seat"])]) }
-  design.parts["cube"].blocks = [cube]
-  design.tools = bench().tools
-  design.bag["long"] = Hardware { name: "Long screw", length, diameter: 4, count: 1 }
-  design.fasteners["screw"] = Fastener {
-    hardware: "long",
-    tool: "screwdriver",
-    joins: ["cube"],
-    head: Point { x: -10 * way.x, y: -10 * way.y, z: -10 * way.z },
-    direction: way,
-  }
-
-  design.steps = ["cube", "screw"]
-  expect outline(design) == if length == 21 { ["0 sticks_out screw -"] } else { [] }
-}
-
-test "a point in a part's hollow is reported, besides any other problem" {
-  var design = with_up_screw(bench_with_early_seat(), 70)  // It ends between the seat's skirts.
-  expect outline(design) == [
-    "6 tool_blocked right-bolt seat",
-    "0 misses up-screw seat",
-    "0 sticks_out up-screw -",
-    "reorder",
-  ]
-}
-
-test "a bolt with a barrel nut may stick out, but the barrel nut itself may not" {
-  var design = with_barrel_nut(bench())
-  design.parts["rail"].blocks = [
-    Block { x: (40, 68), y: (180, 220), z: (340, 400) },
-    Block { x: (68, 1160), y: (180, 220), z: (340, 360) },
-    Block { x: (1100, 1160), y: (180, 220), z: (360, 400) },
-  ]
-
-  expect outline(design) == []
-  design.bag["barrel"].length = 41
-  expect outline(design) == ["0 sticks_out left-barrel -"]
 }
 
 fn nut_space(design: Design) -> Block? { design.pieces()["nut"].fastening?.tool_space }
@@ -517,45 +316,6 @@ test "a part that would stand beside a nut is suggested after it" {
   add_part(edit design, 8, "strip", (560, 600), (240, 245), (340, 400))
   expect outline(design) == ["9 tool_blocked nut strip", "reorder"]
   expect Report.on(design).suggested_steps.map(steps => copy steps[7..9]) == ["nut", "strip"]
-}
-
-test "a screw that no step adds still sticks out, and is suggested as soon as it can go in" {
-  var design = with_up_screw(bench(), 120)
-  design.steps.retain(id => id != "up-screw")
-  expect outline(design)
-    == ["0 sticks_out up-screw -", "0 left_out up-screw -", "0 bag_mismatch long -", "reorder"]
-  expect Report.on(design).suggested_steps
-    == bench().steps[..6] + ["up-screw", "left-screw", "right-screw"]
-}
-
-test "a nut that no step adds still lets its bolt stick out, and is suggested just after it" {
-  var design = with_nut(bench())
-  design.steps.retain(id => id != "nut")
-  expect outline(design) == ["0 left_out nut -", "0 bag_mismatch m6-nut -", "reorder"]
-  expect Report.on(design).suggested_steps
-    == bench().steps[..5] + ["brace", "brace-bolt", "nut"] + bench().steps[5..]
-}
-
-test "a dowel may be flush with the far side of the part that it joins, but may not stick out" {
-  var design = bench()
-  design.tools["mallet"] = Tool { name: "Mallet", length: 100, width: 50 }
-  design.bag["8x50"] = Hardware { name: "Dowel", length: 50, diameter: 8, count: 1 }
-  design.fasteners["dowel"] = Fastener {
-    hardware: "8x50",
-    tool: "mallet",
-    joins: ["rail"],
-    receives: ["trim"],
-    head: Point { x: 600, y: 170, z: 370 },
-    direction: :backward,
-  }
-
-  design.steps.insert(5, "dowel")
-  add_part(edit design, 7, "trim", (500, 700), (160, 180), (340, 400))
-  design.parts["trim"].direction = :backward
-  expect outline(design) == []
-
-  design.bag["8x50"].length = 51
-  expect outline(design) == ["0 sticks_out dowel -"]
 }
 
 test "a zero-width space tells two names apart, but a no-break space doesn't" {
