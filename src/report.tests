@@ -1,5 +1,5 @@
-import ./samples { bench, bench_with_early_seat, bench_with_same_names, with_washers }
-import ./problem_tests/readers { outline }
+// What a report suggests. The tests of the problems that it lists are in problem_tests/.
+import ./samples { bench, bench_with_early_seat, bench_with_same_names }
 
 expect Report.on(bench()) == Report { can_release: true, problems: [] }
 
@@ -28,48 +28,8 @@ test "no order is suggested for a wrong bag" {
     is Report { can_release: false, suggested_steps: none, deadlock: none, .. }
 }
 
-test "a shared name has no step, and by itself brings no suggestion" {
-  expect Report.on(bench_with_same_names()) == Report {
-    can_release: false,
-    problems: [
-      Problem {
-        kind: :same_name,
-        subject: "m6x70",
-        other: "4x50",
-        message: "The hardware m6x70 has the same name as 4x50.",
-      },
-      Problem {
-        kind: :same_name,
-        subject: "screwdriver",
-        other: "hex-key",
-        message: "The tool screwdriver has the same name as hex-key.",
-      },
-    ],
-  }
-}
-
 test "a shared name doesn't keep an order from being suggested" {
   report = Report.on(Design { ..bench_with_same_names(), steps: bench_with_early_seat().steps })
   expect report.problems.map(problem => problem.kind) == [:tool_blocked, :same_name, :same_name]
   expect report.suggested_steps == bench().steps
-}
-
-test "each washer uses one item from the bag" {
-  var design = with_washers(bench())
-  expect outline(design) == []
-  design.bag["washer"].count = 3
-  expect outline(design) == ["0 bag_mismatch washer -"]
-
-  design.fasteners["left-bolt"].washers = ["washer", "washer"]
-  design.fasteners["left-bolt"].head.x = -4
-  expect outline(design) == []
-}
-
-test "a zero-width space tells two names apart, but a no-break space doesn't" {
-  var design = bench()
-  design.bag["m6x70"].name = "Screw"
-  design.bag["4x50"].name = "Screw\u{200b}"
-  expect outline(design) == []
-  design.bag["4x50"].name = "Screw\u{a0}"
-  expect outline(design) == ["0 same_name m6x70 4x50"]
 }
