@@ -3,37 +3,20 @@ import json
 import tasks
 import server/access_test { Customer }
 import server/request_search
-import server/scenarios { Reply, TestClient, anonymous, as_user, kill, power_loss, start, wait }
+import server/scenarios { anonymous, kill, power_loss, start }
 import server/two_worlds
 import ./design { Design, Fastener, Hardware }
+import ./names { Id }
 import ./samples {
   bench, bench_json, bench_with_all_hardware, bench_with_early_seat, bench_with_same_names,
-  with_bolt_heads, with_nut, with_key_on_top, with_up_screw, bench_with_two_bolts,
+  bench_with_two_bolts, with_bolt_heads, with_key_on_top, with_nut, with_up_screw,
 }
-import ./names
+import ./route_tests/calls {
+  add_product, add_staff, hire, leaflet_for, log_in, page_for, release, save, set_up_bench,
+}
 
-fn with_server(scene: fn()) {
+pub fn with_server(scene: fn()) {
   scenarios.run(main, settings: ["ADMIN_NAME=admin", "ADMIN_PASSWORD=admin password"], scene)
-}
-
-fn log_in(name: Str) -> TestClient {
-  as_user(name)
-    .with_login(anonymous().post("/login", "name={name}&password={name}+password", :form))
-}
-
-// Returns the new account's id.
-fn add_staff(name: Str, role: Role) -> Text {
-  new = json.object().put("name", name).put("password", "{name} password").put("role", role.name)
-  log_in("admin").post("/staff", new.finish()).text_at("id")
-}
-
-fn hire(name: Str, role: Role) -> TestClient {
-  _ = add_staff(name, role)
-  log_in(name)
-}
-
-fn add_product(client: TestClient, id: Str) -> Reply {
-  client.post("/products", json.object().put("id", id).put("name", "Ghế {id}").finish())
 }
 
 test "staff add a product once, and it survives a crash" with scenarios {
@@ -49,57 +32,6 @@ test "staff add a product once, and it survives a crash" with scenarios {
   })
 }
 
-test "only an admin manages staff" with scenarios {
-  with_server(() => {
-    id = add_staff("mai", :writer)
-    for client in [log_in("mai"), hire("lan", :engineer)] {
-      new = `{"name":"bo","password":"a long password","role":"admin"}`
-      expect client.post("/staff", new).status() == 403
-      expect client.put("/staff/{id}/role", `{"role":"engineer"}`).status() == 403
-      expect client.delete("/staff/{id}").status() == 403
-      expect client.get("/staff").status() == 403
-    }
-
-    admin = log_in("admin")
-    expect admin.put("/staff/{id}/role", `{"role":"engineer"}`).status() == 204
-    expect anonymous().post("/login", "name=mai&password=mai+password", :form).text_at("role")
-      == "engineer"
-    expect admin.get("/staff").int_at("staff.size") == 3
-  })
-}
-
-test "someone who has left is shut out at once" with scenarios {
-  with_server(() => {
-    id = add_staff("mai", :writer)
-    mai = log_in("mai")
-    expect log_in("admin").delete("/staff/{id}").status() == 204
-    expect add_product(mai, "bench").status() == 401
-    expect anonymous().post("/login", "name=mai&password=mai+password", :form).status() == 403
-  })
-}
-
-test "a token is no use once its owner has logged out" with scenarios {
-  with_server(() => {
-    mai = hire("mai", :writer)
-    expect mai.post("/logout", "").status() == 204
-    expect add_product(mai, "bench").status() == 401
-  })
-}
-
-test "staff can replace the password that they were given" with scenarios {
-  with_server(() => {
-    mai = hire("mai", :writer)
-    change = `{"old_password":"mai password","new_password":"only mai knows"}`
-    expect mai.post("/password", change).status() == 200
-    expect anonymous().post("/login", "name=mai&password=mai+password", :form).status() == 401
-    expect anonymous().post("/login", "name=mai&password=only+mai+knows", :form).status() == 200
-  })
-}
-
-fn save(client: TestClient, design: Design) -> Reply {
-  client.post("/products/bench/revisions", json.encode(design))
-}
-
 test "a writer saves a draft, is told what's in the way, and takes the suggested order"
     with scenarios {
   with_server(() => {
@@ -113,7 +45,7 @@ test "a writer saves a draft, is told what's in the way, and takes the suggested
     expect draft.text_at("report.problems.0.kind") == "tool_blocked"
 
     steps = json.decode<List<Text>>(draft.json_at("report.suggested_steps"))
-    mended = save(mai, Design { ..bench_with_early_seat(), steps: steps.map(id => names.Id(id)) })
+    mended = save(mai, Design { ..bench_with_early_seat(), steps: steps.map(id => Id(id)) })
     expect mended.int_at("revision") == 2 and mended.json_at("report.can_release") == "true"
 
     first = mai.get("/products/bench/revisions/1")
@@ -165,29 +97,6 @@ test "writers who save at the same time each get a revision of their own" with s
   })
 }
 
-fn release(client: TestClient, batch: Str, revision: Int) -> Reply {
-  client.put("/products/bench/batches/{batch}", json.object().put("revision", revision).finish())
-}
-
-fn leaflet_for(released: Reply) -> Reply {
-  anonymous().get("/leaflets/{released.text_at("carton_code")}")
-}
-
-fn page_for(released: Reply) -> Reply {
-  anonymous().get("/?code={released.text_at("carton_code")}")
-}
-
-// Returns an engineer, who has saved revisions 1 and 2 of the bench. The second has two spares.
-fn set_up_bench() -> TestClient {
-  lan = hire("lan", :engineer)
-  _ = add_product(lan, "bench")
-  var changed = bench()
-  changed.bag["4x50"].spares = 2
-  changed.bag["4x50"].count = 4
-  for design in [bench(), changed] { expect save(lan, design).status() == 201 }
-  lan
-}
-
 test "a carton keeps its leaflet through design changes and a power cut" with scenarios {
   with_server(() => {
     lan = set_up_bench()
@@ -235,18 +144,17 @@ test "a bench with washers, nuts and a dowel is released in the suggested order,
     lan = set_up_bench()
     draft = save(lan, Design { ..bench_with_all_hardware(), steps: [] })
     expect release(lan, "lot-1", 3).status() == 409
-    steps = json.decode<List<names.Id>>(draft.json_at("report.suggested_steps"))
+    steps = json.decode<List<Id>>(draft.json_at("report.suggested_steps"))
     expect steps.size == 13 and bench_with_all_hardware().bag["washer"].count == 3
     expect save(lan, Design { ..bench_with_all_hardware(), steps }).int_at("revision") == 4
 
     released = release(lan, "lot-1", 4)
-    path = "/?code={released.text_at("carton_code")}"
-    (page, shown) = (anonymous().get(path), leaflet_for(released))
+    (page, shown) = (page_for(released), leaflet_for(released))
     expect page.body.count("<li>") == 13 and shown.int_at("leaflet.steps.size") == 13
 
     power_loss()
     start([])
-    expect anonymous().get(path).body == page.body and leaflet_for(released).body == shown.body
+    expect page_for(released).body == page.body and leaflet_for(released).body == shown.body
   })
 }
 
@@ -290,7 +198,7 @@ test "a nut's washers lie in order from the nut inward, in the JSON and on the p
 
 test "a design of parts alone is released, and its page has an empty bag and no tools"
     with scenarios {
-  steps: List<names.Id> = ["rail", "left-end", "right-end", "seat"]
+  steps: List<Id> = ["rail", "left-end", "right-end", "seat"]
   with_server(() => {
     lan = set_up_bench()
     saved = save(lan, Design { title: "Bench", parts: bench().parts, steps })
@@ -512,146 +420,6 @@ test "an engineer who's made a writer during a release either finishes it or get
   })
 }
 
-type Removal = disable | demote
-
-fn remove(admin: TestClient, id: Str, removal: Removal) -> Reply {
-  match removal {
-    :disable => admin.delete("/staff/{id}")
-    :demote => admin.put("/staff/{id}/role", `{"role":"writer"}`)
-  }
-}
-
-fn id_of(name: Str) -> Text {
-  anonymous().post("/login", "name={name}&password={name}+password", :form).text_at("id")
-}
-
-test "an admin who has left is shut out, and what they released stays" with scenarios {
-  with_server(() => {
-    _ = set_up_bench()
-    bo = hire("bo", :admin)
-    released = release(bo, "lot-1", 1)
-    original = leaflet_for(released)
-    expect remove(log_in("admin"), id_of("bo"), :disable).status() == 204
-    expect release(bo, "lot-2", 1).status() == 401
-
-    power_loss()
-    start([])
-    expect release(bo, "lot-2", 1).status() == 401
-    expect leaflet_for(released).status() == 200 and leaflet_for(released).body == original.body
-  })
-}
-
-test "a disabled admin keeps their name and stays disabled, and those whom they added still work"
-    with scenarios {
-  with_server(() => {
-    _ = set_up_bench()
-    (admin, bo, bo_id) = (log_in("admin"), hire("bo", :admin), id_of("bo"))
-    new = `{"name":"mai","password":"mai password","role":"engineer"}`
-    expect bo.post("/staff", new).status() == 201
-    expect remove(admin, bo_id, :disable).status() == 204
-    expect release(log_in("mai"), "lot-1", 1).status() == 201
-
-    again = admin.post("/staff", `{"name":"bo","password":"a long password","role":"writer"}`)
-    expect again.status() == 409 and again.text_at("error") == "taken"
-    expect admin.put("/staff/{bo_id}/role", `{"role":"engineer"}`).status() == 204
-    expect admin.get("/staff").contains(`"name":"bo","role":"engineer","is_disabled":true`)
-    expect anonymous().post("/login", "name=bo&password=bo+password", :form).status() == 403
-  })
-}
-
-test "the first admin can be removed, and a restart doesn't bring them back" with scenarios {
-  removal = each(Removal.all)
-  with_server(() => {
-    _ = set_up_bench()
-    (first, bo) = (log_in("admin"), hire("bo", :admin))
-    expect remove(bo, id_of("admin"), removal).status() == 204
-    refusal = if removal == :disable { 401 } else { 403 }
-    expect release(first, "lot-1", 1).status() == refusal
-
-    start([])
-    expect release(first, "lot-1", 1).status() == refusal
-    expect remove(first, id_of("bo"), removal).status() == refusal
-    expect bo.get("/staff").int_at("staff.size") == 3
-  })
-}
-
-test "an admin can't change or disable their own account" with scenarios {
-  with_server(() => {
-    (bo, id) = (hire("bo", :admin), id_of("bo"))
-    for removal in Removal.all {
-      refusal = remove(bo, id, removal)
-      expect refusal.status() == 403 and refusal.text_at("error") == "outranked"
-      expect remove(bo, "nobody", removal).status() == 404
-    }
-
-    expect bo.put("/staff/{id}/role", `{"role":"admin"}`).status() == 403
-    expect bo.get("/staff").status() == 200
-  })
-}
-
-test "when the only two admins remove each other at once, one of them stays" with scenarios {
-  removals = [each(Removal.all), each(Removal.all)]
-  with_server(() => {
-    admins = [log_in("admin"), hire("bo", :admin)]
-    ids = [id_of("admin"), id_of("bo")]
-    statuses = simulate(only: [], () => {
-      tasks.map_index(2, i => remove(admins[i], ids[1 - i], removals[i]).status())
-    })
-
-    expect statuses.sorted() is [204, 401 | 403]
-    for i, admin in admins {
-      expect (admin.get("/staff").status() == 200) == (statuses[i] == 204)
-    }
-  })
-}
-
-// A slow body gets the request past sign-in before the removal, and to its change after it. With no
-// removal, the same request works.
-test "a request that's under way when its admin is removed has no effect" with scenarios {
-  set_time_limit(5m)
-
-  // After a few seconds, it's the server library that refuses the request, with 503.
-  (removal, delay, refusal) = each<(Removal?, Duration, Int?)>(
-    (none, 1s, none),
-    (:disable, 1s, 401),
-    (:demote, 1s, 403),
-    (none, 10s, none),
-    (:disable, 10s, 503),
-    (:demote, 10s, 503),
-  )
-
-  (method, path, body) = each(
-    ("PUT", "/products/bench/batches/lot-1", `{"revision":1}`),
-    ("POST", "/staff", `{"name":"bo-again","password":"a long password","role":"admin"}`),
-    ("PUT", "/staff/ID/role", `{"role":"writer"}`),
-    ("DELETE", "/staff/ID", `{"why":"A body isn't needed, but it may be sent."}`),
-  )
-
-  with_server(() => {
-    _ = set_up_bench()
-    (admin, bo, bo_id) = (log_in("admin"), hire("bo", :admin), id_of("bo"))
-    call = bo.with_slow_body(delay).new_request(method, path.replace("ID", id_of("admin")), body)
-    (before, reply) = tasks.all(
-      () => {
-        wait(delay / 2)
-        if removal is some(how) { expect remove(admin, bo_id, how).status() == 204 }
-        staff_and_batches(admin)
-      },
-      () => call.send(),
-    )
-
-    if refusal is some(status) {
-      expect reply.status() == status and staff_and_batches(admin) == before
-    } else {
-      expect reply.status() is 201 | 204 and staff_and_batches(admin) != before
-    }
-  })
-}
-
-fn staff_and_batches(admin: TestClient) -> Text {
-  admin.get("/staff").body + admin.get("/products/bench/batches").body
-}
-
 test "whatever fails, a code that was given out works, and a retry gets the same one"
     with scenarios {
   with_server(() => {
@@ -787,52 +555,6 @@ fn expect_own_leaflet(carton: ModelCarton) {
   expect shown.text_at("product") == carton.product.name
     and shown.text_at("batch") == carton.lot.name
   expect anonymous().get("/?code={carton.code}").contains("<h1>{carton.title}</h1>")
-}
-
-type Colleague = admin | bo | mai
-
-// With no role, the account is disabled.
-data StaffChange { actor: Colleague, target: Colleague, role: Role? }
-type StaffChanges = List<StaffChange> where it.size <= 12
-
-data ModelAccount { role: Role = :admin, is_disabled: Bool = false }
-
-test "whatever admins do to each other, one is left, and only those who are left can act" (
-  changes: StaffChanges,
-) with scenarios {
-  set_time_limit(5m)
-  with_server(() => {
-    clients = [log_in("admin"), hire("bo", :admin), hire("mai", :admin)]
-    ids = Colleague.all.map(colleague => id_of(colleague.name))
-    var model = List.filled(3, ModelAccount {})
-    for change in changes {
-      (actor, target) = (Int(change.actor), Int(change.target))
-      reply = if change.role is some(role) {
-        clients[actor].put(
-          "/staff/{ids[target]}/role",
-          json.object().put("role", role.name).finish(),
-        )
-      } else {
-        clients[actor].delete("/staff/{ids[target]}")
-      }
-
-      if model[actor].is_disabled {
-        expect reply.status() == 401
-      } else if model[actor].role != :admin or actor == target {
-        expect reply.status() == 403
-      } else {
-        expect reply.status() == 204
-        if change.role is some(role) {
-          model[target].role = role
-        } else {
-          model[target].is_disabled = true
-        }
-      }
-
-      can_list = clients.map(client => client.get("/staff").status() == 200)
-      expect can_list == model.map(account => account == ModelAccount {}) and can_list.has(true)
-    }
-  })
 }
 
 // The next three tests find every route by themselves. There's only one exporter, so the
