@@ -9,8 +9,17 @@ fn page_for(design: Design) -> Text {
   show_leaflet("0000-0000-0000", approved.leaflet).text()
 }
 
-fn steps_on(page: Str) -> List<Text> {
-  page.split_text("<li><b>").list()[1..].map(item => copy item.cut_text(" <i>").0)
+// A step's `words` stop before its note. Its `lines` are those under it, which list its blocks.
+data Step { words: Text, lines: List<Text> }
+
+fn steps_on(page: Str) -> List<Step> {
+  page.split_text("<li><b>").list()[1..].map(rest => {
+    item = rest.cut_text("</li>").0
+    Step {
+      words: item.cut_text(" <i>").0,
+      lines: item.split_text(" <br>").list()[1..].map(line => copy line),
+    }
+  })
 }
 
 test "the page has the bag, each tool once, and the steps in order" {
@@ -21,7 +30,7 @@ test "the page has the bag, each tool once, and the steps in order" {
   expect page.contains("<td>M6 × 70 bolt</td><td>6 × 70 mm</td><td>2</td><td>0</td>")
   expect page.contains("<p>4 mm hex key, PZ2 screwdriver</p>")
 
-  expect steps_on(page) == [
+  expect steps_on(page).map(step => step.words) == [
     "Left end.</b> Slide it into place from above. "
       + "It measures 40 × 400 × 420 mm, and its corner ends up at the starting corner.",
     "Rail.</b> Slide it into place from above. "
@@ -68,7 +77,7 @@ test "places are measured from the first step's part, which the page names once"
   design.steps.swap(0, 1)
   page = page_for(design)
   expect page.count("measured from") == 1 and page.contains("the corner of Rail in step 1.")
-  expect steps_on(page)[..3].map(step => copy (step.cut_text(" ends up ").1 else "")) == [
+  expect steps_on(page)[..3].map(step => copy (step.words.cut_text(" ends up ").1 else "")) == [
     "at the starting corner.",
     "40 mm left, 180 mm forward, 340 mm down.",
     "40 mm left, 20 mm back, 30 mm up.",
@@ -100,7 +109,7 @@ test "a writer's words aren't taken for markup" {
 }
 
 test "a head that stands out doesn't move its fastener's place" {
-  expect steps_on(page_for(with_bolt_heads(bench(), diameter: 10, height: 4)))[2].ends_with(
+  expect steps_on(page_for(with_bolt_heads(bench(), diameter: 10, height: 4)))[2].words.ends_with(
     "The middle of its head ends up 200 mm back, 370 mm up. Measure to the underside of the head."
   )
 }
@@ -114,7 +123,7 @@ test "washers are packed and not left over, and each step names its own in order
   design.bag["spring"] = Hardware { name: "Spring washer", length: 1, diameter: 9, count: 2 }
   design.fasteners["left-bolt"].washers = ["spring", "spring", "washer"]
   design.fasteners["left-bolt"].head.x = -4
-  expect steps_on(page_for(design))[2]
+  expect steps_on(page_for(design))[2].words
     == "M6 × 70 bolt.</b> "
       + "Washers, in order from its head: Spring washer, then Spring washer, then M6 washer. "
       + "Drive it into Left end and Rail from the left, with the 4 mm hex key. "
@@ -122,7 +131,7 @@ test "washers are packed and not left over, and each step names its own in order
 }
 
 test "a bolt's step points to its barrel nut's" {
-  expect steps_on(page_for(with_barrel_nut(bench())))[3]
+  expect steps_on(page_for(with_barrel_nut(bench())))[3].words
     == "M6 × 70 bolt.</b> "
       + "Drive it into Left end and Rail from the left, with the 4 mm hex key. "
       + "It screws into the barrel nut of step 3. "
@@ -130,7 +139,7 @@ test "a bolt's step points to its barrel nut's" {
 }
 
 test "a nut's step names its washer, and points to its bolt's" {
-  expect steps_on(page_for(with_nut_and_washer(bench())))[7]
+  expect steps_on(page_for(with_nut_and_washer(bench())))[7].words
     == "M6 nut.</b> "
       + "Washers, in order from the nut inward: M6 washer. "
       + "Drive it onto the bolt of step 7 from the back, with the 10 mm spanner. "
@@ -139,7 +148,7 @@ test "a nut's step names its washer, and points to its bolt's" {
 
 test "a part's step points to those of its dowels" {
   var design = with_dowel(bench())
-  expect steps_on(page_for(design))[4]
+  expect steps_on(page_for(design))[4].words
     == "Right end.</b> "
       + "Slide it into place from the right. It goes onto the dowel of step 4. "
       + "It measures 40 × 400 × 420 mm, and its corner ends up 1160 mm right."
@@ -148,15 +157,9 @@ test "a part's step points to those of its dowels" {
   design.fasteners["top-dowel"].head.z = 390
   design.bag["8x30"].count = 2
   design.steps.insert(2, "top-dowel")
-  expect steps_on(page_for(design))[5].contains("It goes onto the dowels of step 3 and step 5.")
+  expect steps_on(page_for(design))[5].words
+    .contains("It goes onto the dowels of step 3 and step 5.")
   expect page_for(design).count("It goes onto") == 1
-}
-
-// For each step, the lines under it.
-fn lists_on(page: Str) -> List<List<Text>> {
-  page.split_text("<li>").list()[1..].map(item => {
-    item.cut_text("</li>").0.split_text(" <br>").list()[1..].map(line => copy line)
-  })
 }
 
 test "a part of several blocks lists them, so the page shows which way up it goes" {
@@ -165,16 +168,16 @@ test "a part of several blocks lists them, so the page shows which way up it goe
   var design = bench()
   design.parts["right-end"].blocks.push(Block { x: (1060, 1160), y: (0, 400), z })
   page = page_for(design)
-  expect steps_on(page)[3]
+  expect steps_on(page)[3].words
     == "Right end.</b> Slide it into place from the right. "
       + "It measures 140 × 400 × 420 mm, and its corner ends up 1060 mm right."
-  expect lists_on(page).map(lines => lines.size) == [0, 0, 0, 2, 0, 3, 0, 0]
-  expect lists_on(page)[3] == [
+  expect steps_on(page).map(step => step.lines.size) == [0, 0, 0, 2, 0, 3, 0, 0]
+  expect steps_on(page)[3].lines == [
     "Block 1 measures 40 × 400 × 420 mm, and its corner ends up 1160 mm right.",
     "Block 2 measures 100 × 400 × 80 mm, and its corner ends up {place}.",
   ]
 
-  expect lists_on(page)[5] == [
+  expect steps_on(page)[5].lines == [
     "Block 1 measures 1320 × 400 × 30 mm, and its corner ends up 60 mm left, 420 mm up.",
     "Block 2 measures 30 × 400 × 90 mm, and its corner ends up 60 mm left, 330 mm up.",
     "Block 3 measures 30 × 400 × 90 mm, and its corner ends up 1230 mm right, 330 mm up.",
@@ -211,10 +214,11 @@ fn design_of(parts: DrawnParts) -> Design {
   Design { title: "Row", parts: all, steps: all.keys() }
 }
 
-// Reads words like "30 × 400 × 90 mm, and its corner ends up 60 mm left, 330 mm up." as a shopper
-// would, from the starting corner.
+// Reads words like "It measures 30 × 400 × 90 mm, and its corner ends up 60 mm left, 330 mm up." as
+// a shopper would, from the starting corner.
 fn read_block(words: Str, start: Offset) -> Block? {
-  (size, place) = words.cut('.').0.cut_text(" mm, and its corner ends up ")
+  (size, place) =
+    (try words.cut_text(" measures ").1).cut('.').0.cut_text(" mm, and its corner ends up ")
   [width, depth, height] =
     size.split_text(" × ").list().filter_map(side => side.to_int()) else return none
   var x = start.x, y = start.y, z = start.z
@@ -245,8 +249,8 @@ test "the page's words give back every block that was checked, in order" (parts:
     z: first.map(block => block.z.0).sorted()[0],
   }
 
-  shapes = page_for(design).split_text("<li>").list()[1..].map(step => {
-    boxes = step.split_text(" measures ").list()[1..].filter_map(words => read_block(words, start))
+  shapes = steps_on(page_for(design)).map(step => {
+    boxes = ([step.words] + step.lines).filter_map(line => read_block(line, start))
     if boxes.size == 1 { boxes } else { copy boxes[1..] }  // The first is around the others.
   })
 
