@@ -1,6 +1,64 @@
-// What can't go wrong with points, washers, nuts, dowels and tools. Each is in other terms than its
-// check, which mostly means the writer's own points and sizes in place of blocks.
-part of leaflet
+// Proves what can't go wrong for a shopper. Each harm is in other terms than the check that
+// prevents it, which mostly means the writer's own points and sizes in place of blocks. Nothing
+// calls this code.
+//
+// The first four are about what moves during a step, and the rest are about the finished leaflet. A
+// helper follows the proofs that use it.
+import ./design { Design, Fastener, Hardware, Tool, bearing_face_depth, depth_of, is_around_axis }
+import ./geometry {
+  Block, Direction, Span, axes_cross, is_on_shaft, is_within, moves_through, shaft_meets,
+  shares_space,
+}
+import ./leaflet { Leaflet, is_leaflet_of, is_sound }
+import ./names { Id, names_match }
+import ./pieces {
+  Clearance, Piece, collides, depends_on, goes_into, is_on_bolt, reaches, shafts_cross,
+}
+import ./problems { has_distinct_names, has_no_bare_points }
+
+// The harm that a tool's space is there to prevent, in terms of the writer's own sizes. The tool is
+// behind the fastener's head, and the fastener has `to_go` left to be driven. `now` is where one of
+// the three is. None meets an earlier piece as they're brought to the hole, or as it's driven,
+// except that the shaft enters the parts that it joins and its barrel nut's shaft.
+pub proof fn driving_meets_nothing(
+  design: Design,
+  piece: Piece,
+  placed: Piece,
+  obstacle: Block,
+  to_go: Int,
+  now: Block,
+) {
+  require design.describes(piece) and not collides(piece, placed) and piece.fastening is not none
+
+  claim if design.fasteners.get(piece.id) is some(fastener)
+      and design.bag.get(fastener.hardware) is some(hardware)
+      and design.tools.get(fastener.tool) is some(tool)
+      and 0 <= to_go <= hardware.length + design.room_for_tip(fastener)
+      and is_obstacle(obstacle, placed, fastener) {
+    top = -to_go - (hardware.head_height else 0)
+    is_tool = is_around_axis(now, fastener, top - tool.length, top, tool.width)
+    is_head =
+      hardware.head_diameter is some(width) and is_around_axis(now, fastener, top, -to_go, width)
+    is_body = is_around_axis(now, fastener, -to_go, hardware.length - to_go, hardware.diameter)
+    may_enter = ((fastener.joins else []).has(placed.id) or fastener.barrel_nut == placed.id)
+      and not is_head_or_washer(obstacle, placed)
+    is_brought_in = is_tool
+      or (is_head and has_way_in(fastener, hardware, tool, to_go))
+      or (is_body and to_go >= hardware.length)
+    (if is_brought_in {
+      not moves_through(now, fastener.approach else fastener.direction, obstacle)
+    }) and if is_head or (is_body and not may_enter) { not shares_space(now, obstacle) }
+  }
+
+  fastening = piece.fastening else return
+  fastener = design.fasteners.get(piece.id) else return
+  if not is_obstacle(obstacle, placed, fastener) { return }
+
+  prove design.room_for_tip(fastener) >= 0
+  inner_block_is_clear(now, fastening.tool_space, fastening.approach, obstacle)
+  room = fastening.clearance else return
+  split_block_is_clear(now, fastener, fastening.tool_space, room, obstacle)
+}
 
 // A washer meets no earlier piece, even one that its fastener joins, as it's brought to the hole or
 // while the fastener has `to_go` left to be driven.
@@ -87,6 +145,119 @@ pub proof fn spanners_have_room(
   fastener = design.fasteners.get(piece.id) else return
   if not is_obstacle(obstacle, placed, fastener) { return }
   inner_block_is_clear(jaws, fastening.tool_space, fastening.approach, obstacle)
+}
+
+// Whether the obstacle is any of the placed piece that a fastener's step has to keep clear of.
+// That's all of it, with its head and washers, except for the shaft of a nut's own bolt.
+spec fn is_obstacle(obstacle: Block, placed: Piece, fastener: Fastener) -> Bool {
+  is_head_or_washer(obstacle, placed)
+    or (placed.blocks.has(obstacle) and fastener.onto != placed.id)
+}
+
+spec fn is_head_or_washer(block: Block, placed: Piece) -> Bool {
+  placed.fastening is some(own)
+    and (own.head == block or any washer in own.washers { washer.block == block })
+}
+
+// Whether the head and the washers have a clear way in along the `approach`, with this much left to
+// be driven. Under an `on_top` tool that comes from the side, they need one only where they start.
+spec fn has_way_in(fastener: Fastener, hardware: Hardware, tool: Tool, to_go: Int) -> Bool {
+  to_go >= hardware.length
+    or tool.on_top != true
+    or hardware.head_height is none
+    or (fastener.approach else fastener.direction) == fastener.direction
+}
+
+// Whatever lies within a block that has a clear way in has one too.
+proof fn inner_block_is_clear(inner: Block, outer: Block, direction: Direction, obstacle: Block) {
+  require not moves_through(outer, direction, obstacle)
+  claim not shares_space(outer, obstacle)
+  claim if is_within(inner.x, outer.x)
+      and is_within(inner.y, outer.y)
+      and is_within(inner.z, outer.z) {
+    not moves_through(inner, direction, obstacle)
+  }
+}
+
+// The same for a block that may be partly in an `on_top` tool's space, and partly under it.
+proof fn split_block_is_clear(
+  inner: Block,
+  fastener: Fastener,
+  space: Block,
+  room: Clearance,
+  obstacle: Block,
+) {
+  spec approach = fastener.approach else fastener.direction
+
+  require not moves_through(space, approach, obstacle)
+    and not moves_through(room.tip, approach, obstacle)
+    and not shares_space(room.path, obstacle)
+
+  claim if is_in_both(inner, space, room.tip, fastener.direction)
+      or (approach == fastener.direction and is_in_both(inner, space, room.path, approach)) {
+    not moves_through(inner, approach, obstacle)
+  }
+
+  prove not space.is_blocked_by(approach, obstacle)
+    and not room.tip.is_blocked_by(approach, obstacle)
+}
+
+// Whether the block lies within two others, where `front` starts at the end of `back`.
+spec fn is_in_both(block: Block, back: Block, front: Block, axis: Direction) -> Bool {
+  is_in_spans(block.x, back.x, front.x, axis.x)
+    and is_in_spans(block.y, back.y, front.y, axis.y)
+    and is_in_spans(block.z, back.z, front.z, axis.z)
+}
+
+spec fn is_in_spans(span: Span, back: Span, front: Span, heading: Int) -> Bool {
+  if heading > 0 {
+    return back.0 <= span.0 and back.1 == front.0 and span.1 <= front.1
+  }
+
+  if heading < 0 {
+    return front.0 <= span.0 and front.1 == back.0 and span.1 <= back.1
+  }
+
+  is_within(span, back) and is_within(span, front)
+}
+
+// Two like bolts side by side, with level heads, don't block each other's `on_top` tool, however
+// close they are and whatever washers they have. A tool that came from their tips' end would have
+// to go through the furniture.
+pub proof fn level_heads_leave_the_tool_room(design: Design, piece: Piece, placed: Piece) {
+  require design.describes(piece) and design.describes(placed) and piece.fastening is not none
+
+  claim if design.fasteners.get(piece.id) is some(bolt)
+      and design.fasteners.get(placed.id) is some(next)
+      and placed.fastening is not none
+      and design.tools.get(bolt.tool)?.on_top == true
+      and next.hardware == bolt.hardware
+      and next.direction == bolt.direction
+      and depth_of(next.head, bolt) == 0
+      and not (bolt.approach else bolt.direction).is_opposite(bolt.direction) {
+    piece.obstruction(placed) != :tool
+  }
+
+  own = piece.fastening else return
+  other = placed.fastening else return
+  bolt = design.fasteners.get(piece.id) else return
+  next = design.fasteners.get(placed.id) else return
+  if next.direction != bolt.direction or depth_of(next.head, bolt) != 0 { return }
+  hardware = design.bag.get(next.hardware) else return
+  tool = design.tools.get(bolt.tool) else return
+  if next.hardware != bolt.hardware
+      or tool.on_top != true
+      or own.approach.is_opposite(bolt.direction) {
+    return
+  }
+
+  prove not own.tool_space.is_blocked_by(own.approach, placed.blocks[0])
+  prove if other.head is some(head) { not own.tool_space.is_blocked_by(own.approach, head) }
+  ids = next.washers else []
+  prove other.washers.size == ids.size
+  prove every at in 0..ids.size {
+    not own.tool_space.is_blocked_by(own.approach, other.washers[at].block)
+  }
 }
 
 // The two axes meet at a right angle, at a point that's strictly between the ends of each shaft.
@@ -282,45 +453,6 @@ pub proof fn washers_are_on_their_shafts(leaflet: Leaflet, design: Design, at: I
   prove any block in part.blocks { shares_space(piece.blocks[0], block) }
 }
 
-// Two like bolts side by side, with level heads, don't block each other's `on_top` tool, however
-// close they are and whatever washers they have. A tool that came from their tips' end would have
-// to go through the furniture.
-pub proof fn level_heads_leave_the_tool_room(design: Design, piece: Piece, placed: Piece) {
-  require design.describes(piece) and design.describes(placed) and piece.fastening is not none
-
-  claim if design.fasteners.get(piece.id) is some(bolt)
-      and design.fasteners.get(placed.id) is some(next)
-      and placed.fastening is not none
-      and design.tools.get(bolt.tool)?.on_top == true
-      and next.hardware == bolt.hardware
-      and next.direction == bolt.direction
-      and depth_of(next.head, bolt) == 0
-      and not (bolt.approach else bolt.direction).is_opposite(bolt.direction) {
-    piece.obstruction(placed) != :tool
-  }
-
-  own = piece.fastening else return
-  other = placed.fastening else return
-  bolt = design.fasteners.get(piece.id) else return
-  next = design.fasteners.get(placed.id) else return
-  if next.direction != bolt.direction or depth_of(next.head, bolt) != 0 { return }
-  hardware = design.bag.get(next.hardware) else return
-  tool = design.tools.get(bolt.tool) else return
-  if next.hardware != bolt.hardware
-      or tool.on_top != true
-      or own.approach.is_opposite(bolt.direction) {
-    return
-  }
-
-  prove not own.tool_space.is_blocked_by(own.approach, placed.blocks[0])
-  prove if other.head is some(head) { not own.tool_space.is_blocked_by(own.approach, head) }
-  ids = next.washers else []
-  prove other.washers.size == ids.size
-  prove every at in 0..ids.size {
-    not own.tool_space.is_blocked_by(own.approach, other.washers[at].block)
-  }
-}
-
 // Nobody meets a bare point on the finished piece. The end of each shaft in the leaflet is against
 // a part that one of its steps adds, or else a step really puts a nut or a barrel nut on that
 // shaft.
@@ -382,4 +514,28 @@ spec fn has_tip(span: Span, shaft: Span, heading: Int) -> Bool {
   }
 
   2 * span.0 <= halves <= 2 * span.1
+}
+
+// The harm that distinct names are there to prevent. Whichever hardware or tool a shopper finds by
+// the name in a step, it's the one that was checked for that step.
+pub proof fn names_leave_no_guess(design: Design, piece: Piece) {
+  require has_distinct_names(design) and design.describes(piece)
+
+  claim if piece.fastening is some(fastening) {
+    design.fasteners.get(piece.id) is some(fastener)
+      and (every id, hardware in design.bag {
+        names_match(hardware.name, piece.name) == (id == fastener.hardware)
+      })
+      and every id, tool in design.tools {
+        names_match(tool.name, fastening.tool) == (id == fastener.tool)
+      }
+  }
+
+  claim if piece.fastening is some(fastening) {
+    every washer in fastening.washers {
+      design.bag.get(washer.hardware) is some(own) and every id, hardware in design.bag {
+        names_match(hardware.name, own.name) == (id == washer.hardware)
+      }
+    }
+  }
 }

@@ -10,6 +10,7 @@ import server/http
 import server/members
 import server/saved_state
 import ./accounts
+import ./harms
 import ./privacy
 import ./products
 import ./releases
