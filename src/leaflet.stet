@@ -1,7 +1,7 @@
 // What shoppers are given, and the check that it has to pass first. harms.stet proves what that
 // check spares them.
 import json { Json }
-import ./design { Bag, Design, equal_designs_are_valid, equal_designs_share_pieces }
+import ./design { Bag, Design }
 import ./names { Name }
 import ./pieces { Piece }
 import ./problems {
@@ -43,6 +43,11 @@ pub fn approve(design: Design) -> Approved? {
 
   claim if succeeds and result is some(approved) { identical(approved.design, design) }
 
+  // The next three mostly follow from Approved's claims. They're spelled out without
+  // `is_leaflet_of`, `is_built_as_written` or `is_built_by`, so that a slip which weakened one of
+  // those couldn't weaken them too.
+
+  // The steps are in the writer's order. So are the bag's rows, which `==` doesn't promise.
   claim if succeeds and result is some(approved) {
     Leaflet { steps, bag, .. } = approved.leaflet
     identical(bag, design.bag)
@@ -67,22 +72,4 @@ pub fn approve(design: Design) -> Approved? {
   steps = design.sequence(all)
   proof faultless_in_parts(design, all, steps)
   Approved { design, leaflet: Leaflet { title: design.title, bag: design.bag, steps } }
-}
-
-// A design that's read from the store twice is only known to be equal, and not identical.
-pub proof fn equal_designs_share_leaflets(leaflet: Leaflet, design: Design, other: Design) {
-  require is_leaflet_of(leaflet, design) and other == design
-  claim is_leaflet_of(leaflet, other)
-
-  prove every piece in leaflet.steps { other.describes(piece) } by {
-    equal_designs_share_pieces(design, other, piece)
-  }
-
-  equal_designs_are_valid(design, other)
-}
-
-// The same goes for a leaflet, whose bag may be in another order.
-pub proof fn equal_leaflets_are_alike(leaflet: Leaflet, other: Leaflet, design: Design) {
-  require is_sound(leaflet) and is_leaflet_of(leaflet, design) and other == leaflet
-  claim is_sound(other) and is_leaflet_of(other, design)
 }

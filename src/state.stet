@@ -1,12 +1,11 @@
 // The stored data, and the rules that every change to it has to follow.
+part proofs/state
+
 import server/saved_state { Tx }
 import server/store
 import ./carton_codes { Code }
-import ./design { Design }
-import ./leaflet {
-  Approved, Leaflet, equal_designs_share_leaflets, equal_leaflets_are_alike, is_leaflet_of,
-  is_sound,
-}
+import ./design { Design, equal_designs_are_valid, equal_designs_share_pieces }
+import ./leaflet { Approved, Leaflet, is_leaflet_of, is_sound }
 import ./names { Id, Name }
 import ./problems {
   equal_designs_share_names, equal_designs_share_points, has_distinct_names, has_no_bare_points,
