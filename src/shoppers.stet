@@ -53,9 +53,7 @@ fn find(state: State, typed: Str) -> Published? {
     product: release.product,
     batch: release.batch,
     revision: release.revision,
-    leaflet: state.own_leaflets.get(code)
-      else state.leaflets.get((release.product, release.revision))
-      else panic("every release has a leaflet"),
+    leaflet: state.find_leaflet(code, release),
   }
 }
 

@@ -31,10 +31,12 @@ pub type State {
   pub products: store.Table<Id, Product> = store.Table(),
   // By product and number, counting from 1.
   pub revisions: store.Table<(Id, Int), Revision> = store.Table(),
-  // By product and revision. The batches that were built to one revision share its leaflet.
-  pub readonly leaflets: store.Table<(Id, Int), Leaflet> = store.Table(),
+  // These two hold one thing, the leaflet for each carton, which `find_leaflet` looks up. The
+  // batches that were built to one revision share its leaflet, which is kept by product and
+  // revision.
+  leaflets: store.Table<(Id, Int), Leaflet> = store.Table(),
   // A batch has its own instead, if an earlier build saved its revision's, and made it differently.
-  pub readonly own_leaflets: store.Table<Code, Leaflet> = store.Table(),
+  own_leaflets: store.Table<Code, Leaflet> = store.Table(),
   pub readonly releases: store.Table<Code, Release, store.InMemory, ReleaseIndexes> = store.Table(),
 }
 
@@ -55,18 +57,49 @@ pub fn State.publish(edit self, release: Release, approved: Approved) -> Code {
   proof equal_designs_share_points(approved.design, saved.design)
   proof equal_designs_share_leaflets(approved.leaflet, approved.design, saved.design)
 
+  code = @draw_unused_code()
+  @save_leaflet(code, key, approved)
+  @releases.insert(code, release)
+  code
+}
+
+// A code that already had a leaflet of its own would lead to that one. Every such code has a
+// release too, but the proofs don't carry that fact from one change to the next, so both tables are
+// asked.
+fn State.draw_unused_code(self) -> Code {
+  claim not @releases.has(result) and not @own_leaflets.has(result)
+
   var code = carton_codes.draw()
   while @releases.has(code) or @own_leaflets.has(code) { code = carton_codes.draw() }
+  code
+}
+
+// A revision's first batch saves the shared leaflet. Cartons that are already packed rely on that
+// one, so it's kept even if this build would make it differently.
+fn State.save_leaflet(edit self, code: Code, key: (Id, Int), approved: Approved) {
   match @leaflets.get(key) {
     none => @leaflets.insert(key, approved.leaflet)
     some(shared) if shared == approved.leaflet => {
-      proof equal_leaflets_are_alike(approved.leaflet, shared, saved.design)
+      proof equal_leaflets_are_alike(approved.leaflet, shared, approved.design)
     }
     some(_) => @own_leaflets.insert(code, approved.leaflet)
   }
+}
 
-  @releases.insert(code, release)
-  code
+// The leaflet for the cartons that have this code.
+pub spec fn State.leaflet_for(self, code: Code) -> Leaflet? {
+  release = try @releases.row(code)
+  @own_leaflets.row(code) else @leaflets.row((release.product, release.revision))
+}
+
+// Returns the leaflet for a code that was given out, along with this release.
+pub fn State.find_leaflet(self, code: Code, release: Release) -> Leaflet {
+  proved require @releases.row(code) == release
+  claim @leaflet_for(code) is some(leaflet) and identical(result, leaflet)
+
+  @own_leaflets.get(code)
+    else @leaflets.get((release.product, release.revision))
+    else panic("every release has a leaflet")
 }
 
 // Whether the leaflet is sound, and was made from the design that's saved under this key.
@@ -82,12 +115,6 @@ spec fn State.is_fit_release(self, code: Code, release: Release) -> Bool {
     and has_no_bare_points(saved.design)
     and @leaflet_for(code) is some(leaflet)
     and @is_right_leaflet(key, leaflet)
-}
-
-// The leaflet for the cartons that have this code.
-pub spec fn State.leaflet_for(self, code: Code) -> Leaflet? {
-  release = try @releases.row(code)
-  @own_leaflets.row(code) else @leaflets.row((release.product, release.revision))
 }
 
 // What's true of all the rows, and not just of those that one change adds.
@@ -134,6 +161,8 @@ pub State is saved_state.Stored {
       tx.keeps_rule("a leaflet is never changed, replaced or removed", leaflets_stay)
     proved require kept_leaflets_stay
 
+    // `leaflets` is enough to look at, since a batch gets its own only if its revision has one
+    // there.
     has_leaflet = releases.all_new_values(
       before.releases,
       release => (release.product, release.revision),
