@@ -40,7 +40,7 @@ fn find(state: State, typed: Str) -> Published? {
   }
 
   // What a shopper is given can be followed, and is for the design that their batch was built to.
-  claim if state.is_valid() and result is some(found) {
+  claim if state.all_leaflets_match_revisions() and result is some(found) {
     is_sound(found.leaflet)
       and state.revisions.row((found.product, found.revision)) is some(saved)
       and is_leaflet_of(found.leaflet, saved.design)

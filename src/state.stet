@@ -92,7 +92,7 @@ pub spec fn State.leaflet_for(self, code: Code) -> Leaflet? {
   @own_leaflets.row(code) else @leaflets.row((release.product, release.revision))
 }
 
-// Returns the leaflet for a code that was given out, along with this release.
+// Returns the leaflet for a code that was given out. `release` is that code's.
 pub fn State.find_leaflet(self, code: Code, release: Release) -> Leaflet {
   proved require @releases.row(code) == release
   claim @leaflet_for(code) is some(leaflet) and identical(result, leaflet)
@@ -103,34 +103,36 @@ pub fn State.find_leaflet(self, code: Code, release: Release) -> Leaflet {
 }
 
 // Whether the leaflet is sound, and was made from the design that's saved under this key.
-pub spec fn State.is_right_leaflet(self, key: (Id, Int), leaflet: Leaflet) -> Bool {
+pub spec fn State.leaflet_matches_revision(self, key: (Id, Int), leaflet: Leaflet) -> Bool {
   is_sound(leaflet) and @revisions.row(key) is some(saved) and is_leaflet_of(leaflet, saved.design)
 }
 
-// Whether the release's design, and the leaflet that its code leads to, meet today's rules.
-spec fn State.is_fit_release(self, code: Code, release: Release) -> Bool {
+// Whether the release's leaflet matches its revision, and that has distinct names and no bare
+// points. This is asked only of a new release, since an earlier build's may not meet it.
+spec fn State.release_meets_todays_rules(self, code: Code, release: Release) -> Bool {
   key = (release.product, release.revision)
   @revisions.row(key) is some(saved)
     and has_distinct_names(saved.design)
     and has_no_bare_points(saved.design)
     and @leaflet_for(code) is some(leaflet)
-    and @is_right_leaflet(key, leaflet)
+    and @leaflet_matches_revision(key, leaflet)
 }
 
-// What's true of all the rows, and not just of those that one change adds.
-pub spec fn State.is_valid(self) -> Bool {
+// Whether `leaflet_matches_revision` holds for every shared leaflet and every code, and not just
+// those that one change adds.
+pub spec fn State.all_leaflets_match_revisions(self) -> Bool {
   (every key: (Id, Int) {
-    if @leaflets.row(key) is some(leaflet) { @is_right_leaflet(key, leaflet) }
+    if @leaflets.row(key) is some(leaflet) { @leaflet_matches_revision(key, leaflet) }
   })
     and every code: Code {
       if @releases.row(code) is some(release) {
         @leaflet_for(code) is some(leaflet)
-          and @is_right_leaflet((release.product, release.revision), leaflet)
+          and @leaflet_matches_revision((release.product, release.revision), leaflet)
       }
     }
 }
 
-pub proof fn new_state_is_valid() { claim State {}.is_valid() }
+pub proof fn new_state_has_matching_leaflets() { claim State {}.all_leaflets_match_revisions() }
 
 pub State is saved_state.Stored {
   keeps_members = true
@@ -180,18 +182,20 @@ pub State is saved_state.Stored {
     if not tx.skips_proof {
       proved require every key: (Id, Int) {
         if leaflets.row(key) is some(added) and before.leaflets.row(key) is none {
-          after.is_right_leaflet(key, added)
+          after.leaflet_matches_revision(key, added)
         }
       }
 
       // This is about the release, since an earlier build may have saved its revision's leaflet.
       proved require every code: Code {
         if releases.row(code) is some(added) and before.releases.row(code) is none {
-          after.is_fit_release(code, added)
+          after.release_meets_todays_rules(code, added)
         }
       }
 
-      proved require if before.is_valid() { after.is_valid() }
+      proved require if before.all_leaflets_match_revisions() {
+        after.all_leaflets_match_revisions()
+      }
 
       // The harm itself: a carton that's been packed never gets another leaflet, or loses its own.
       proved require every code: Code {
