@@ -27,18 +27,54 @@ pub fn ask_for_code(was_not_found: Bool) -> Html {
 }
 
 pub fn show_leaflet(carton_code: Str, leaflet: Leaflet) -> Html {
-  var bag = List<Html>(), tools = Set<Text>(), steps = List<Html>()
-  for _, hardware in leaflet.bag {
+  first = leaflet.steps.first() else panic("every design has a part")
+  document(leaflet.title, """
+    <p>For cartons marked {carton_code}.</p>
+    <h2>In the hardware bag</h2>
+    <table><tr><th>Item</th><th>Diameter × length</th><th>Packed</th><th>Left over</th></tr>{bag_rows(leaflet.bag)}</table>
+    <h2>Tools</h2>
+    <p>{tool_names(leaflet.steps)}</p>
+    <h2>Steps</h2>
+    <p>Left, right, front and back are as you face the front of the furniture.</p>
+    <p>Picture the smallest box around each part, once it's in place. A part's size is that box's
+    width × depth × height, and its corner is the box's left, front, bottom corner. Every place is
+    measured from the <b>starting corner</b>, which is the corner of {first.name} in step 1.</p>{about_blocks(leaflet.steps)}
+    <ol>{step_items(leaflet, first)}</ol>
+    """)
+}
+
+fn bag_rows(bag: Bag) -> List<Html> {
+  var rows = List<Html>()
+  for _, hardware in bag {
     Hardware { name, count, spares, .. } = hardware
     size = hardware_size(hardware)
-    bag.push("<tr><td>{name}</td><td>{size}</td><td>{count}</td><td>{spares}</td></tr>")
+    rows.push("<tr><td>{name}</td><td>{size}</td><td>{count}</td><td>{spares}</td></tr>")
   }
 
-  first = leaflet.steps.first() else panic("every design has a part")
+  rows
+}
+
+fn hardware_size(hardware: Hardware) -> Text {
+  size = "{hardware.diameter} × {hardware.length} mm"
+  (some(diameter), some(height)) = (hardware.head_diameter, hardware.head_height) else return size
+  "{size}, head {diameter} × {height} mm"
+}
+
+// Each tool once, in the order that the steps first use them.
+fn tool_names(steps: [Piece]) -> Text {
+  var tools = Set<Text>()
+  for piece in steps {
+    if piece.fastening is some(fastening) { tools.add(fastening.tool) }
+  }
+
+  if tools.is_empty() { "None" } else { tools.keys().join(", ") }
+}
+
+fn step_items(leaflet: Leaflet, first: Piece) -> List<Html> {
   names = Map.of(leaflet.steps, piece => (piece.id, piece.name))
   (numbers, dowels) = (step_numbers(leaflet.steps), dowel_steps(leaflet.steps))
+  var items = List<Html>()
   for piece in leaflet.steps {
-    if piece.fastening is some(fastening) { tools.add(fastening.tool) }
     action = if piece.fastening is some(fastening) {
       washers_for(fastening, leaflet.bag) + driving(piece.direction, fastening, names, numbers)
     } else {
@@ -47,37 +83,10 @@ pub fn show_leaflet(carton_code: Str, leaflet: Leaflet) -> Html {
 
     words = "{action} {measurements(piece, first)}"
     blocks = block_lines(piece, first)
-    steps.push("<li><b>{piece.name}.</b> {words} <i>{piece.note}</i>{blocks}</li>")
+    items.push("<li><b>{piece.name}.</b> {words} <i>{piece.note}</i>{blocks}</li>")
   }
 
-  about_blocks: Html = if leaflet.steps.any(piece => piece.blocks.size > 1) {
-    """
-      <p>Where a part is shaped like several blocks joined together, its step lists them. Each block's
-      size and corner are given as a part's are. Turn the part so that every block ends up in its place.</p>
-      """
-  } else {
-    ""
-  }
-
-  document(leaflet.title, """
-    <p>For cartons marked {carton_code}.</p>
-    <h2>In the hardware bag</h2>
-    <table><tr><th>Item</th><th>Diameter × length</th><th>Packed</th><th>Left over</th></tr>{bag}</table>
-    <h2>Tools</h2>
-    <p>{if tools.is_empty() { "None" } else { tools.keys().join(", ") }}</p>
-    <h2>Steps</h2>
-    <p>Left, right, front and back are as you face the front of the furniture.</p>
-    <p>Picture the smallest box around each part, once it's in place. A part's size is that box's
-    width × depth × height, and its corner is the box's left, front, bottom corner. Every place is
-    measured from the <b>starting corner</b>, which is the corner of {first.name} in step 1.</p>{about_blocks}
-    <ol>{steps}</ol>
-    """)
-}
-
-fn hardware_size(hardware: Hardware) -> Text {
-  size = "{hardware.diameter} × {hardware.length} mm"
-  (some(diameter), some(height)) = (hardware.head_diameter, hardware.head_height) else return size
-  "{size}, head {diameter} × {height} mm"
+  items
 }
 
 fn step_numbers(steps: [Piece]) -> Map<Id, Int> {
@@ -148,8 +157,18 @@ fn measurements(piece: Piece, first: Piece) -> Text {
 }
 
 // The box around a part of several blocks doesn't show which way up it goes.
+fn lists_its_blocks(piece: Piece) -> Bool { piece.blocks.size > 1 }
+
+fn about_blocks(steps: [Piece]) -> Html {
+  if not steps.any(piece => lists_its_blocks(piece)) { return "" }
+  """
+    <p>Where a part is shaped like several blocks joined together, its step lists them. Each block's
+    size and corner are given as a part's are. Turn the part so that every block ends up in its place.</p>
+    """
+}
+
 fn block_lines(piece: Piece, first: Piece) -> List<Html> {
-  if piece.blocks.size == 1 { return [] }
+  if not lists_its_blocks(piece) { return [] }
   var lines = List<Html>()
   for at, block in piece.blocks {
     place = in_words(places.place_of_block(block, first))
