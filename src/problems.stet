@@ -1,6 +1,6 @@
 // Builds a design step by step, and says what goes wrong. Each search here finds nothing exactly
 // when the rule above it holds.
-part proofs/problems
+part tips, same_names, proofs/problems
 
 import json { Json }
 import ./design { Bag, Design, Fastener, Point, one_way_as_written, same_pieces }
@@ -166,84 +166,6 @@ fn missed(piece: Piece, miss: Miss, other: Id) -> Problem {
   Problem { kind: :misses, subject: piece.id, other, message }
 }
 
-// The same rule, for a leaflet's steps. What a fastener joins or receives is always a part.
-pub spec fn fasteners_hold(steps: [Piece], bag: Bag) -> Bool {
-  every piece in steps {
-    every other in steps {
-      if piece.fastening is some(fastening) {
-        (if fastening.joins.has(other.id) or fastening.receives.has(other.id) {
-          other.fastening is none
-        })
-          and bag.get(fastening.hardware) is some(hardware)
-          and reaches(piece, hardware.diameter, other)
-      }
-    }
-  }
-}
-
-// Whether no point ends in the open, unless its bolt has a nut or a barrel nut. A nut has no point.
-pub spec fn has_no_bare_points(design: Design) -> Bool {
-  opaque
-
-  every id, fastener in design.fasteners {
-    fastener.onto is not none
-      or fastener.barrel_nut is not none
-      or (any _, nut in design.fasteners { nut.onto == id })
-      or ends_in_a_part(fastener, design)
-  }
-}
-
-spec fn ends_in_a_part(fastener: Fastener, design: Design) -> Bool {
-  design.bag.get(fastener.hardware) is some(hardware) and any _, part in design.parts {
-    any block in part.blocks { ends_in(fastener, hardware.length, block) }
-  }
-}
-
-// Whether the middle of the tip is inside the block, or on its surface.
-spec fn ends_in(fastener: Fastener, length: Int, block: Block) -> Bool {
-  Point { x, y, z } = fastener.head
-  match fastener.direction {
-    :right => has_point(block, x + length, y, z)
-    :left => has_point(block, x - length, y, z)
-    :backward => has_point(block, x, y + length, z)
-    :forward => has_point(block, x, y - length, z)
-    :up => has_point(block, x, y, z + length)
-    :down => has_point(block, x, y, z - length)
-  }
-}
-
-spec fn has_point(block: Block, x: Int, y: Int, z: Int) -> Bool {
-  block.x.0 <= x <= block.x.1 and block.y.0 <= y <= block.y.1 and block.z.0 <= z <= block.z.1
-}
-
-fn bare_points(design: Design) -> List<Problem> {
-  proved require design.has_valid_fasteners()
-  claim result.is_empty() == has_no_bare_points(design)
-  claim every problem in result { not is_about_order(problem.kind) }
-
-  var found = List<Problem>()
-  for id, fastener in design.fasteners {
-    if fastener.onto is not none or fastener.barrel_nut is not none { continue }
-    if is_tip_in_a_part(fastener, design) or design.fasteners.any((_, nut) => nut.onto == id) {
-      continue
-    }
-
-    message = "The tip of {id} ends outside every part."
-    found.push(Problem { kind: :sticks_out, subject: id, message })
-  }
-
-  found
-}
-
-fn is_tip_in_a_part(fastener: Fastener, design: Design) -> Bool {
-  proved require design.bag.has(fastener.hardware)
-  claim result == ends_in_a_part(fastener, design)
-
-  (head, way, length) = (fastener.head, fastener.direction, design.bag[fastener.hardware].length)
-  (x, y, z) = (head.x + way.x * length, head.y + way.y * length, head.z + way.z * length)
-  design.parts.any((_, part) => part.blocks.any(block => block.contains(x, y, z)))
-}
-
 pub fn left_out(steps: [Id], all: Map<Id, Piece>) -> List<Problem> {
   claim result.is_empty() == every id, _ in all { steps.has(id) }
   claim every problem in result { is_about_order(problem.kind) }
@@ -284,55 +206,6 @@ pub fn bag_mismatches(steps: [Piece], bag: Bag) -> List<Problem> {
   found
 }
 
-// Whether a name means one kind of hardware, or one tool, even among those that no step uses.
-pub spec fn has_distinct_names(design: Design) -> Bool {
-  opaque
-
-  (every id, hardware in design.bag {
-    every other_id, other in design.bag {
-      if names_match(hardware.name, other.name) { id == other_id }
-    }
-  })
-    and every id, tool in design.tools {
-      every other_id, other in design.tools {
-        if names_match(tool.name, other.name) { id == other_id }
-      }
-    }
-}
-
-pub fn same_names(design: Design) -> List<Problem> {
-  claim result.is_empty() == has_distinct_names(design)
-  claim every problem in result { not is_about_order(problem.kind) }
-
-  same_names_among("hardware", design.bag.map((id, hardware) => (id, match_key(hardware.name))))
-    + same_names_among("tool", design.tools.map((id, tool) => (id, match_key(tool.name))))
-}
-
-// Among those with one key, each is reported against the id that sorts first.
-fn same_names_among(noun: Str, keys: [(Id, Text)]) -> List<Problem> {
-  claim result.is_empty() == every one in keys {
-    every other in keys {
-      if one.1 == other.1 { one.0 == other.0 }
-    }
-  }
-
-  claim every problem in result { problem.kind == :same_name }
-
-  var found = List<Problem>()
-  in_order = keys.sorted()
-  for at, (id, key) in in_order {
-    invariant found.is_empty()
-      == every one in in_order[..at] { in_order.first_where(other => other.1 == one.1)?.0 == one.0 }
-
-    (first, _) = in_order.first_where(other => other.1 == key) else panic("it has its own key")
-    if first == id { continue }
-    message = "The {noun} {id} has the same name as {first}."
-    found.push(Problem { kind: :same_name, subject: id, other: first, message })
-  }
-
-  found
-}
-
 pub spec fn order_works(steps: [Piece]) -> Bool {
   nothing_collides(steps) and needs_come_first(steps)
 }
@@ -340,6 +213,22 @@ pub spec fn order_works(steps: [Piece]) -> Bool {
 // Whether the writer's steps add every piece, in an order that works.
 pub spec fn works_as_written(design: Design) -> Bool {
   any steps: List<Piece> { design.is_built_as_written(steps) and order_works(steps) }
+}
+
+// Whether each fastener in a leaflet's steps reaches everything that it's meant to. It's what
+// `holds` asks, but of a list of steps. What a fastener joins or receives is always a part.
+pub spec fn fasteners_hold(steps: [Piece], bag: Bag) -> Bool {
+  every piece in steps {
+    every other in steps {
+      if piece.fastening is some(fastening) {
+        (if fastening.joins.has(other.id) or fastening.receives.has(other.id) {
+          other.fastening is none
+        })
+          and bag.get(fastening.hardware) is some(hardware)
+          and reaches(piece, hardware.diameter, other)
+      }
+    }
+  }
 }
 
 // Whether a shopper could follow these steps with this bag.

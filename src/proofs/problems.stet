@@ -1,7 +1,7 @@
 // Lemmas about the problems of a whole design.
 part of problems
 
-// Puts the two rules about a whole design in terms of what the searches above look at.
+// Puts `is_faultless` and `works_as_written` in terms of what the searches in `find_all` look at.
 pub proof fn faultless_in_parts(design: Design, all: Map<Id, Piece>, steps: List<Piece>) {
   require design.has_valid_fasteners()
     and design.has_pieces(all)
