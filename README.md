@@ -1,18 +1,21 @@
 # Assembly leaflets that work
 
-An HTTP service that builds a piece of furniture step by step, to check that each part slides into
-place, each screw can be reached and the hardware bag adds up. Writers save designs and get a report
-with a workable order. An engineer releases a leaflet for each production batch, and shoppers get it
-by the code on their carton.
+This HTTP service catches impossible assembly instructions before they're packed with the furniture. It
+builds a design step by step, and checks that each part slides into place, each screw can be reached and
+the hardware bag adds up. Writers save designs, and get a report that suggests a workable order. An
+engineer releases a leaflet for each production batch, and shoppers get it by the code on their carton.
+
+[NOTES.md](NOTES.md) has the rules that must always hold, and [AGENTS.md](AGENTS.md) is a map of the code.
 
 ## Running it
+
+Build the service and start it, from this folder:
 
     stet build
     ADMIN_NAME=admin ADMIN_PASSWORD='a long password' tmp/main
 
-It listens on `HOST` and `PORT` (127.0.0.1:8080), and keeps its data in `DATA` (data/). `ADMIN_NAME`
-adds an admin once, so a restart doesn't bring back one who was removed. In another shell, with curl
-and jq:
+Then check a design, release it and fetch its leaflet. Run this from the same folder in another shell,
+which needs curl and jq:
 
     URL=http://127.0.0.1:8080
     TOKEN=$(curl -s $URL/login --json '{"name":"admin","password":"a long password"}' | jq -r .token)
@@ -25,6 +28,29 @@ and jq:
     api $URL/products/bench/revisions --json @examples/bench.json
     CODE=$(api -X PUT $URL/products/bench/batches/lot-1 --json '{"revision":1}' | jq -r .carton_code)
     curl -s $URL/leaflets/$CODE    # or open $URL in a browser, and type the code
+
+### Settings
+
+The service reads these environment variables.
+
+| Variable | What it does |
+|-|-|
+| `HOST`, `PORT` | They say where it listens, which is 127.0.0.1:8080 by default. |
+| `DATA` | It names the folder for the data, which is data/ by default. |
+| `ADMIN_NAME`, `ADMIN_PASSWORD` | They add an admin once, so a restart doesn't bring back one who was removed. |
+| `STET_MEMORY` | It limits the service's memory, as in `STET_MEMORY=2G`. By default the limit is the container's, or else all of the machine's memory. |
+| `STET_BEHIND_PROXY` | It says that a proxy is in front. Use `https` for one proxy that browsers reach by HTTPS, `http` if they use plain HTTP, and `https,2` for two. |
+
+**Set `STET_MEMORY` if the service shares its machine, and raise it as revisions pile up.** Every revision
+stays in memory for good, so about 40 of the largest designs fill 512 MB. Once memory is full, large saves
+are refused, and a large leaflet that's already released can get 503. A restart doesn't help, since it
+loads the same revisions. Restart it with a higher limit, on a larger machine or container if need be.
+
+**Set `STET_BEHIND_PROXY` whenever callers come through a proxy or a load balancer.** Wrong passwords are
+limited for each address, and without this setting every caller has the proxy's. A stranger's guesses can
+then keep the admin from logging in, with 429 even for the right password. The proxy has to add the
+caller's address to `X-Forwarded-For`, and to be on the same machine or at a private address.
+`stet doc http.Config -v` covers other setups, under `proxies`.
 
 ## Describing a design
 
@@ -61,14 +87,6 @@ of later steps. NOTES.md says how much room the tool needs.
       "head": {"x": 550, "y": 247, "z": 370}, "direction": "forward"
     }
 
-A design gets 400, which names the field, for any of these:
-- One head size without the other (the missing one is named), or a washer that has a head.
-- A washer or a nut that's no wider than the shaft it's on (`washers`, or the nut's `hardware`).
-- An `onto` or a `barrel_nut` that names anything but another fastener that isn't a nut.
-- A second bolt with the same `barrel_nut`.
-- A nut with `joins`, `receives` or `barrel_nut`, or a `direction` that isn't opposite to its bolt's.
-- A part that a fastener both joins and `receives`, or receives twice.
-
 ### Tools that work on top of the head
 
 Give a tool `"on_top": true` if it sits on top of the head, like a hex key or a screwdriver. Its space
@@ -85,6 +103,23 @@ that has no head sizes.
 The fastener still needs room under the tool for its own head, shaft and washers. If it has an
 `approach` from the side, its tip needs a clear way in too, so put in the farther of two bolts first.
 What's in the way there gives `fastener_blocked`.
+
+### Designs that are refused
+
+A design gets 400 and isn't saved if it has an unknown field, or a value that's outside its limits, such
+as a part that a dowel `receives` twice. It's also refused, as invalid, in each of these cases. The error
+names the field.
+- It names something that it doesn't have, gives two pieces one id, or repeats a step.
+- A fastener has neither `joins` nor `onto`.
+- Hardware has one head size without the other, even if no step uses it. The missing one is named.
+- A washer has a head.
+- A washer or a nut is no wider than the shaft it's on (`washers`, or the nut's `hardware`). A nut's
+  washer needn't be wider than the nut.
+- An `onto` or a `barrel_nut` names anything but another fastener that isn't a nut.
+- A second bolt has the same `barrel_nut`.
+- A nut has `joins` or `receives`, even an empty one, or a `barrel_nut`, or a `direction` that isn't
+  opposite to its bolt's.
+- A fastener both joins and `receives` a part.
 
 ### Reports
 
@@ -119,8 +154,9 @@ then explains that list once.
 
 A fastener's step gives where its `head` point ends up. Places are measured from the *starting corner*,
 which is the corner of the first step's part, and read like "40 mm right, 180 mm back, 340 mm up". Zeros
-are left out. A step names its washers in order. A bolt's gives its barrel nut's step number, a nut's
-gives its bolt's, and a part's gives those of its dowels.
+are left out. A step names its washers in the design's order, so the last of a nut's goes on first. A
+bolt's step gives its barrel nut's step number, a nut's gives its bolt's, and a part's gives those of its
+dowels. Leaflets that an earlier build released get the same kind of page.
 
 The leaflet's JSON keeps the design's own coordinates. A fastener's `blocks` has its shaft, or the nut
 itself. Where they apply, its `fastening` has the block of its `head`, its `barrel_nut`, `onto` and
@@ -146,108 +182,118 @@ Each role may do all that those above it may. Errors look like `{"error":…,"me
 | | `GET /products/:product/batches` | Lists the released batches and their codes |
 | `engineer` | `PUT /products/:product/batches/:batch` | Releases `{revision}`, and gives the `carton_code`. It's 409 if the revision has problems, or the batch has another |
 | `admin` | `POST /staff`, `GET /staff` | Adds `{name, password, role}`, or lists them |
-| | `PUT /staff/:id/role`, `DELETE /staff/:id` | Sets `{role}`, or disables the account. It may be another admin's, but one's own gets 403 |
+| | `PUT /staff/:id/role`, `DELETE /staff/:id` | Sets `{role}`, or disables the account. It may be another admin's, even the first one's, but one's own gets 403 |
 
 Lists of products, revisions and batches take `?limit=`, and `?from=` with the last page's `next`.
 
-## How sure it is
+A change to an account applies from its next request, and a removed admin's write that's under way is
+refused too. If two admins remove each other at once, only one succeeds. What they released stays, and so
+do the accounts that they added, with the passwords that they gave until the owners change those. A
+disabled account stays disabled and keeps its name, and a forgotten password can't be reset.
 
-**Proved,** for every design:
-- A design is approved exactly when all of these hold, with its steps as they're written:
-  - No part, tool space or washer meets an earlier part, fastener, head or washer on its way in. Nor
-    does the room that a fastener needs under an `on_top` tool. There are two exceptions: a nut's step
-    ignores its bolt's shaft, and a part may slide onto its dowel's shaft in the direction in which
-    the dowel was driven.
-  - A fastener goes into each part that it joins or receives, and crosses its barrel nut's axis. A nut
-    lies on its bolt. What it joins, its barrel nut and its bolt are in place first, and it's driven
-    into nothing else.
-  - The middle of each fastener's tip ends in or on a part, unless it's a nut, or a bolt that has a nut
-    or a barrel nut. In the leaflet, a step then puts that nut or barrel nut on its shaft.
-  - For each kind of hardware, the steps' fasteners and washers plus the spares equal the count in the
-    bag, and no step uses hardware that isn't in the bag.
-  - The steps add every part and fastener once.
-  - No two kinds of hardware have matching names, and no two tools do. So the name in a step leads to
-    the one that was checked. Which names match is only tested. Look-alike letters don't match.
-- Its leaflet has the writer's title, bag, order, names, notes, blocks and directions. A fastener's
-  shaft, head, washers and tool space are the ones that the writer's points and sizes call for.
-- A fastener, its washers and its tool meet nothing as they're brought to the hole, or at any depth as
-  it's driven, even with an `on_top` tool. But its shaft goes into what it joins and its barrel nut's
-  shaft, and a nut's step ignores its bolt's shaft.
-- A tool that isn't `on_top` has room beside the head and the whole of the nut that it grips, on its way
-  in and at any depth. That too ignores the nut's own bolt's shaft.
-- Two like bolts with level heads, driven the same way, don't block each other's `on_top` tool, unless
-  that comes from their tips' end. This is about the tool alone. A bolt that's brought in from the
-  side can still be blocked by the other's head.
-- In the writer's own points and sizes, a leaflet's bolts cross their barrel nuts at a right angle,
-  inside both shafts. Each nut faces its bolt on the same axis, and every nut and washer lies wholly
-  on its shaft. Each dowel enters every part that it receives, and goes in before it.
-- The numbers that are worked out for a step are the writer's own: the size and corner of the smallest
-  box around a part, those of each of its blocks, or a fastener's head, measured from the first step's
-  corner. That step is always a part. Putting those numbers and the bag's sizes on the page is only
-  tested.
-- A report's `can_release` agrees with that approval, and it lists a problem whenever that's false.
-- A report has `suggested_steps` or a `deadlock` exactly when the writer's order doesn't work. The
-  suggestion has every piece once, with no obstruction and no early fastener. There's a deadlock only
-  if no order works, with the directions that the writer chose.
-- Approving and reporting end, and don't panic. They refuse a design as invalid exactly when it names
-  something that it doesn't have, gives two pieces one id, repeats a step, has a fastener with neither
-  `joins` nor `onto`, or is in the list of 400s above. A part that's received twice is refused earlier,
-  as the JSON is read.
+## What's proved, and what's only tested
 
-Those proofs are about the spaces that NOTES.md describes, which leave some things out:
-- An `on_top` tool is taken at the writer's word, so it's given no room beside a head or a nut.
+A proof covers every possible design, and a test covers only the examples that it tries. `stet prove`
+checks the proofs, and `stet test --scripts` runs the tests. In short, these things are proved:
+
+- **A leaflet can be followed.** No step moves a part, a fastener or a tool through what's already there,
+  except where it's meant to go in. Each fastener reaches what it holds, and the bag adds up.
+- **A report's verdict is right.** A design that meets the rules is approved, a suggested order works,
+  and a writer is told that no order works only when that's so.
+- **A carton keeps its leaflet.** Its code always leads to the leaflet that its batch was released with,
+  and only an engineer or an admin can release one. Drafts make no difference to what a shopper gets.
+
+Reading a design's JSON, the details of each problem, the words on the page and who may call each route
+are only tested. So is data that an earlier build saved.
+
+### What the proofs leave out
+
+The proofs are about the blocks that the writer gives, and the spaces that NOTES.md describes. So an
+engineer still has to judge these things:
+- Any overlap with a fastener's round shaft counts as going in. It may go in by 1 mm, graze a part's
+  side, or end with its head clear of the wood. Whether it's tight, or holds, isn't checked.
+- Only the middle of a tip is checked, so the side of a shaft may break out of a part.
 - Hardware with no head sizes is taken to have no head, so a later part may slide through the real one.
+- An `on_top` tool is taken at the writer's word, so it's given no room beside a head or a nut.
 - A tool, a fastener, a head or a washer is taken to fill the square around it. So a design can be
   refused, or called a deadlock, although a round tool would fit.
-- Only the middle of a tip is checked, so the side of a shaft may break out of a part.
-- Any overlap with a fastener's round shaft counts as going in, however shallow. Whether it's tight,
-  or holds, isn't checked.
+- Names that only look alike, such as those with Đ and Ð, aren't taken to match.
 
-**Proved,** for every route that saves:
-- A saved leaflet is its own revision's, and meets the rules for approval above: nothing is in the way,
-  each fastener reaches what it should, the bag adds up, and every piece is added once.
-- A saved revision, release or leaflet is never changed or removed, and every release has a leaflet.
-  So a code that leads to a leaflet always leads to that same one.
-- Only an engineer or an admin adds a release.
-- A new release's revision has no matching names among its hardware, or among its tools, and no
-  point that ends in the open. Its code leads to a leaflet that meets today's rules, such as room for a
-  spanner. All that holds even if an earlier build released that revision for another batch.
-
-**Proved,** of the functions that the routes call, for each call that doesn't panic:
-- A release records the product, batch and revision that were asked for, under the code that it
-  returns. Once its revision is approved, a batch gets a new code exactly when it has none yet.
-- Looking up a code finds something exactly when it was given out, and then that's its own release's
-  batch, revision and leaflet.
-- The JSON, the page and the refusals that a shopper gets are the same whatever drafts and products
-  there are. That says nothing of how long they take.
-- Permission to disable an account or change its role is given exactly when the caller is, at that
-  moment, an admin who isn't disabled, and the account isn't theirs. That the routes ask for it, so
-  that there's always an admin left, is only tested.
-
-The proofs take the word of Stet's store and server libraries, and suppose that memory and time don't
+The proofs also take the word of Stet's store and server libraries, and suppose that memory and time don't
 run out. They cover data that starts empty, and don't check again what an earlier build saved. A
 revision's report always uses today's rules, so read it to check a leaflet that was released before.
 
-**Checked each time, as it runs:**
-- A batch is released, and a leaflet saved, only under the revision that was approved. The release
-  compares the two designs, and would get 500 and save nothing if they differed. It's proved that no
-  route can save another design's leaflet by going round that.
-- The store refuses a second release of one batch.
+### What's proved, in full
 
-**Only tested:**
-- Reading a design's JSON, which field a 400 names, and which way each direction's name points for a
-  part.
-- Each problem's kind, step, pieces and message, which pieces a deadlock names, and that a suggestion
-  keeps as much of the writer's order as NOTES.md says.
-- That new codes are random, and that a printed one reads back as itself, typed as NOTES.md allows.
-- Writing a leaflet or a release as JSON, and the page's words, with its washers and step numbers.
-  Generated parts and hardware are read back from the page, with every block and head.
-- That the routes pass the right values to the proved functions, and send their answers. The server
-  is compared with a plain list of revisions and cartons, and tried with a draft and without it.
-- Who may call each route, and releases that race, meet a crash or meet a change of role.
-- That a removed admin is shut out, even in a write that's under way or after a restart, and that of
-  two who remove each other at once, one stays. Changes among admins are compared with a plain model.
-- That an earlier build's data keeps its codes and leaflets, and that its pages gain sizes, places,
-  blocks and head sizes. The JSON from four earlier builds stays the same, byte for byte, and so does
-  the rest of the page from two of them.
-- That the routes take the largest design. Timed by hand, each takes under a second.
+A design is approved exactly when all of these hold, with its steps as they're written:
+- No part, tool space or washer meets an earlier part, fastener, head or washer on its way in. Nor does
+  the room that a fastener needs under an `on_top` tool. But a nut's step ignores its bolt's shaft, and a
+  part may slide onto its dowel's shaft in the direction in which the dowel was driven.
+- A fastener goes into each part that it joins or receives, and crosses its barrel nut's axis. A nut lies
+  on its bolt. What it joins, its barrel nut and its bolt are in place first, and it's driven into nothing
+  else.
+- The middle of each tip ends in or on a part, except for a nut, or a bolt that has a nut or a barrel nut.
+- The steps add every part and fastener once, and their hardware plus the spares is just what's in the bag.
+- No two kinds of hardware have matching names, and no two tools do.
+
+An approved leaflet has the writer's own title, bag, order, names, notes and directions, and the blocks
+that the writer's points and sizes call for. These follow from that:
+- A fastener, its washers and its tool meet nothing as they're brought to the hole, or at any depth as
+  it's driven. A tool that isn't `on_top` also has room beside the head and the whole of the nut that it
+  grips. But a shaft goes into what it joins and its barrel nut's shaft, and a nut's step ignores its
+  bolt's shaft.
+- Bolts cross their barrel nuts at a right angle, inside both shafts. Each nut faces its bolt on the same
+  axis, and every nut and washer lies wholly on its shaft. Each dowel goes in before the parts that it
+  receives. If a point doesn't end in a part, a step puts a nut or a barrel nut on its shaft.
+- The name in a step leads to the hardware or the tool that was checked.
+- The first step is a part. The size and place that are worked out for each part and block are the
+  writer's own, measured from that part's corner, and so is the place of each fastener's head.
+
+Of reports, these are proved:
+- `can_release` agrees with approval, and a report lists a problem whenever that's false.
+- There's a suggestion or a deadlock exactly when the writer's order doesn't work. A suggestion has every
+  piece once, with no obstruction and no early fastener. There's a deadlock only if no order works, with
+  the directions that the writer chose.
+- Two like bolts with level heads, driven the same way, don't block each other's `on_top` tool, unless
+  that comes from their tips' end. A bolt that's brought in from the side can still be blocked itself.
+- Approving and reporting end, and don't panic. They refuse a design as invalid in exactly the cases in
+  the list under "Designs that are refused".
+
+Every route that saves is proved to keep these rules:
+- A saved leaflet is its own revision's. Nothing in it is in the way, each fastener reaches what it
+  should, the bag adds up, and every piece is added once.
+- No revision, release or leaflet is ever changed or removed, and every release has a leaflet.
+- Only an engineer or an admin adds a release.
+- A new release meets all of today's rules, such as those on names, points and spanners, even if an
+  earlier build released its revision for another batch.
+
+These are proved of the functions that the routes call, for each call that doesn't panic:
+- A release records the product, batch and revision that were asked for, under the code that it returns.
+  Once its revision is approved, a batch gets a new code exactly when it has none yet.
+- A code finds something exactly when it was given out, and that's its own batch, revision and leaflet.
+- A shopper gets the same JSON, page or refusal whatever drafts and products there are. That says nothing
+  of how long it takes.
+- Permission to disable an account or change its role is given exactly when the caller is, at that
+  moment, an admin who isn't disabled, and the account isn't theirs.
+
+Two rules are checked on every release, as it runs. The store refuses a second release of one batch. And
+the design that was approved is compared with the saved revision, so the release would get 500 and save
+nothing if they differed. It's proved that no route can save another design's leaflet by going round that.
+
+### What's only tested, in full
+
+- Tests cover reading a design's JSON, which field a 400 names, which names match, and which way each
+  direction's name points for a part.
+- They check each problem's kind, step, pieces and message, which pieces a deadlock names, and that a
+  suggestion keeps as much of the writer's order as NOTES.md says.
+- They check that new codes are random, and that a printed one reads back, typed as NOTES.md allows.
+- They read the JSON of leaflets and releases, and the page's words and numbers. Generated parts and
+  hardware are read back from the page, with every block and head. None sees the page drawn or printed.
+- They check that the routes pass the right values to the proved functions, and send their answers. The
+  server is compared with a plain list of revisions and cartons, and tried with a draft and without it.
+- They try who may call each route, and releases that race, meet a crash or meet a change of role.
+- They check that there's always an admin left, and that a removed one is shut out, even in a write that's
+  under way or after a restart. Changes among admins are compared with a plain model.
+- They open the data of four earlier builds. Its codes and its leaflets' JSON stay the same, byte for
+  byte. Its pages have gained sizes, places and blocks, and for two builds the rest of the page is compared.
+- They send the largest designs through the routes. Timed by hand, each request takes under a second.
